@@ -1,0 +1,43 @@
+// The pieces that there are to choose from, and how they're written on the command line.
+
+pub type Value = Int where it >= 1
+pub type Quantity = Int where it >= 0
+
+// A stock of none means that there's no limit.
+pub data Denomination { value: Value, stock: Quantity? = none }
+
+Denomination is Shown {
+  fn text(self) -> Text {
+    if @stock is some(stock) { "{@value}:{stock}" } else { "{@value}" }
+  }
+}
+
+pub Denomination is FromText {
+  misfit = "must be VALUE or VALUE:STOCK in whole numbers, with a value of 1 or more"
+
+  fn read(text: Str) -> Denomination? {
+    (digits, rest) = text.cut(':')
+    value = try Value.of(try digits.parse_digits(10))
+    stock = rest else return Denomination { value }
+    Denomination { value, stock: try Quantity.of(try stock.parse_digits(10)) }
+  }
+}
+
+// A set of denominations, from the smallest up.
+pub type Supply { pub readonly denominations: List<Denomination> }
+  // No value appears twice. If one did, the same pieces could be counted as two combinations.
+  claim every i in 1..@denominations.size { @denominations[i - 1].value < @denominations[i].value }
+
+pub data RepeatedValue { value: Value }
+
+pub fn Supply.of(listed: [Denomination]) -> Supply {
+  claim if succeeds { is_permutation(result.denominations, listed) }
+
+  denominations = listed.sorted_by(denomination => denomination.value)
+  for i in 1..denominations.size {
+    value = denominations[i].value
+    if denominations[i - 1].value == value { fail RepeatedValue { value } }
+  }
+
+  Supply { denominations }
+}
