@@ -57,6 +57,14 @@ pub proof fn nothing_below_zero(denominations: [Denomination], amount: Int, cap:
   claim if amount < 0 { ways(denominations, amount, cap) == 0 }
 }
 
+pub proof fn nothing_over_cap(denominations: [Denomination], amount: Int, cap: Int?) {
+  claim if not is_within(0, cap) { ways(denominations, amount, cap) == 0 }
+
+  if listing(denominations, amount, cap).first() is some(counts) {
+    listing_has(denominations, amount, cap, counts)
+  }
+}
+
 pub proof fn listing_has(denominations: [Denomination], amount: Int, cap: Int?, counts: [Int]) {
   decreases denominations.size
   claim listing(denominations, amount, cap).has(counts)

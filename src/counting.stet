@@ -1,0 +1,149 @@
+// Counts combinations without listing them, by adding one denomination at a time to a table.
+part proofs/counting
+
+import big { Nat }
+import ./combinations { is_within, less, listing, listing_from, ways }
+import ./supply { Denomination, Quantity }
+
+// The number of ways that there would be if the last denomination never ran out.
+spec fn ways_if_unlimited(
+  others: [Denomination],
+  last: Denomination,
+  amount: Int,
+  cap: Int?,
+) -> Int {
+  decreases max(0, amount + 1)
+
+  if amount < 0 or not is_within(0, cap) { return 0 }
+  ways(others, amount, cap) + ways_if_unlimited(others, last, amount - last.value, less(cap, 1))
+}
+
+// Holds the number of ways to make each amount up to `highest`, under each cap up to `cap`.
+//
+// Its cells ignore the stock of the last denomination. That way, the combinations that have any
+// range of counts of it are the difference of two cells, and a large stock costs nothing.
+pub type Table {
+  pub readonly denominations: List<Denomination>,
+  pub readonly highest: Size,
+  pub readonly cap: Quantity?,
+  rows: List<List<Nat>>,  // There's one for each cap from 0, or just one if there's no cap.
+}
+  claim @denominations.is_empty()
+    or (@rows.size == (@cap else 0) + 1 and every at, row in @rows {
+      row.size == @highest + 1
+        and is_filled(
+          row,
+          @denominations[..@denominations.size - 1],
+          @denominations[@denominations.size - 1],
+          row_cap(@cap, at),
+        )
+    })
+
+fn row_cap(cap: Int?, row: Int) -> Int? {
+  if cap is none { none } else { row }
+}
+
+spec fn is_filled(row: [Nat], others: [Denomination], last: Denomination, cap: Int?) -> Bool {
+  every amount, cell in row { cell.value() == ways_if_unlimited(others, last, amount, cap) }
+}
+
+pub spec fn Table.covers(self, amount: Int, cap: Int?) -> Bool {
+  amount <= @highest
+    and if cap is some(most) { @cap is some(limit) and most <= limit } else { @cap is none }
+}
+
+pub fn Table.empty(highest: Size, cap: Quantity?) -> Table {
+  claim result.denominations.is_empty() and result.highest == highest and result.cap == cap
+
+  Table { denominations: [], highest, cap, rows: [] }
+}
+
+pub fn Table.of(denominations: [Denomination], highest: Size, cap: Quantity?) -> Table {
+  claim result.denominations == denominations and result.highest == highest and result.cap == cap
+
+  var table = Table.empty(highest, cap)
+  for at, denomination in denominations {
+    invariant table.denominations == denominations[..at]
+      and table.highest == highest
+      and table.cap == cap
+
+    table = table.adding(denomination)
+  }
+
+  table
+}
+
+pub fn Table.adding(self, last: Denomination) -> Table {
+  claim result.denominations == @denominations + [last]
+  claim result.highest == @highest and result.cap == @cap
+
+  var rows = List<List<Nat>>()
+  for at in 0..=(@cap else 0) {
+    invariant rows.size == at
+    invariant every done, row in rows {
+      row.size == @highest + 1 and is_filled(row, @denominations, last, row_cap(@cap, done))
+    }
+
+    cap = row_cap(@cap, at)
+    var row = List<Nat>()
+    row.reserve(@highest + 1)
+    for amount in 0..=@highest {
+      invariant row.size == amount and is_filled(row, @denominations, last, cap)
+
+      // A combination either has no piece of `last`, or is such a piece and a smaller combination.
+      without = @ways(amount, cap)
+      left = amount - last.value
+      row.push(
+        if left < 0 or cap == 0 {
+          without
+        } else if cap is none {
+          without.add(row[left])
+        } else {
+          without.add(rows[at - 1][left])
+        }
+      )
+    }
+
+    rows.push(row)
+  }
+
+  Table { denominations: copy @denominations + [last], highest: @highest, cap: @cap, rows }
+}
+
+pub fn Table.ways(self, amount: Size, cap: Int?) -> Nat {
+  proved require @covers(amount, cap)
+  claim result.value() == ways(@denominations, amount, cap)
+
+  if not @denominations.is_empty() { return @ways_from(0, amount, cap) }
+  Nat.from_u64(if amount == 0 and (cap else 0) >= 0 { 1 } else { 0 })
+}
+
+// Counts the combinations that have `least` or more pieces of the last denomination.
+pub fn Table.ways_from(self, least: Quantity, amount: Size, cap: Int?) -> Nat {
+  proved require @covers(amount, cap), not @denominations.is_empty()
+  spec others = @denominations[..@denominations.size - 1]
+  claim result.value() == listing_from(others, @denominations[others.size], least, amount, cap).size
+
+  last = @denominations[@denominations.size - 1]
+  proof from_is_a_difference(others, last, least, amount, cap)
+  enough = @cell_after(least, amount, cap)
+  stock = last.stock else return enough
+  if stock < least { return Nat.zero() }
+  if stock >= amount { return enough }
+  enough.checked_sub(@cell_after(stock + 1, amount, cap))
+    else panic("a part can't exceed the whole")
+}
+
+// The cell for what's left once `used` pieces of the last denomination are set aside.
+fn Table.cell_after(self, used: Quantity, amount: Size, cap: Int?) -> Nat {
+  proved require @covers(amount, cap), not @denominations.is_empty()
+  spec others = @denominations[..@denominations.size - 1]
+  spec last = @denominations[others.size]
+  claim result.value()
+    == ways_if_unlimited(others, last, amount - used * last.value, less(cap, used))
+
+  left = amount - i128(used) * @denominations[@denominations.size - 1].value
+  if left < 0 { return Nat.zero() }
+  most = cap else return @rows[0][Int(left)]
+  if most < used { Nat.zero() } else { @rows[most - used][Int(left)] }
+}

@@ -1,0 +1,38 @@
+// A slow and obvious model of the spec, which shares no logic with the program.
+import ./supply { Denomination, Quantity }
+
+pub type Small = Int where 0 <= it <= 6
+pub type SmallValue = Int where 1 <= it <= 9
+pub type SmallAmount = Int where 0 <= it <= 20
+pub type Picks = List<(SmallValue, Small?)> where it.size <= 5
+
+// Makes denominations with different values, from the smallest up.
+pub fn denominations_of(picks: Picks) -> List<Denomination> {
+  var denominations = picks.map(((value, stock)) => Denomination { value, stock })
+  denominations.sort_by(denomination => denomination.value)
+  denominations.dedup_by(denomination => denomination.value)
+  denominations
+}
+
+// Returns each handful of pieces that makes the amount, written from its largest piece down. The
+// handfuls with larger pieces come first.
+pub fn handfuls(denominations: [Denomination], amount: Int, cap: Quantity?) -> List<List<Int>> {
+  var found = List<List<Int>>(), pending: List<List<Int>> = [[]]
+  while pending.pop() is some(handful) {
+    if handful.sum() == amount { found.push(handful) }
+    for denomination in denominations {
+      value = denomination.value
+      if handful.sum() + value <= amount and handful.all(piece => piece >= value) {
+        pending.push(handful + [value])
+      }
+    }
+  }
+
+  if cap is some(most) { found.retain(handful => handful.size <= most) }
+  for denomination in denominations {
+    stock = denomination.stock else continue
+    found.retain(handful => handful.count(piece => piece == denomination.value) <= stock)
+  }
+
+  found.sorted().reversed()
+}
