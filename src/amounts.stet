@@ -1,0 +1,25 @@
+// The range of amounts that a command is asked about.
+
+// Both ends are included.
+pub data Amounts { first: Size, last: Size } where first <= last
+
+Amounts is Shown {
+  fn text(self) -> Text {
+    if @first == @last { "{@first}" } else { "{@first}..{@last}" }
+  }
+}
+
+pub Amounts is FromText {
+  misfit = "must be AMOUNT or FIRST..LAST in whole numbers from 0 to 2^56, with the lower one first"
+
+  fn read(text: Str) -> Amounts? {
+    (before, after) = text.cut_text("..")
+    first = try Size.of(try before.parse_digits(10))
+    last = try Size.of(try (after else before).parse_digits(10))
+    if first <= last { Amounts { first, last } } else { none }
+  }
+}
+
+expect Amounts.read("7") == Amounts { first: 7, last: 7 }
+expect Amounts.read("0..20") == Amounts { first: 0, last: 20 }
+expect Amounts.read(each("", "-1", "5..", "..5", "5..4", "1...3", "1-3", "1.5")) is none
