@@ -3,6 +3,8 @@
 // Both ends are included.
 pub data Amounts { first: Size, last: Size } where first <= last
 
+pub fn Amounts.size(self) -> Int { @last - @first + 1 }
+
 Amounts is Shown {
   fn text(self) -> Text {
     if @first == @last { "{@first}" } else { "{@first}..{@last}" }

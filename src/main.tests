@@ -26,6 +26,12 @@ test "count respects the stock and the cap" with scenarios {
   })
 }
 
+test "a cap that's too high to matter costs nothing" with scenarios {
+  with_tool(() => {
+    expect run_command("count 1 2 5 -a 10 -m {Int.max_value()}") == prints(["10: 10 ways"])
+  })
+}
+
 test "a mistake on the command line is refused" with scenarios {
   with_tool(() => {
     expect run_command("count 5 2 5:1 -a 10") == refuses("5 is listed twice")

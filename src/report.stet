@@ -1,8 +1,8 @@
 // Words the answers, and passes them to `print` a line at a time.
 import big { Nat }
 import ./amounts { Amounts }
-import ./counting { Table }
 import ./supply { Quantity, Supply }
+import ./tally
 
 // What every command is asked about.
 pub data Question { supply: Supply, amounts: Amounts, cap: Quantity? }
@@ -13,8 +13,7 @@ fn ways_text(count: Nat) -> Text {
 
 pub fn counts<E>(question: Question, print: fn(Str) fails E) {
   Question { supply, amounts, cap } = question
-  table = Table.of(supply.denominations, amounts.last, cap)
-  for amount in amounts.first..=amounts.last {
-    print("{amount}: {ways_text(table.ways(amount, cap))}")
+  for at, count in tally.counts(supply.denominations, amounts, cap) {
+    print("{amounts.first + at}: {ways_text(count)}")
   }
 }

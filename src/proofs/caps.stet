@@ -1,0 +1,81 @@
+// Lemmas about the number of pieces in a combination.
+part of caps
+
+proof fn pieces_are_bounded(
+  denominations: [Denomination],
+  amount: Int,
+  counts: [Int],
+  highest: Size,
+  smallest: Int,
+) {
+  require is_combination(denominations, amount, none, counts), amount <= highest, smallest >= 1
+  require every denomination in denominations { denomination.value >= smallest }
+  decreases counts.size
+  claim 0 <= counts.sum() * smallest <= amount
+  claim counts.sum() <= denominations.sum(denomination => i128(most_of(denomination, highest)))
+
+  if counts.size > 0 {
+    at = counts.size - 1
+    combinations.split_last(denominations, amount, none, counts)
+    pieces_are_bounded(
+      denominations[..at],
+      amount - counts[at] * denominations[at].value,
+      counts[..at],
+      highest,
+      smallest,
+    )
+    prove counts.sum() == counts[..at].sum() + counts[at]
+    prove counts[at] * smallest <= counts[at] * denominations[at].value
+    prove counts[at] <= most_of(denominations[at], highest)
+  }
+}
+
+pub proof fn cap_is_a_filter(denominations: [Denomination], amount: Int, cap: Int) {
+  decreases (denominations.size, 0, 0)
+  claim listing(denominations, amount, cap)
+    == listing(denominations, amount, none).filter(counts => counts.sum() <= cap)
+
+  if denominations.size > 0 {
+    at = denominations.size - 1
+    cap_filters_from(denominations[..at], denominations[at], 0, amount, cap)
+  }
+}
+
+proof fn cap_filters_from(
+  others: [Denomination],
+  last: Denomination,
+  least: Int,
+  amount: Int,
+  cap: Int,
+) {
+  decreases (others.size, 1, max(0, amount + 1 - least * last.value))
+  claim listing_from(others, last, least, amount, cap)
+    == listing_from(others, last, least, amount, none).filter(counts => counts.sum() <= cap)
+
+  left = amount - least * last.value
+  if left >= 0 and is_within(least, last.stock) {
+    cap_filters_from(others, last, least + 1, amount, cap)
+    cap_is_a_filter(others, left, cap - least)
+    filter_extended(listing(others, left, none), least, cap)
+  }
+}
+
+proof fn filter_extended(listed: [[Int]], count: Int, cap: Int) {
+  claim listed.map(counts => counts + [count]).filter(counts => counts.sum() <= cap)
+    == listed.filter(counts => counts.sum() <= cap - count).map(counts => counts + [count])
+}
+
+proof fn high_cap_is_no_cap(denominations: [Denomination], highest: Int, cap: Int) {
+  require every amount in 0..=highest {
+    every counts in listing(denominations, amount, none) { counts.sum() <= cap }
+  }
+
+  claim allow_the_same(denominations, highest, none, cap)
+
+  prove every amount in 0..=highest {
+    listing(denominations, amount, cap) == listing(denominations, amount, none)
+  } by {
+    cap_is_a_filter(denominations, amount, cap)
+    filter_all(listing(denominations, amount, none), counts => counts.sum() <= cap)
+  }
+}
