@@ -46,3 +46,15 @@ pub fn binding(denominations: [Denomination], highest: Size, cap: Quantity?) -> 
   proof high_cap_is_no_cap(denominations, highest, limit)
   none
 }
+
+// Returns a cap that allows the same combinations and isn't needlessly high, even if there was
+// none.
+pub fn tightened(denominations: [Denomination], highest: Size, cap: Quantity?) -> Size {
+  claim allow_the_same(denominations, highest, result, cap)
+
+  most = most_pieces(denominations, highest)
+  if cap is some(limit) and limit < most { return limit }
+  proof high_cap_is_no_cap(denominations, highest, most)
+  proof if cap is some(limit) { high_cap_is_no_cap(denominations, highest, limit) }
+  most
+}

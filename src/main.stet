@@ -15,7 +15,8 @@ data Options {
 }
 
 type Command =
-  | count(denominations: Denominations)  // count the ways to make each amount
+  | count(denominations: Denominations)   // count the ways to make each amount
+  | pieces(denominations: Denominations)  // break each count down by the number of pieces
 
 type Denominations = List<Denomination> where it.size > 0
 
@@ -30,6 +31,7 @@ fn Options.question(self, denominations: [Denomination]) -> Question {
 fn run<E>(options: Options, print: fn(Str) fails E) {
   match options.command {
     :count(denominations) => report.counts(options.question(denominations), print)
+    :pieces(denominations) => report.breakdowns(options.question(denominations), print)
   }
 }
 

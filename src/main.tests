@@ -26,9 +26,21 @@ test "count respects the stock and the cap" with scenarios {
   })
 }
 
+test "pieces breaks each count down, and leaves out the sizes that have no way" with scenarios {
+  with_tool(() => {
+    expect run_command("pieces 1 2 3 -a 4")
+      == prints(["4: 4 ways", "  2 pieces: 2 ways", "  3 pieces: 1 way", "  4 pieces: 1 way"])
+    expect run_command("pieces 1 5 -a 5..7 -m 2")
+      == prints(["5: 1 way", "  1 piece: 1 way", "6: 1 way", "  2 pieces: 1 way", "7: 0 ways"])
+    expect run_command("pieces 5 -a 0") == prints(["0: 1 way", "  0 pieces: 1 way"])
+  })
+}
+
 test "a cap that's too high to matter costs nothing" with scenarios {
   with_tool(() => {
     expect run_command("count 1 2 5 -a 10 -m {Int.max_value()}") == prints(["10: 10 ways"])
+    expect run_command("pieces 5 -a 5 -m {Int.max_value()}")
+      == prints(["5: 1 way", "  1 piece: 1 way"])
   })
 }
 

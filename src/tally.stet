@@ -2,7 +2,7 @@
 import big { Nat }
 import ./amounts { Amounts }
 import ./caps
-import ./combinations { ways }
+import ./combinations { listing, ways }
 import ./counting { Table }
 import ./supply { Denomination, Quantity }
 
@@ -14,4 +14,55 @@ pub fn counts(denominations: [Denomination], amounts: Amounts, cap: Quantity?) -
 
   table = Table.of(denominations, amounts.last, caps.binding(denominations, amounts.last, cap))
   List.filled_by(amounts.size(), at => table.ways(amounts.first + at, table.cap))
+}
+
+// `by_pieces[n]` counts the combinations of exactly n pieces. It ends where the rest would be 0.
+pub data Breakdown { total: Nat, by_pieces: List<Nat> }
+
+pub spec fn Breakdown.describes(self, listed: [[Int]]) -> Bool {
+  @total.value() == listed.size
+    and @by_pieces.sum(count => count.value()) == listed.size
+    and every pieces, count in @by_pieces {
+      count.value() == listed.count(counts => counts.sum() == pieces)
+    }
+}
+
+pub fn breakdowns(
+  denominations: [Denomination],
+  amounts: Amounts,
+  cap: Quantity?,
+) -> List<Breakdown> {
+  claim result.size == amounts.size()
+  claim every at, found in result {
+    found.describes(listing(denominations, amounts.first + at, cap))
+  }
+
+  most = caps.tightened(denominations, amounts.last, cap)
+  table = Table.of(denominations, amounts.last, most)
+  List.filled_by(amounts.size(), at => breakdown(table, amounts.first + at, most))
+}
+
+fn breakdown(table: Table, amount: Size, cap: Size) -> Breakdown {
+  proved require table.covers(amount, cap)
+  claim result.describes(listing(table.denominations, amount, cap))
+
+  spec listed = listing(table.denominations, amount, cap)
+  total = table.ways(amount, cap)
+  var by_pieces = List<Nat>(), so_far = Nat.zero()
+  proof combinations.nothing_over_cap(table.denominations, amount, -1)
+  while so_far.compare(total) < 0 {
+    invariant by_pieces.size <= cap + 1
+    invariant so_far.value() == ways(table.denominations, amount, by_pieces.size - 1)
+    invariant so_far.value() == by_pieces.sum(count => count.value()) <= total.value()
+    invariant every pieces, count in by_pieces {
+      count.value() == listed.count(counts => counts.sum() == pieces)
+    }
+
+    proof caps.one_more_piece(table.denominations, amount, by_pieces.size, cap)
+    with_one_more = table.ways(amount, by_pieces.size)
+    by_pieces.push(with_one_more.checked_sub(so_far) else panic("a higher cap can't allow less"))
+    so_far = with_one_more
+  }
+
+  Breakdown { total, by_pieces }
 }

@@ -79,3 +79,30 @@ proof fn high_cap_is_no_cap(denominations: [Denomination], highest: Int, cap: In
     filter_all(listing(denominations, amount, none), counts => counts.sum() <= cap)
   }
 }
+
+// Raising the cap to `pieces` lets in just the combinations that have that many.
+pub proof fn one_more_piece(denominations: [Denomination], amount: Int, pieces: Int, cap: Int) {
+  require pieces <= cap
+
+  spec listed = listing(denominations, amount, cap)
+  claim listing(denominations, amount, pieces).size <= listed.size
+  claim listing(denominations, amount, pieces).size
+    == listing(denominations, amount, pieces - 1).size
+      + listed.count(counts => counts.sum() == pieces)
+
+  cap_is_a_filter(denominations, amount, pieces - 1)
+  cap_is_a_filter(denominations, amount, pieces)
+  cap_is_a_filter(denominations, amount, cap)
+  filters_differ(listing(denominations, amount, none), pieces, cap)
+}
+
+proof fn filters_differ(listed: [[Int]], pieces: Int, cap: Int) {
+  require pieces <= cap
+
+  spec allowed = listed.filter(counts => counts.sum() <= cap)
+  spec up_to_pieces = listed.filter(counts => counts.sum() <= pieces).size
+  claim up_to_pieces <= allowed.size
+  claim up_to_pieces
+    == listed.filter(counts => counts.sum() <= pieces - 1).size
+      + allowed.count(counts => counts.sum() == pieces)
+}
