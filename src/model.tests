@@ -36,3 +36,10 @@ pub fn handfuls(denominations: [Denomination], amount: Int, cap: Quantity?) -> L
 
   found.sorted().reversed()
 }
+
+// Writes counts of the denominations as a handful.
+pub fn handful_of(denominations: [Denomination], counts: [Int]) -> List<Int> {
+  var handful = List<Int>()
+  for at, count in reverse counts { handful.grow_by(count, denominations[at].value) }
+  handful
+}
