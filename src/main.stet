@@ -1,7 +1,9 @@
 // Reads the command line, and prints the report that it asks for.
+import big { Nat }
 import cli
 import io
 import ./amounts { Amounts }
+import ./paging { PageSize }
 import ./report { Question }
 import ./supply { Denomination, Quantity, Supply }
 
@@ -15,14 +17,23 @@ data Options {
 }
 
 type Command =
-  | count(denominations: Denominations)   // count the ways to make each amount
-  | pieces(denominations: Denominations)  // break each count down by the number of pieces
+  | count(denominations: Denominations)         // count the ways to make each amount
+  | pieces(denominations: Denominations)        // break each count down by the number of pieces
+  | list(denominations: Denominations, Paging)  // show a page of the combinations
 
+data Paging {
+  page: PageNumber?,         // the page to show, from 1
+  page_size: PageSize = 20,  // how many combinations a page has
+}
+
+type PageNumber = Nat where not it.is_zero(), "must be at least 1"
 type Denominations = List<Denomination> where it.size > 0
 
 Options is cli.Cli {
   amounts as "-a --amounts RANGE", max_pieces as "-m --max-pieces N", command as "COMMAND"
 }
+
+Paging is cli.Cli { page as "-p --page N", page_size as "-n --page-size N" }
 
 fn Options.question(self, denominations: [Denomination]) -> Question {
   Question { supply: Supply.of(denominations), amounts: @amounts, cap: @max_pieces }
@@ -32,6 +43,8 @@ fn run<E>(options: Options, print: fn(Str) fails E) {
   match options.command {
     :count(denominations) => report.counts(options.question(denominations), print)
     :pieces(denominations) => report.breakdowns(options.question(denominations), print)
+    :list(denominations, Paging { page, page_size }) =>
+      report.page(options.question(denominations), page else Nat.from_u64(1), page_size, print)
   }
 }
 
@@ -40,6 +53,7 @@ fn main() -> u8 {
   io.with_stdout(add => run(options, line => add("{line}\n"))) catch e {
     return match e {
       supply.RepeatedValue(repeated) => io.report(2, "ways: {repeated.value} is listed twice")
+      report.NoSuchPage(missing) => io.report(2, "ways: the last page is {missing.last}")
       io.Error(reason) => io.report(3, "ways: the output is incomplete: {reason}")
     }
   }

@@ -36,6 +36,35 @@ test "pieces breaks each count down, and leaves out the sizes that have no way" 
   })
 }
 
+test "list goes by amount, and then by the most of the largest piece" with scenarios {
+  with_tool(() => {
+    expect run_command("list 2 5 1:1 -a 5..6") == prints([
+      "1. 5 = 1x5",
+      "2. 5 = 2x2 + 1x1",
+      "3. 6 = 1x5 + 1x1",
+      "4. 6 = 3x2",
+      "page 1 of 1, 4 ways in all",
+    ])
+    expect run_command("list 5 -a 0") == prints(["1. 0 = no pieces", "page 1 of 1, 1 way in all"])
+    expect run_command("list 5 -a 10 -m 1") == prints(["page 1 of 1, 0 ways in all"])
+  })
+}
+
+test "list shows one page, and refuses one that isn't there" with scenarios {
+  with_tool(() => {
+    expect run_command("list 2 5 1:1 -a 5..6 --page 2 --page-size 3")
+      == prints(["4. 6 = 3x2", "page 2 of 2, 4 ways in all"])
+    expect run_command("list 1 -a 1..40").stdout
+      .ends_with("20. 20 = 20x1\npage 1 of 2, 40 ways in all\n")
+    expect run_command("list 1 -a 1..40 -p 3") == refuses("the last page is 2")
+    expect run_command("list 1 -a 1..40 -p 99999999999999999999999")
+      == refuses("the last page is 2")
+    expect run_command("list 5 -a 4 -p 2") == refuses("the last page is 1")
+    expect run_command("list 5 -a 5 -n {Int.max_value()}")
+      == prints(["1. 5 = 1x5", "page 1 of 1, 1 way in all"])
+  })
+}
+
 test "a cap that's too high to matter costs nothing" with scenarios {
   with_tool(() => {
     expect run_command("count 1 2 5 -a 10 -m {Int.max_value()}") == prints(["10: 10 ways"])
@@ -54,6 +83,8 @@ test "a mistake on the command line is refused" with scenarios {
       "count 5 -a 10..9",
       "count 5 -a 1 -a 2",
       "count 5 -a 10 -m -1",
+      "list 5 -a 10 -p 0",
+      "list 5 -a 10 -n 0",
     ] {
       outcome = run_command(arguments)
       expect outcome.exit_code == 2 and outcome.stdout == ""

@@ -1,5 +1,7 @@
 // Words the answers, and passes them to `print` a line at a time.
+import big { Nat }
 import ./amounts { Amounts }
+import ./paging { Page, PageSize }
 import ./supply { Quantity, Supply }
 import ./tally
 
@@ -29,4 +31,39 @@ pub fn breakdowns<E>(question: Question, print: fn(Str) fails E) {
       }
     }
   }
+}
+
+pub data NoSuchPage { last: Nat }
+
+pub fn page<E>(question: Question, number: Nat, size: PageSize, print: fn(Str) fails E) {
+  Question { supply, amounts, cap } = question
+  Page { rows, skipped, total } = paging.page(supply.denominations, amounts, cap, number, size)
+  last = last_page(total, size)
+  if number.compare(last) > 0 { fail NoSuchPage { last } }
+
+  for at, row in rows {
+    position = skipped.add(Nat.from_u64(u64(at + 1)))
+    print("{position}. {row.amount} = {pieces_text(supply, row.counts)}")
+  }
+
+  print("page {number} of {last}, {counted(total, "way")} in all")
+}
+
+// Even an empty listing has a first page.
+fn last_page(total: Nat, size: PageSize) -> Nat {
+  one = Nat.from_u64(1)
+  before_last_row = total.checked_sub(one) else return one
+  division =
+    before_last_row.div_rem(Nat.from_u64(u64(size))) else panic("a page has room for a row")
+  division.quotient.add(one)
+}
+
+// Writes the pieces from the largest down, as in "1x5 + 2x2".
+fn pieces_text(supply: Supply, counts: [Int]) -> Text {
+  var terms = List<Text>()
+  for at, count in reverse counts {
+    if count > 0 { terms.push("{count}x{supply.denominations[at].value}") }
+  }
+
+  if terms.is_empty() { "no pieces" } else { terms.join(" + ") }
 }

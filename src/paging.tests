@@ -1,0 +1,24 @@
+import ./model { Picks, Small, SmallAmount, SmallValue }
+
+test "the pages together are the model's list" (
+  picks: Picks,
+  first: SmallAmount,
+  more: Small,
+  cap: Small?,
+  size: SmallValue,
+) {
+  denominations = model.denominations_of(picks)
+  amounts = Amounts { first, last: first + more }
+  var expected = List<(Int, List<Int>)>()
+  for amount in amounts.first..=amounts.last {
+    for handful in model.handfuls(denominations, amount, cap) { expected.push((amount, handful)) }
+  }
+
+  // This goes on to the first page that's empty.
+  for earlier in 0..=expected.size.ceil_div(size) {
+    found = page(denominations, amounts, cap, Nat.from_u64(u64(earlier + 1)), size)
+    expect found.total == Nat.from_u64(u64(expected.size))
+    expect found.rows.map(row => (Int(row.amount), model.handful_of(denominations, row.counts)))
+      == expected[min(earlier * size, expected.size)..].first_items(size)
+  }
+}
