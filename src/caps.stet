@@ -51,6 +51,7 @@ pub fn binding(denominations: [Denomination], highest: Size, cap: Quantity?) -> 
 // none.
 pub fn tightened(denominations: [Denomination], highest: Size, cap: Quantity?) -> Size {
   claim allow_the_same(denominations, highest, result, cap)
+  claim result <= highest
 
   most = most_pieces(denominations, highest)
   if cap is some(limit) and limit < most { return limit }

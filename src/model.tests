@@ -43,3 +43,9 @@ pub fn handful_of(denominations: [Denomination], counts: [Int]) -> List<Int> {
   for at, count in reverse counts { handful.grow_by(count, denominations[at].value) }
   handful
 }
+
+pub fn gaps(denominations: [Denomination], first: Int, last: Int, cap: Quantity?) -> List<Int> {
+  List
+    .filled_by(last - first + 1, at => first + at)
+    .filter(amount => handfuls(denominations, amount, cap).is_empty())
+}

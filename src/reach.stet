@@ -1,0 +1,88 @@
+// Finds which amounts can be made at all. That only takes the fewest pieces for each amount, so
+// it's much cheaper than counting, and its cost doesn't depend on the cap.
+part proofs/reach
+
+import ./caps
+import ./combinations { is_within, listing_from, ways }
+import ./supply { Denomination, Quantity }
+
+pub spec fn is_gap(denominations: [Denomination], amount: Int, cap: Int?) -> Bool {
+  ways(denominations, amount, cap) == 0
+}
+
+pub type Reach {
+  pub readonly denominations: List<Denomination>,
+  pub readonly highest: Size,
+  fewest: List<Int>,  // This is above `highest` for an amount that no number of pieces makes.
+}
+  claim @fewest.size == @highest + 1 and every amount, pieces in @fewest {
+    pieces >= 0
+      and every cap in 0..=@highest { (pieces > cap) == is_gap(@denominations, amount, cap) }
+  }
+
+pub fn Reach.of(denominations: [Denomination], highest: Size) -> Reach {
+  claim result.denominations == denominations and result.highest == highest
+
+  var fewest = List.filled(highest + 1, highest + 1)
+  fewest[0] = 0
+  var reach = Reach { denominations: [], highest, fewest }
+  for at, denomination in denominations {
+    invariant reach.denominations == denominations[..at] and reach.highest == highest
+
+    reach = reach.adding(denomination)
+  }
+
+  reach
+}
+
+// Adds the pieces in bundles of 1, 2, 4 and so on, since some choice of those makes any count.
+pub fn Reach.adding(take self, last: Denomination) -> Reach {
+  claim result.denominations == (old self).denominations + [last]
+    and result.highest == (old self).highest
+
+  Reach { denominations, highest, fewest: before } = take self
+  most = caps.most_of(last, highest)
+  var fewest = before, added = 0
+  proof starts_with_none(denominations, last, highest, fewest)
+  while added < most {
+    invariant 0 <= added <= most and is_fewest(fewest, denominations, last, added, highest)
+
+    bundle = min(added + 1, most - added)
+    spec without = fewest
+    add_bundle(edit fewest, bundle, bundle * last.value)
+    proof bundle_keeps_fewest(denominations, last, added, bundle, highest, without, fewest)
+    added += bundle
+  }
+
+  proof ends_with_all(denominations, last, highest, fewest)
+  Reach { denominations: denominations + [last], highest, fewest }
+}
+
+// Lets each amount use one bundle. Going downward keeps it from being used twice.
+fn add_bundle(edit fewest: [Int], pieces: Size, worth: Size) {
+  require worth >= 1
+  claim has_bundle(old fewest, fewest, pieces, worth)
+
+  for amount in reverse worth..fewest.size {
+    fewest[amount] = min(fewest[amount], fewest[amount - worth] + pieces)
+  }
+}
+
+// Returns the amounts in the range that can't be made, from the lowest up.
+pub fn Reach.gaps(self, first: Size, cap: Quantity?) -> List<Size> {
+  claim result
+    == range_list(first, @highest + 1).filter(amount => is_gap(@denominations, amount, cap))
+
+  most = caps.tightened(@denominations, @highest, cap)
+  var gaps = List<Size>()
+  for amount in first..@highest + 1 {
+    invariant gaps == range_list(first, amount).filter(lower => is_gap(@denominations, lower, cap))
+
+    prove (@fewest[amount] > most) == is_gap(@denominations, amount, most)
+    prove (@fewest[amount] > most) == is_gap(@denominations, amount, cap)
+    prove range_list(first, amount + 1) == range_list(first, amount) + [amount]
+    if @fewest[amount] > most { gaps.push(amount) }
+  }
+
+  gaps
+}
