@@ -5,7 +5,25 @@ pub data Amounts { first: Size, last: Size } where first <= last
 
 pub fn Amounts.size(self) -> Int { @last - @first + 1 }
 
-Amounts is Shown {
+// Joins each run of consecutive amounts into a range.
+pub fn runs(listed: [Size]) -> List<Amounts> {
+  claim result.flat_map(run => range_list(run.first, run.last + 1)) == listed
+
+  var found = List<Amounts>()
+  for at, amount in listed {
+    invariant found.flat_map(run => range_list(run.first, run.last + 1)) == listed[..at]
+
+    if found.last() is some(run) and run.last + 1 == amount {
+      found[found.size - 1] = Amounts { first: run.first, last: amount }
+    } else {
+      found.push(Amounts { first: amount, last: amount })
+    }
+  }
+
+  found
+}
+
+pub Amounts is Shown {
   fn text(self) -> Text {
     if @first == @last { "{@first}" } else { "{@first}..{@last}" }
   }

@@ -20,6 +20,7 @@ type Command =
   | count(denominations: Denominations)         // count the ways to make each amount
   | pieces(denominations: Denominations)        // break each count down by the number of pieces
   | list(denominations: Denominations, Paging)  // show a page of the combinations
+  | gaps(denominations: Denominations)          // list the amounts that can't be made
 
 data Paging {
   page: PageNumber?,         // the page to show, from 1
@@ -45,6 +46,7 @@ fn run<E>(options: Options, print: fn(Str) fails E) {
     :pieces(denominations) => report.breakdowns(options.question(denominations), print)
     :list(denominations, Paging { page, page_size }) =>
       report.page(options.question(denominations), page else Nat.from_u64(1), page_size, print)
+    :gaps(denominations) => report.gaps(options.question(denominations), print)
   }
 }
 

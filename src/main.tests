@@ -65,6 +65,15 @@ test "list shows one page, and refuses one that isn't there" with scenarios {
   })
 }
 
+test "gaps lists what can't be made, and joins neighbors into ranges" with scenarios {
+  with_tool(() => {
+    expect run_command("gaps 3 5 -a 0..20") == prints(["1..2", "4", "7", "4 gaps in 0..20"])
+    expect run_command("gaps 3:1 5 -a 5..9") == prints(["6..7", "9", "3 gaps in 5..9"])
+    expect run_command("gaps 1 4 -a 1..8 -m 3") == prints(["7", "1 gap in 1..8"])
+    expect run_command("gaps 1 -a 8") == prints(["0 gaps in 8"])
+  })
+}
+
 test "a cap that's too high to matter costs nothing" with scenarios {
   with_tool(() => {
     expect run_command("count 1 2 5 -a 10 -m {Int.max_value()}") == prints(["10: 10 ways"])

@@ -1,7 +1,8 @@
 // Words the answers, and passes them to `print` a line at a time.
 import big { Nat }
-import ./amounts { Amounts }
+import ./amounts { Amounts, runs }
 import ./paging { Page, PageSize }
+import ./reach { Reach }
 import ./supply { Quantity, Supply }
 import ./tally
 
@@ -66,4 +67,11 @@ fn pieces_text(supply: Supply, counts: [Int]) -> Text {
   }
 
   if terms.is_empty() { "no pieces" } else { terms.join(" + ") }
+}
+
+pub fn gaps<E>(question: Question, print: fn(Str) fails E) {
+  Question { supply, amounts, cap } = question
+  found = Reach.of(supply.denominations, amounts.last).gaps(amounts.first, cap)
+  for run in runs(found) { print("{run}") }
+  print("{counted(found.size, "gap")} in {amounts}")
 }
