@@ -2,10 +2,11 @@
 import big { Nat }
 import cli
 import io
+import ./advice
 import ./amounts { Amounts }
 import ./paging { PageSize }
 import ./report { Question }
-import ./supply { Denomination, Quantity, Supply }
+import ./supply { CommaList, Denomination, Quantity, Supply }
 
 // Finds which amounts can be made from a set of coins, stamps or vouchers, and how.
 //
@@ -17,14 +18,19 @@ data Options {
 }
 
 type Command =
-  | count(denominations: Denominations)         // count the ways to make each amount
-  | pieces(denominations: Denominations)        // break each count down by the number of pieces
-  | list(denominations: Denominations, Paging)  // show a page of the combinations
-  | gaps(denominations: Denominations)          // list the amounts that can't be made
+  | count(denominations: Denominations)             // count the ways to make each amount
+  | pieces(denominations: Denominations)            // break each count down by the number of pieces
+  | list(denominations: Denominations, Paging)      // show a page of the combinations
+  | gaps(denominations: Denominations)              // list the amounts that can't be made
+  | suggest(denominations: Denominations, Suggest)  // pick the candidate that closes the most gaps
 
 data Paging {
   page: PageNumber?,         // the page to show, from 1
   page_size: PageSize = 20,  // how many combinations a page has
+}
+
+data Suggest {
+  candidates: CommaList,  // the new denominations to choose from, such as 2,4,7:1
 }
 
 type PageNumber = Nat where not it.is_zero(), "must be at least 1"
@@ -35,6 +41,7 @@ Options is cli.Cli {
 }
 
 Paging is cli.Cli { page as "-p --page N", page_size as "-n --page-size N" }
+Suggest is cli.Cli { candidates as "-c --candidates LIST" }
 
 fn Options.question(self, denominations: [Denomination]) -> Question {
   Question { supply: Supply.of(denominations), amounts: @amounts, cap: @max_pieces }
@@ -47,6 +54,8 @@ fn run<E>(options: Options, print: fn(Str) fails E) {
     :list(denominations, Paging { page, page_size }) =>
       report.page(options.question(denominations), page else Nat.from_u64(1), page_size, print)
     :gaps(denominations) => report.gaps(options.question(denominations), print)
+    :suggest(denominations, Suggest { candidates }) =>
+      report.suggestion(options.question(denominations), Supply.of(candidates.denominations), print)
   }
 }
 
@@ -55,6 +64,8 @@ fn main() -> u8 {
   io.with_stdout(add => run(options, line => add("{line}\n"))) catch e {
     return match e {
       supply.RepeatedValue(repeated) => io.report(2, "ways: {repeated.value} is listed twice")
+      advice.NotNew(candidate) =>
+        io.report(2, "ways: the candidate {candidate.value} is already a denomination")
       report.NoSuchPage(missing) => io.report(2, "ways: the last page is {missing.last}")
       io.Error(reason) => io.report(3, "ways: the output is incomplete: {reason}")
     }

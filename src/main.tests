@@ -74,6 +74,37 @@ test "gaps lists what can't be made, and joins neighbors into ranges" with scena
   })
 }
 
+test "suggest scores each candidate, and picks the one that closes the most" with scenarios {
+  with_tool(() => {
+    expect run_command("suggest 3 5 -a 1..10 --candidates 4,2,7") == prints([
+      "4 gaps in 1..10",
+      "  2 closes 3",
+      "  4 closes 2",
+      "  7 closes 1",
+      "add 2, which leaves 1 gap",
+    ])
+    expect run_command("suggest 10 -a 1..9 -c 1:2,3")
+      == prints(["9 gaps in 1..9", "  1:2 closes 2", "  3 closes 3", "add 3, which leaves 6 gaps"])
+  })
+}
+
+test "a tie goes to the smallest value, and a useless candidate isn't picked" with scenarios {
+  with_tool(() => {
+    expect run_command("suggest 1 -a 1..3 -m 1 -c 3,2")
+      == prints(["2 gaps in 1..3", "  2 closes 1", "  3 closes 1", "add 2, which leaves 1 gap"])
+    expect run_command("suggest 2 -a 1..3 -c 1:0,9")
+      == prints(["2 gaps in 1..3", "  1:0 closes 0", "  9 closes 0", "no candidate closes a gap"])
+  })
+}
+
+test "a candidate has to be new" with scenarios {
+  with_tool(() => {
+    expect run_command("suggest 3 5:1 -a 1..9 -c 2,5")
+      == refuses("the candidate 5 is already a denomination")
+    expect run_command("suggest 3 5 -a 1..9 -c 2,2:1") == refuses("2 is listed twice")
+  })
+}
+
 test "a cap that's too high to matter costs nothing" with scenarios {
   with_tool(() => {
     expect run_command("count 1 2 5 -a 10 -m {Int.max_value()}") == prints(["10: 10 ways"])
@@ -94,6 +125,8 @@ test "a mistake on the command line is refused" with scenarios {
       "count 5 -a 10 -m -1",
       "list 5 -a 10 -p 0",
       "list 5 -a 10 -n 0",
+      "suggest 5 -a 10",
+      "suggest 5 -a 10 -c 2,",
     ] {
       outcome = run_command(arguments)
       expect outcome.exit_code == 2 and outcome.stdout == ""

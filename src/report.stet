@@ -1,5 +1,6 @@
 // Words the answers, and passes them to `print` a line at a time.
 import big { Nat }
+import ./advice
 import ./amounts { Amounts, runs }
 import ./paging { Page, PageSize }
 import ./reach { Reach }
@@ -74,4 +75,19 @@ pub fn gaps<E>(question: Question, print: fn(Str) fails E) {
   found = Reach.of(supply.denominations, amounts.last).gaps(amounts.first, cap)
   for run in runs(found) { print("{run}") }
   print("{counted(found.size, "gap")} in {amounts}")
+}
+
+pub fn suggestion<E>(question: Question, candidates: Supply, print: fn(Str) fails E) {
+  Question { supply, amounts, cap } = question
+  found = advice.advise(supply, candidates, amounts, cap)
+  print("{counted(found.gaps, "gap")} in {amounts}")
+  for at, candidate in candidates.denominations { print("  {candidate} closes {found.closed[at]}") }
+
+  print(
+    if found.best is some(best) {
+      "add {candidates.denominations[best]}, which leaves {counted(found.gaps - found.closed[best], "gap")}"
+    } else {
+      "no candidate closes a gap"
+    }
+  )
 }

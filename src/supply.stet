@@ -6,7 +6,7 @@ pub type Quantity = Int where it >= 0
 // A stock of none means that there's no limit.
 pub data Denomination { value: Value, stock: Quantity? = none }
 
-Denomination is Shown {
+pub Denomination is Shown {
   fn text(self) -> Text {
     if @stock is some(stock) { "{@value}:{stock}" } else { "{@value}" }
   }
@@ -20,6 +20,25 @@ pub Denomination is FromText {
     value = try Value.of(try digits.parse_digits(10))
     stock = rest else return Denomination { value }
     Denomination { value, stock: try Quantity.of(try stock.parse_digits(10)) }
+  }
+}
+
+// Several denominations in one argument, such as 2,4,7:1.
+pub data CommaList { denominations: List<Denomination> } where denominations.size > 0
+
+CommaList is Shown {
+  fn text(self) -> Text {
+    @denominations.map(denomination => "{denomination}").join(",")
+  }
+}
+
+pub CommaList is FromText {
+  misfit = "must be denominations with commas between them, such as 2,4,7:1"
+
+  fn read(text: Str) -> CommaList? {
+    var denominations = List<Denomination>()
+    for item in text.split(',') { denominations.push(try Denomination.read(item)) }
+    CommaList { denominations }
   }
 }
 
@@ -40,4 +59,8 @@ pub fn Supply.of(listed: [Denomination]) -> Supply {
   }
 
   Supply { denominations }
+}
+
+pub fn Supply.has_value(self, value: Int) -> Bool {
+  @denominations.any(denomination => denomination.value == value)
 }

@@ -1,0 +1,114 @@
+// Picks the new denomination that closes the most gaps.
+import ./amounts { Amounts }
+import ./combinations { listing_from }
+import ./reach { Reach, is_gap }
+import ./supply { Denomination, Quantity, Supply }
+
+// The number of amounts that can't be made now, and can be made once the candidate is added.
+pub spec fn gaps_closed(
+  supply: Supply,
+  candidate: Denomination,
+  amounts: Amounts,
+  cap: Int?,
+) -> Int {
+  range_list(amounts.first, amounts.last + 1).count(amount => {
+    is_gap(supply.denominations, amount, cap)
+      and not is_gap(supply.denominations + [candidate], amount, cap)
+  })
+}
+
+pub data Advice {
+  gaps: Int,          // how many there are now
+  closed: List<Int>,  // how many each candidate closes
+  best: Size?,        // the position of the one to add
+}
+
+pub data NotNew { value: Int }
+
+pub fn advise(supply: Supply, candidates: Supply, amounts: Amounts, cap: Quantity?) -> Advice {
+  spec options = candidates.denominations
+  claim fails == options.any(option => supply.has_value(option.value))
+  claim if succeeds {
+    result.gaps == range_list(amounts.first, amounts.last + 1)
+      .count(amount => is_gap(supply.denominations, amount, cap))
+  }
+
+  claim if succeeds {
+    result.closed.size == options.size and every at, option in options {
+      result.closed[at] == gaps_closed(supply, option, amounts, cap)
+    }
+  }
+
+  // No other candidate closes more gaps, and none that comes earlier closes as many.
+  claim if succeeds and result.best is some(best) {
+    best < options.size and every at, option in options {
+      gaps_closed(supply, option, amounts, cap) + Int(at < best)
+        <= gaps_closed(supply, options[best], amounts, cap)
+    }
+  }
+
+  // Something is recommended if any candidate would help, and never one that wouldn't.
+  claim if succeeds {
+    (result.best is none)
+      == every option in options { gaps_closed(supply, option, amounts, cap) == 0 }
+  }
+
+  for candidate in candidates.denominations {
+    if supply.has_value(candidate.value) { fail NotNew { value: candidate.value } }
+  }
+
+  reach = Reach.of(supply.denominations, amounts.last)
+  gaps = reach.gaps(amounts.first, cap).size
+  var closed = List<Int>()
+  for at, candidate in candidates.denominations {
+    invariant closed.size == at and every done, count in closed {
+      count >= 0 and count == gaps_closed(supply, options[done], amounts, cap)
+    }
+
+    proof opens_no_gap(
+      supply.denominations,
+      candidate,
+      range_list(amounts.first, amounts.last + 1),
+      cap,
+    )
+    left = (copy reach).adding(candidate).gaps(amounts.first, cap).size
+    closed.push(gaps - left)
+  }
+
+  best = first_highest(closed)
+  Advice { gaps, closed, best }
+}
+
+// Returns the position of the first of the highest scores, unless they're all 0.
+fn first_highest(scores: [Int]) -> Size? {
+  claim if result is some(best) {
+    best < scores.size
+      and scores[best] > 0
+      and every at, score in scores { score + Int(at < best) <= scores[best] }
+  } else {
+    every score in scores { score <= 0 }
+  }
+
+  best = try scores.find_max_by(score => score)
+  if scores[best] > 0 { best } else { none }
+}
+
+// A new denomination opens no gap, so the gaps that it closes are the fall in their number.
+proof fn opens_no_gap(before: [Denomination], candidate: Denomination, amounts: [Int], cap: Int?) {
+  spec after = before + [candidate]
+
+  decreases amounts.size
+
+  claim amounts.count(amount => is_gap(before, amount, cap) and not is_gap(after, amount, cap))
+    == amounts.count(amount => is_gap(before, amount, cap))
+      - amounts.count(amount => is_gap(after, amount, cap))
+
+  if amounts.last() is some(amount) {
+    opens_no_gap(before, candidate, amounts[..amounts.size - 1], cap)
+    combinations.nothing_below_zero(before, amount, cap)
+    prove after[..before.size] == before
+    prove combinations.less(cap, 0) == cap
+    prove listing_from(before, candidate, 0, amount, cap).size
+      >= combinations.ways(before, amount, cap)
+  }
+}
