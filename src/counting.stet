@@ -3,6 +3,7 @@ part proofs/counting
 
 import big { Nat }
 import ./combinations { is_within, less, listing, listing_from, ways }
+import ./packed { Counts }
 import ./supply { Denomination, Quantity }
 
 // The number of ways that there would be if the last denomination never ran out.
@@ -26,11 +27,11 @@ pub type Table {
   pub readonly denominations: List<Denomination>,
   pub readonly highest: Size,
   pub readonly cap: Quantity?,
-  rows: List<List<Nat>>,  // There's one for each cap from 0, or just one if there's no cap.
+  rows: List<Counts>,  // There's one for each cap from 0, or just one if there's no cap.
 }
   claim @denominations.is_empty()
     or (@rows.size == (@cap else 0) + 1 and every at, row in @rows {
-      row.size == @highest + 1
+      row.values().size == @highest + 1
         and is_filled(
           row,
           @denominations[..@denominations.size - 1],
@@ -43,8 +44,8 @@ fn row_cap(cap: Int?, row: Int) -> Int? {
   if cap is none { none } else { row }
 }
 
-spec fn is_filled(row: [Nat], others: [Denomination], last: Denomination, cap: Int?) -> Bool {
-  every amount, cell in row { cell.value() == ways_if_unlimited(others, last, amount, cap) }
+spec fn is_filled(row: Counts, others: [Denomination], last: Denomination, cap: Int?) -> Bool {
+  every amount, cell in row.values() { cell == ways_if_unlimited(others, last, amount, cap) }
 }
 
 pub spec fn Table.covers(self, amount: Int, cap: Int?) -> Bool {
@@ -77,18 +78,18 @@ pub fn Table.adding(self, last: Denomination) -> Table {
   claim result.denominations == @denominations + [last]
   claim result.highest == @highest and result.cap == @cap
 
-  var rows = List<List<Nat>>()
+  var rows = List<Counts>()
   for at in 0..=(@cap else 0) {
     invariant rows.size == at
     invariant every done, row in rows {
-      row.size == @highest + 1 and is_filled(row, @denominations, last, row_cap(@cap, done))
+      row.values().size == @highest + 1
+        and is_filled(row, @denominations, last, row_cap(@cap, done))
     }
 
     cap = row_cap(@cap, at)
-    var row = List<Nat>()
-    row.reserve(@highest + 1)
+    var row = Counts.with_room(@highest + 1)
     for amount in 0..=@highest {
-      invariant row.size == amount and is_filled(row, @denominations, last, cap)
+      invariant row.values().size == amount and is_filled(row, @denominations, last, cap)
 
       // A combination either has no piece of `last`, or is such a piece and a smaller combination.
       without = @ways(amount, cap)
@@ -97,9 +98,9 @@ pub fn Table.adding(self, last: Denomination) -> Table {
         if left < 0 or cap == 0 {
           without
         } else if cap is none {
-          without.add(row[left])
+          without.add(row.get(left))
         } else {
-          without.add(rows[at - 1][left])
+          without.add(rows[at - 1].get(left))
         }
       )
     }
@@ -144,6 +145,6 @@ fn Table.cell_after(self, used: Quantity, amount: Size, cap: Int?) -> Nat {
 
   left = amount - i128(used) * @denominations[@denominations.size - 1].value
   if left < 0 { return Nat.zero() }
-  most = cap else return @rows[0][Int(left)]
-  if most < used { Nat.zero() } else { @rows[most - used][Int(left)] }
+  most = cap else return @rows[0].get(Int(left))
+  if most < used { Nat.zero() } else { @rows[most - used].get(Int(left)) }
 }
