@@ -27,25 +27,35 @@ pub type Table {
   pub readonly denominations: List<Denomination>,
   pub readonly highest: Size,
   pub readonly cap: Quantity?,
-  rows: List<Counts>,  // There's one for each cap from 0, or just one if there's no cap.
+  // There's a row for each cap from 0, or just one if there's no cap. They share one block of
+  // memory, so that a table that's far too large is refused at once, and not after it has filled up
+  // the machine.
+  cells: Counts,
 }
   claim @denominations.is_empty()
-    or (@rows.size == (@cap else 0) + 1 and every at, row in @rows {
-      row.values().size == @highest + 1
-        and is_filled(
-          row,
-          @denominations[..@denominations.size - 1],
-          @denominations[@denominations.size - 1],
-          row_cap(@cap, at),
-        )
-    })
+    or (@cells.values().size == ((@cap else 0) + 1) * (@highest + 1)
+      and is_filled(
+        @cells.values(),
+        @denominations[..@denominations.size - 1],
+        @denominations[@denominations.size - 1],
+        @highest,
+        @cap,
+      ))
 
-fn row_cap(cap: Int?, row: Int) -> Int? {
+spec fn row_cap(cap: Int?, row: Int) -> Int? {
   if cap is none { none } else { row }
 }
 
-spec fn is_filled(row: Counts, others: [Denomination], last: Denomination, cap: Int?) -> Bool {
-  every amount, cell in row.values() { cell == ways_if_unlimited(others, last, amount, cap) }
+spec fn is_filled(
+  cells: [Int],
+  others: [Denomination],
+  last: Denomination,
+  highest: Size,
+  cap: Int?,
+) -> Bool {
+  every at, cell in cells {
+    cell == ways_if_unlimited(others, last, at % (highest + 1), row_cap(cap, at / (highest + 1)))
+  }
 }
 
 pub spec fn Table.covers(self, amount: Int, cap: Int?) -> Bool {
@@ -56,7 +66,7 @@ pub spec fn Table.covers(self, amount: Int, cap: Int?) -> Bool {
 pub fn Table.empty(highest: Size, cap: Quantity?) -> Table {
   claim result.denominations.is_empty() and result.highest == highest and result.cap == cap
 
-  Table { denominations: [], highest, cap, rows: [] }
+  Table { denominations: [], highest, cap, cells: Counts.with_room(0) }
 }
 
 pub fn Table.of(denominations: [Denomination], highest: Size, cap: Quantity?) -> Table {
@@ -78,37 +88,34 @@ pub fn Table.adding(self, last: Denomination) -> Table {
   claim result.denominations == @denominations + [last]
   claim result.highest == @highest and result.cap == @cap
 
-  var rows = List<Counts>()
-  for at in 0..=(@cap else 0) {
-    invariant rows.size == at
-    invariant every done, row in rows {
-      row.values().size == @highest + 1
-        and is_filled(row, @denominations, last, row_cap(@cap, done))
-    }
+  width = @highest + 1
+  size = Int.of((i128(@cap else 0) + 1) * width) else out_of_memory()
+  var cells = Counts.with_room(size)
+  for row in 0..(@cap else 0) + 1 {
+    invariant cells.values().size == row * width
+    invariant is_filled(cells.values(), @denominations, last, @highest, @cap)
 
-    cap = row_cap(@cap, at)
-    var row = Counts.with_room(@highest + 1)
-    for amount in 0..=@highest {
-      invariant row.values().size == amount and is_filled(row, @denominations, last, cap)
+    cap: Int? = if @cap is none { none } else { row }
+    row_after_a_piece = if @cap is none { row } else { row - 1 }
+    for amount in 0..width {
+      invariant cells.values().size == row * width + amount
+      invariant is_filled(cells.values(), @denominations, last, @highest, @cap)
 
       // A combination either has no piece of `last`, or is such a piece and a smaller combination.
-      without = @ways(amount, cap)
+      var count = @ways(amount, cap)
       left = amount - last.value
-      row.push(
-        if left < 0 or cap == 0 {
-          without
-        } else if cap is none {
-          without.add(row.get(left))
-        } else {
-          without.add(rows[at - 1].get(left))
-        }
-      )
-    }
+      if left >= 0 and row_after_a_piece >= 0 {
+        proof position_splits(row_after_a_piece, left, width)
+        count = count.add(cells.get(row_after_a_piece * width + left))
+      }
 
-    rows.push(row)
+      proof position_splits(row, amount, width)
+      prove count.value() == ways_if_unlimited(@denominations, last, amount, cap)
+      cells.push(count)
+    }
   }
 
-  Table { denominations: copy @denominations + [last], highest: @highest, cap: @cap, rows }
+  Table { denominations: copy @denominations + [last], highest: @highest, cap: @cap, cells }
 }
 
 pub fn Table.ways(self, amount: Size, cap: Int?) -> Nat {
@@ -144,7 +151,8 @@ fn Table.cell_after(self, used: Quantity, amount: Size, cap: Int?) -> Nat {
     == ways_if_unlimited(others, last, amount - used * last.value, less(cap, used))
 
   left = amount - i128(used) * @denominations[@denominations.size - 1].value
-  if left < 0 { return Nat.zero() }
-  most = cap else return @rows[0].get(Int(left))
-  if most < used { Nat.zero() } else { @rows[most - used].get(Int(left)) }
+  row = if cap is some(most) { i128(most) - used } else { 0 }
+  if left < 0 or row < 0 { return Nat.zero() }
+  proof position_splits(row, left, @highest + 1)
+  @cells.get(Int(row) * (@highest + 1) + Int(left))
 }

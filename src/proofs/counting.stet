@@ -30,3 +30,8 @@ proof fn from_is_a_difference(
     prove less(less(cap, least), 1) == less(cap, least + 1)
   }
 }
+
+proof fn position_splits(row: Int, amount: Int, width: Int) {
+  require row >= 0, 0 <= amount < width
+  claim (row * width + amount) / width == row and (row * width + amount) % width == amount
+}

@@ -1,0 +1,37 @@
+#!/bin/sh
+# Runs each command of the built program, $PROGRAM, on a large input whose answer has a formula.
+set -eu
+
+# Checks the last line that the program prints for the arguments after the first.
+expect_last() {
+  expected=$1
+  shift
+  "$PROGRAM" "$@" > out
+  actual=$(tail -n 1 out)
+  [ "$actual" = "$expected" ] || { echo "$*: expected '$expected', but got '$actual'"; exit 1; }
+}
+
+# With 1, 2 and 3, the count for n is the whole number nearest to (n + 3)^2 / 12.
+ways=$(((1000003 * 1000003 + 6) / 12))
+expect_last "1000000: $ways ways" count 1 2 3 --amounts 1..1000000
+
+expect_last "page $ways of $ways, $ways ways in all" list 1 2 3 -a 1000000 -n 1 -p "$ways"
+grep -qx "$ways. 1000000 = 1000000x1" out
+
+# With 1 and 2, there's one way for each number of pieces from n / 2 to n.
+expect_last "  3000 pieces: 1 way" pieces 1 2 --amounts 3000
+[ "$(grep -c 'pieces: 1 way$' out)" = 1501 ]
+
+# Two values a and b with no common factor leave (a - 1)(b - 1) / 2 gaps.
+expect_last "$((2999 * 3000 / 2)) gaps in 1..10000000" gaps 3000 3001 --amounts 1..10000000
+
+# With 2, an odd value b leaves (b - 1) / 2 gaps.
+expect_last "add 101, which leaves 50 gaps" suggest 2 -a 1..1000000 -c "$(seq -s, 100 199)"
+
+# A table that no machine could hold is refused at once.
+for question in "pieces 1 -a 10000000" "pieces 1 -a 72057594037927936" "gaps 1 -a 72057594037927936"
+do
+  code=0
+  "$PROGRAM" $question > out 2> err || code=$?
+  [ "$code" = 102 ] && grep -q memory err || { echo "$question: got $code: $(cat err)"; exit 1; }
+done
