@@ -16,3 +16,13 @@ SPEC.md is a brief, so these were decided here. The owner may want them otherwis
 4. If I read all the pages, I see every combination once, in the same order whatever the page size.
 5. An amount is called a gap if I can't make it, and only then.
 6. No other candidate closes more gaps than the one that's recommended.
+
+## Other rules
+- The amount 0 can be made in one way, with no pieces, so it's never a gap.
+- A stock or a cap of 0 is allowed. A value of 0 isn't, and at least one denomination is needed.
+- The stock and the cap apply to each combination by itself. Making one amount uses nothing up.
+- The order that denominations or candidates are given in makes no difference.
+- A page has 20 combinations unless `--page-size` says otherwise. A page past the end is refused,
+  but page 1 always exists, even if it's empty.
+- `pieces` leaves out the numbers of pieces that have no combination.
+- An option that's given twice is refused, so that a second `--candidates` can't hide the first.
