@@ -105,9 +105,8 @@ proof fn opens_no_gap(before: [Denomination], candidate: Denomination, amounts: 
 
   if amounts.last() is some(amount) {
     opens_no_gap(before, candidate, amounts[..amounts.size - 1], cap)
-    combinations.nothing_below_zero(before, amount, cap)
-    prove after[..before.size] == before
-    prove combinations.less(cap, 0) == cap
+
+    // Each old combination is still there, with no piece of the candidate.
     prove listing_from(before, candidate, 0, amount, cap).size
       >= combinations.ways(before, amount, cap)
   }

@@ -55,7 +55,6 @@ pub fn tightened(denominations: [Denomination], highest: Size, cap: Quantity?) -
 
   most = most_pieces(denominations, highest)
   if cap is some(limit) and limit < most { return limit }
-  proof high_cap_is_no_cap(denominations, highest, most)
   proof if cap is some(limit) { high_cap_is_no_cap(denominations, highest, limit) }
   most
 }

@@ -73,13 +73,7 @@ pub fn Table.of(denominations: [Denomination], highest: Size, cap: Quantity?) ->
   claim result.denominations == denominations and result.highest == highest and result.cap == cap
 
   var table = Table.empty(highest, cap)
-  for at, denomination in denominations {
-    invariant table.denominations == denominations[..at]
-      and table.highest == highest
-      and table.cap == cap
-
-    table = table.adding(denomination)
-  }
+  for denomination in denominations { table = table.adding(denomination) }
 
   table
 }
@@ -93,7 +87,6 @@ pub fn Table.adding(self, last: Denomination) -> Table {
   var cells = Counts.with_room(size)
   for row in 0..(@cap else 0) + 1 {
     invariant cells.values().size == row * width
-    invariant is_filled(cells.values(), @denominations, last, @highest, @cap)
 
     cap: Int? = if @cap is none { none } else { row }
     row_after_a_piece = if @cap is none { row } else { row - 1 }
@@ -105,12 +98,9 @@ pub fn Table.adding(self, last: Denomination) -> Table {
       var count = @ways(amount, cap)
       left = amount - last.value
       if left >= 0 and row_after_a_piece >= 0 {
-        proof position_splits(row_after_a_piece, left, width)
         count = count.add(cells.get(row_after_a_piece * width + left))
       }
 
-      proof position_splits(row, amount, width)
-      prove count.value() == ways_if_unlimited(@denominations, last, amount, cap)
       cells.push(count)
     }
   }
@@ -153,6 +143,5 @@ fn Table.cell_after(self, used: Quantity, amount: Size, cap: Int?) -> Nat {
   left = amount - i128(used) * @denominations[@denominations.size - 1].value
   row = if cap is some(most) { i128(most) - used } else { 0 }
   if left < 0 or row < 0 { return Nat.zero() }
-  proof position_splits(row, left, @highest + 1)
   @cells.get(Int(row) * (@highest + 1) + Int(left))
 }

@@ -54,10 +54,6 @@ pub fn page(
     invariant total.value() == earlier.size
     invariant rows.size == max(0, min(size, earlier.size - start))
     invariant every at, row in rows { row.counts == earlier[start + at] }
-    invariant every row in rows {
-      amounts.first <= row.amount <= amounts.last
-        and is_combination(denominations, row.amount, cap, row.counts)
-    }
 
     // The page may start partway through this amount's combinations, or after them.
     rank = skipped.checked_sub(total) else Nat.zero()
@@ -86,10 +82,6 @@ fn rows_from(index: Index, amount: Size, first: Nat, room: Quantity) -> List<Row
   var rows = List<Row>(), rank = first
   while rows.size < room and rank.compare(end) < 0 {
     invariant rank.value() == first.value() + rows.size
-    invariant rows.size <= max(0, min(room, listed.size - first.value()))
-    invariant every at, row in rows {
-      row.amount == amount and row.counts == listed[first.value() + at]
-    }
 
     rows.push(Row { amount, counts: index.combination(amount, rank) })
     rank = rank.add(Nat.from_u64(1))

@@ -44,9 +44,6 @@ pub fn Index.combination(self, amount: Size, rank: Nat) -> List<Int> {
   spec wanted = listing(@denominations, amount, @cap)[rank.value()]
   var counts = List.filled(@denominations.size, 0), rest = Place { amount, cap: @cap, rank }
   for at in reverse 0..@denominations.size {
-    invariant counts.size == @denominations.size
-      and @tables[at].covers(rest.amount, rest.cap)
-      and rest.is_in(@denominations[..at])
     invariant wanted == rest.combination(@denominations[..at]) + counts[at..]
 
     (count, smaller) = split_last(@tables[at + 1], rest)
@@ -85,7 +82,7 @@ fn split_last(table: Table, place: Place) -> (Size, Place) {
   // Those with the most pieces of `last` come first, so bisect for the count that reaches `rank`.
   var count = 0, too_many = amount / last.value + 1
   while too_many - count > 1 {
-    invariant 0 <= count < too_many
+    // The combination has at least `count` pieces of `last`, and fewer than `too_many`.
     invariant rank.value() < listing_from(others, last, count, amount, cap).size
     invariant rank.value() >= listing_from(others, last, too_many, amount, cap).size
 

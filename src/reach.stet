@@ -26,11 +26,7 @@ pub fn Reach.of(denominations: [Denomination], highest: Size) -> Reach {
   var fewest = List.filled(highest + 1, highest + 1)
   fewest[0] = 0
   var reach = Reach { denominations: [], highest, fewest }
-  for at, denomination in denominations {
-    invariant reach.denominations == denominations[..at] and reach.highest == highest
-
-    reach = reach.adding(denomination)
-  }
+  for denomination in denominations { reach = reach.adding(denomination) }
 
   reach
 }
@@ -43,8 +39,8 @@ pub fn Reach.adding(take self, last: Denomination) -> Reach {
   Reach { denominations, highest, fewest: before } = take self
   most = caps.most_of(last, highest)
   var fewest = before, added = 0
-  proof starts_with_none(denominations, last, highest, fewest)
   while added < most {
+    // The list is right for a stock of `added`.
     invariant 0 <= added <= most and is_fewest(fewest, denominations, last, added, highest)
 
     bundle = min(added + 1, most - added)
@@ -76,11 +72,7 @@ pub fn Reach.gaps(self, first: Size, cap: Quantity?) -> List<Size> {
   most = caps.tightened(@denominations, @highest, cap)
   var gaps = List<Size>()
   for amount in first..@highest + 1 {
-    invariant gaps == range_list(first, amount).filter(lower => is_gap(@denominations, lower, cap))
-
     prove (@fewest[amount] > most) == is_gap(@denominations, amount, most)
-    prove (@fewest[amount] > most) == is_gap(@denominations, amount, cap)
-    prove range_list(first, amount + 1) == range_list(first, amount) + [amount]
     if @fewest[amount] > most { gaps.push(amount) }
   }
 

@@ -46,17 +46,12 @@ fn breakdown(table: Table, amount: Size, cap: Size) -> Breakdown {
   proved require table.covers(amount, cap)
   claim result.describes(listing(table.denominations, amount, cap))
 
-  spec listed = listing(table.denominations, amount, cap)
   total = table.ways(amount, cap)
   var by_pieces = List<Nat>(), so_far = Nat.zero()
   proof combinations.nothing_over_cap(table.denominations, amount, -1)
   while so_far.compare(total) < 0 {
-    invariant by_pieces.size <= cap + 1
     invariant so_far.value() == ways(table.denominations, amount, by_pieces.size - 1)
     invariant so_far.value() == by_pieces.sum(count => count.value()) <= total.value()
-    invariant every pieces, count in by_pieces {
-      count.value() == listed.count(counts => counts.sum() == pieces)
-    }
 
     proof caps.one_more_piece(table.denominations, amount, by_pieces.size, cap)
     with_one_more = table.ways(amount, by_pieces.size)

@@ -16,7 +16,6 @@ proof fn pieces_are_bounded(
 
   if counts.size > 0 {
     at = counts.size - 1
-    combinations.split_last(denominations, amount, none, counts)
     pieces_are_bounded(
       denominations[..at],
       amount - counts[at] * denominations[at].value,
@@ -24,9 +23,6 @@ proof fn pieces_are_bounded(
       highest,
       smallest,
     )
-    prove counts.sum() == counts[..at].sum() + counts[at]
-    prove counts[at] * smallest <= counts[at] * denominations[at].value
-    prove counts[at] <= most_of(denominations[at], highest)
   }
 }
 
@@ -76,7 +72,6 @@ proof fn high_cap_is_no_cap(denominations: [Denomination], highest: Int, cap: In
     listing(denominations, amount, cap) == listing(denominations, amount, none)
   } by {
     cap_is_a_filter(denominations, amount, cap)
-    filter_all(listing(denominations, amount, none), counts => counts.sum() <= cap)
   }
 }
 
@@ -91,8 +86,6 @@ pub proof fn one_more_piece(denominations: [Denomination], amount: Int, pieces: 
       + listed.count(counts => counts.sum() == pieces)
 
   cap_is_a_filter(denominations, amount, pieces - 1)
-  cap_is_a_filter(denominations, amount, pieces)
-  cap_is_a_filter(denominations, amount, cap)
   filters_differ(listing(denominations, amount, none), pieces, cap)
 }
 

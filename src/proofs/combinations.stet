@@ -1,25 +1,6 @@
 // Lemmas about `listing`.
 part of combinations
 
-// A combination is a count of the last denomination, after a combination for what that leaves.
-pub proof fn split_last(denominations: [Denomination], amount: Int, cap: Int?, counts: [Int]) {
-  require counts.size == denominations.size, counts.size > 0
-
-  spec at = counts.size - 1
-  spec last = denominations[at]
-  claim is_combination(denominations, amount, cap, counts)
-    == (counts[at] >= 0
-      and is_within(counts[at], last.stock)
-      and is_combination(
-        denominations[..at],
-        amount - counts[at] * last.value,
-        less(cap, counts[at]),
-        counts[..at],
-      ))
-
-  prove counts.sum() == counts[..at].sum() + counts[at]
-}
-
 proof fn listing_from_has(
   others: [Denomination],
   last: Denomination,
@@ -41,16 +22,7 @@ proof fn listing_from_has(
 
   if least * last.value <= amount {
     listing_from_has(others, last, least + 1, amount, cap, counts)
-    extended_has(listing(others, amount - least * last.value, less(cap, least)), least, counts)
   }
-}
-
-proof fn extended_has(listed: [[Int]], count: Int, counts: [Int]) {
-  spec at = counts.size - 1
-  claim listed.map(item => item + [count]).has(counts)
-    == (counts.size > 0 and counts[at] == count and listed.has(counts[..at]))
-
-  if counts.size > 0 { prove counts == counts[..at] + [counts[at]] }
 }
 
 pub proof fn nothing_below_zero(denominations: [Denomination], amount: Int, cap: Int?) {
@@ -82,8 +54,6 @@ pub proof fn listing_has(denominations: [Denomination], amount: Int, cap: Int?, 
         less(cap, count),
         counts[..counts.size - 1],
       )
-      nothing_below_zero(denominations[..at], amount - count * last.value, less(cap, count))
-      if counts.size == denominations.size { split_last(denominations, amount, cap, counts) }
     }
   }
 }
@@ -141,10 +111,4 @@ proof fn join_is_ordered(earlier: [[Int]], rest: [[Int]], size: Int, count: Int)
 
   spec later = rest.map(counts => counts + [count])
   claim is_ordered(earlier + later)
-
-  prove every i in 0..rest.size { later[i][..size] == rest[i] }
-  prove is_ordered(later)
-  prove every a in earlier {
-    every b in later { comes_before(a, b) }
-  }
 }

@@ -27,11 +27,5 @@ proof fn from_is_a_difference(
   if least * last.value <= amount {
     from_is_a_difference(others, last, least + 1, amount, cap)
     combinations.nothing_over_cap(others, amount - least * last.value, less(cap, least))
-    prove less(less(cap, least), 1) == less(cap, least + 1)
   }
-}
-
-proof fn position_splits(row: Int, amount: Int, width: Int) {
-  require row >= 0, 0 <= amount < width
-  claim (row * width + amount) / width == row and (row * width + amount) % width == amount
 }

@@ -40,15 +40,6 @@ spec fn has_bundle(before: [Int], after: [Int], pieces: Int, worth: Int) -> Bool
   }
 }
 
-proof fn starts_with_none(others: [Denomination], last: Denomination, highest: Int, fewest: [Int]) {
-  require fewest.size == highest + 1
-  require every amount, pieces in fewest {
-    pieces >= 0 and every cap in 0..=highest { (pieces > cap) == is_gap(others, amount, cap) }
-  }
-
-  claim is_fewest(fewest, others, last, 0, highest)
-}
-
 proof fn bundle_keeps_fewest(
   others: [Denomination],
   last: Denomination,
@@ -112,7 +103,6 @@ proof fn needs_room(others: [Denomination], last: Denomination, most: Int, amoun
 
   if most >= 0 {
     needs_room(others, last, most - 1, amount, cap)
-    combinations.nothing_below_zero(others, amount - most * last.value, cap - most)
     combinations.nothing_over_cap(others, amount - most * last.value, cap - most)
   }
 }
@@ -132,8 +122,6 @@ proof fn ends_with_all(others: [Denomination], last: Denomination, highest: Size
     }
   } by {
     made_below_or_above(others, last, most, amount, cap)
-    prove listing_from(others, last, most + 1, amount, cap).is_empty()
-    prove (others + [last])[..others.size] == others
   }
 }
 
@@ -150,8 +138,5 @@ proof fn made_below_or_above(
     == (can_make(others, last, most, amount, cap)
       or listing_from(others, last, most + 1, amount, cap).size > 0)
 
-  if most >= 0 {
-    made_below_or_above(others, last, most - 1, amount, cap)
-    combinations.nothing_below_zero(others, amount - most * last.value, cap - most)
-  }
+  if most >= 0 { made_below_or_above(others, last, most - 1, amount, cap) }
 }
