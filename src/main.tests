@@ -1,9 +1,11 @@
 // These tests run the real main on a simulated machine.
 import server/scenarios { CommandResult, run_command, start_command }
+import ./model { Picks, SmallValue }
+import ./wording { Asked, as_typed, word_for }
 
 fn with_tool(scene: fn()) { scenarios.run(main, autostart: false, scene) }
 
-fn prints(lines: [Str]) -> CommandResult { CommandResult { stdout: "{lines.join("\n")}\n" } }
+fn prints(lines: [Text]) -> CommandResult { CommandResult { stdout: "{lines.join("\n")}\n" } }
 
 fn refuses(message: Str) -> CommandResult {
   CommandResult { exit_code: 2, stderr: "ways: {message}\n" }
@@ -102,6 +104,35 @@ test "a candidate has to be new" with scenarios {
     expect run_command("suggest 3 5:1 -a 1..9 -c 2,5")
       == refuses("the candidate 5 is already a denomination")
     expect run_command("suggest 3 5 -a 1..9 -c 2,2:1") == refuses("2 is listed twice")
+  })
+}
+
+test "count, pieces and gaps print what the model does" (asked: Asked) with scenarios {
+  with_tool(() => {
+    expect run_command("count {asked.arguments()}") == prints(asked.count_lines())
+    expect run_command("pieces {asked.arguments()}") == prints(asked.pieces_lines())
+    expect run_command("gaps {asked.arguments()}") == prints(asked.gaps_lines())
+  })
+}
+
+test "list prints each of the model's pages, and refuses the next" (asked: Asked, size: SmallValue)
+    with scenarios {
+  with_tool(() => {
+    command = "list {asked.arguments()} -n {size}"
+    pages = asked.pages(size)
+    for at, page in pages { expect run_command("{command} -p {at + 1}") == prints(page) }
+    expect run_command("{command} -p {pages.size + 1}") == refuses("the last page is {pages.size}")
+  })
+}
+
+test "suggest prints what the model does" (asked: Asked, new_picks: Picks) with scenarios {
+  candidates = as_typed(new_picks)
+    .filter(candidate => asked.denominations().all(have => have.value != candidate.value))
+  if candidates.is_empty() { return }
+
+  with_tool(() => {
+    expect run_command("suggest {asked.arguments()} -c {candidates.map(word_for).join(",")}")
+      == prints(asked.suggest_lines(candidates))
   })
 }
 

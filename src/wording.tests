@@ -1,0 +1,117 @@
+// What each command should print, worked out from the model and README.md. It shares no logic with
+// the program.
+import ./model { Picks, Small, SmallAmount }
+import ./supply { Denomination }
+
+type SomePicks = Picks where it.size > 0
+
+// The part of a command line that every command has.
+pub data Asked { picks: SomePicks, first: SmallAmount, more: Small, cap: Small? }
+
+// Leaves out each repeat of a value, and keeps the rest in the order that they were drawn.
+pub fn as_typed(picks: Picks) -> List<Denomination> {
+  var typed = List<Denomination>()
+  for (value, stock) in picks {
+    if typed.all(other => other.value != value) { typed.push(Denomination { value, stock }) }
+  }
+
+  typed
+}
+
+pub fn word_for(denomination: Denomination) -> Text {
+  stock = denomination.stock else return "{denomination.value}"
+  "{denomination.value}:{stock}"
+}
+
+pub fn Asked.denominations(self) -> List<Denomination> { as_typed(@picks) }
+
+fn Asked.last(self) -> Int { @first + @more }
+
+pub fn Asked.arguments(self) -> Text {
+  cap = if @cap is some(most) { " -m {most}" } else { "" }
+  "{@denominations().map(word_for).join(" ")} -a {@first}..{@last()}{cap}"
+}
+
+fn Asked.handfuls(self, amount: Int) -> List<List<Int>> {
+  model.handfuls(@denominations(), amount, @cap)
+}
+
+fn Asked.gaps(self, added: [Denomination] = []) -> List<Int> {
+  model.gaps(@denominations() + added, @first, @last(), @cap)
+}
+
+fn so_many(number: Int, noun: Str) -> Text { "{number} {noun}{if number == 1 { "" } else { "s" }}" }
+
+fn span(first: Int, last: Int) -> Text {
+  if first == last { "{first}" } else { "{first}..{last}" }
+}
+
+pub fn Asked.count_lines(self) -> List<Text> {
+  var lines = List<Text>()
+  for amount in @first..=@last() {
+    lines.push("{amount}: {so_many(@handfuls(amount).size, "way")}")
+  }
+
+  lines
+}
+
+pub fn Asked.pieces_lines(self) -> List<Text> {
+  var lines = List<Text>()
+  for amount in @first..=@last() {
+    sizes = @handfuls(amount).map(handful => handful.size).sorted()
+    lines.push("{amount}: {so_many(sizes.size, "way")}")
+    for same in sizes.chunks_by(size => size) {
+      lines.push("  {so_many(same[0], "piece")}: {so_many(same.size, "way")}")
+    }
+  }
+
+  lines
+}
+
+// The lines of each page in turn.
+pub fn Asked.pages(self, size: Int) -> List<List<Text>> {
+  var pages: List<List<Text>> = [[]], total = 0
+  for amount in @first..=@last() {
+    for handful in @handfuls(amount) {
+      var terms = List<Text>()
+      for same in handful.chunks_by(piece => piece) { terms.push("{same.size}x{same[0]}") }
+      if terms.is_empty() { terms.push("no pieces") }
+
+      total += 1
+      if pages[pages.size - 1].size == size { pages.push([]) }
+      pages[pages.size - 1].push("{total}. {amount} = {terms.join(" + ")}")
+    }
+  }
+
+  last = pages.size
+  for at, edit page in pages {
+    page.push("page {at + 1} of {last}, {so_many(total, "way")} in all")
+  }
+
+  pages
+}
+
+fn Asked.gap_total(self) -> Text { "{so_many(@gaps().size, "gap")} in {span(@first, @last())}" }
+
+pub fn Asked.gaps_lines(self) -> List<Text> {
+  gaps = @gaps()
+  ends = gaps.filter(gap => not gaps.has(gap + 1))
+  var lines = List<Text>()
+  for at, start in gaps.filter(gap => not gaps.has(gap - 1)) { lines.push(span(start, ends[at])) }
+  lines + [@gap_total()]
+}
+
+pub fn Asked.suggest_lines(self, candidates: [Denomination]) -> List<Text> {
+  var lines: List<Text> = [@gap_total()], most = 0, verdict: Text = "no candidate closes a gap"
+  for candidate in candidates.sorted_by(candidate => candidate.value) {
+    left = @gaps([candidate])
+    closed = @gaps().count(gap => not left.has(gap))
+    lines.push("  {word_for(candidate)} closes {closed}")
+    if closed > most {
+      most = closed
+      verdict = "add {word_for(candidate)}, which leaves {so_many(left.size, "gap")}"
+    }
+  }
+
+  lines + [verdict]
+}
