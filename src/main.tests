@@ -11,6 +11,23 @@ fn refuses(message: Str) -> CommandResult {
   CommandResult { exit_code: 2, stderr: "ways: {message}\n" }
 }
 
+const readme: Str = embed "../README.md"
+
+test "each example in README.md prints what it shows" with scenarios {
+  with_tool(() => {
+    var commands = Set<Text>()
+    for example in readme.split_text("\n    $ ways ").list()[1..] {
+      // An example ends at the next one, or at a blank line.
+      lines = example.cut_text("\n\n").0.lines()
+      expect run_command(lines[0]) == prints(lines[1..].map(line => "{line.trim_prefix("    ")}"))
+      commands.add(lines[0].cut(' ').0)
+    }
+
+    // Otherwise a change to the page's layout could leave nothing to run.
+    expect commands == Set.of(["count", "pieces", "list", "gaps", "suggest"])
+  })
+}
+
 test "count prints a line for each amount" with scenarios {
   with_tool(() => {
     expect run_command("count 5 2 --amounts 9..10") == prints(["9: 1 way", "10: 2 ways"])
