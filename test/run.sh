@@ -26,3 +26,19 @@ expect_text err 'listed twice'
 
 expect_exit 0 "$PROGRAM" --help
 expect_text out usage
+
+# Output is buffered, so a short answer is lost only as the program ends, and a long one midway.
+without_output() { "$PROGRAM" "$@" >&-; }
+on_a_full_disk() { "$PROGRAM" "$@" > /dev/full; }
+
+for question in "count 1 -a 1" "pieces 1 -a 1" "list 1 -a 1" "gaps 2 -a 1" "suggest 2 -a 1 -c 1" \
+  "count 1 -a 1..100000"
+do
+  expect_exit 3 without_output $question
+  expect_text err 'ways: the output is incomplete'
+
+  if [ -c /dev/full ]; then
+    expect_exit 3 on_a_full_disk $question
+    expect_text err 'the disk is full'
+  fi
+done
