@@ -49,8 +49,16 @@ pub type Supply { pub readonly denominations: List<Denomination> }
 
 pub data RepeatedValue { value: Value }
 
+pub spec fn is_repeated(listed: [Denomination], value: Int) -> Bool {
+  listed.count(denomination => denomination.value == value) > 1
+}
+
 pub fn Supply.of(listed: [Denomination]) -> Supply {
   claim if succeeds { is_permutation(result.denominations, listed) }
+
+  // A list is refused only if a value really is repeated, and that's the value that's named.
+  claim fails == any denomination in listed { is_repeated(listed, denomination.value) }
+  claim if fails RepeatedValue { value } { is_repeated(listed, value) }
 
   denominations = listed.sorted_by(denomination => denomination.value)
   for i in 1..denominations.size {
@@ -59,6 +67,16 @@ pub fn Supply.of(listed: [Denomination]) -> Supply {
   }
 
   Supply { denominations }
+}
+
+// The order that denominations are given in makes no difference.
+pub proof fn order_is_ignored(a: [Denomination], b: [Denomination]) {
+  require is_permutation(a, b)
+  claim if Supply.of(a) returns supply { Supply.of(b) == supply }
+
+  if Supply.of(a) returns first and Supply.of(b) returns second {
+    permutation_sorted(first.denominations, second.denominations, (x, y) => x.value < y.value)
+  }
 }
 
 pub fn Supply.has_value(self, value: Int) -> Bool {
