@@ -2,7 +2,7 @@
 import big { Nat }
 import ./amounts { Amounts }
 import ./caps
-import ./combinations { is_combination, listing }
+import ./combinations { comes_before, is_combination, listing, worth }
 import ./ranking { Index }
 import ./supply { Denomination, Quantity }
 
@@ -17,8 +17,55 @@ pub data Page { rows: List<Row>, skipped: Nat, total: Nat }
 pub spec fn listings(denominations: [Denomination], first: Int, end: Int, cap: Int?) -> [[Int]] {
   decreases max(0, end - first)
 
+  // Each one is a combination for an amount in the range.
+  claim every counts in result {
+    counts.size == denominations.size and first <= worth(denominations, counts) < end
+  } by {
+    combinations.listing_has(denominations, end - 1, cap, counts)
+  }
+
   if end <= first { return [] }
   listings(denominations, first, end - 1, cap) + listing(denominations, end - 1, cap)
+}
+
+pub proof fn listings_are_exact(
+  denominations: [Denomination],
+  first: Int,
+  end: Int,
+  cap: Int?,
+  counts: [Int],
+) {
+  decreases max(0, end - first)
+
+  spec all = listings(denominations, first, end, cap)
+
+  // They have every combination for an amount in the range, and nothing else.
+  claim all.has(counts)
+    == any amount in first..end { is_combination(denominations, amount, cap, counts) }
+
+  // Lower amounts come first, each amount's are in order, and none appears twice.
+  claim every j in 0..all.size {
+    every i in 0..j {
+      is_listed_before(denominations, all[i], all[j]) and all[i] != all[j]
+    }
+  }
+
+  if first < end {
+    listings_are_exact(denominations, first, end - 1, cap, counts)
+    combinations.listing_is_exact(denominations, end - 1, cap, counts)
+    prove every other in listing(denominations, end - 1, cap) {
+      is_combination(denominations, end - 1, cap, other)
+    } by {
+      combinations.listing_has(denominations, end - 1, cap, other)
+    }
+  }
+}
+
+pub spec fn is_listed_before(denominations: [Denomination], a: [Int], b: [Int]) -> Bool {
+  require a.size == denominations.size, b.size == denominations.size
+
+  worth(denominations, a) < worth(denominations, b)
+    or (worth(denominations, a) == worth(denominations, b) and comes_before(a, b))
 }
 
 // Pages are numbered from 1. One that's past the end has no rows.

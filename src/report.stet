@@ -53,6 +53,12 @@ pub fn page<E>(question: Question, number: Nat, size: PageSize, print: fn(Str) f
 
 // Even an empty listing has a first page.
 fn last_page(total: Nat, size: PageSize) -> Nat {
+  claim result.value() == max(1, total.value().ceil_div(size))
+
+  // No combination falls after the last page, and that page isn't empty unless they all are.
+  claim total.value() <= result.value() * size
+  claim result.value() == 1 or (result.value() - 1) * size < total.value()
+
   one = Nat.from_u64(1)
   before_last_row = total.checked_sub(one) else return one
   division =
