@@ -2,34 +2,78 @@
 import big { Nat }
 import ./advice
 import ./amounts { Amounts, runs }
+import ./caps
+import ./combinations { listing }
 import ./paging { Page, PageSize }
 import ./reach { Reach }
 import ./supply { Quantity, Supply }
 import ./tally
+import ./transcript
 
 // What every command is asked about.
 pub data Question { supply: Supply, amounts: Amounts, cap: Quantity? }
 
+// A claim can't name the calls of a closure, so every line has to go through here.
+pub fn say<E>(line: Str, print: fn(Str) fails E) { print(line) }
+
+// The line is the one that comes next in `lines`, after those that have been said.
+pub spec fn is_next(line: [u8], lines: [[u8]]) -> Bool {
+  say.calls.size < lines.size and line == lines[say.calls.size]
+}
+
 // Unlike `with_noun`, this puts no commas in the number, so that a script can read it.
 fn counted<T: Shown>(number: T, noun: Str) -> Text {
+  claim result == transcript.counted("{number}", noun)
+
   digits = "{number}"
   if digits == "1" { "1 {noun}" } else { "{digits} {noun}s" }
 }
 
 pub fn counts<E>(question: Question, print: fn(Str) fails E) {
+  spec lines = transcript.counts(question.supply.denominations, question.amounts, question.cap)
+  claim before say(line, _) { is_next(line, lines) }
+  claim if succeeds { say.calls.size == lines.size }
+
   Question { supply, amounts, cap } = question
   for at, count in tally.counts(supply.denominations, amounts, cap) {
-    print("{amounts.first + at}: {counted(count, "way")}")
+    say("{amounts.first + at}: {counted(count, "way")}", print)
   }
 }
 
 pub fn breakdowns<E>(question: Question, print: fn(Str) fails E) {
+  spec lines = transcript.breakdowns(
+    question.supply.denominations,
+    question.amounts.first,
+    question.amounts.last + 1,
+    question.cap,
+  )
+  claim before say(line, _) { is_next(line, lines) }
+  claim if succeeds { say.calls.size == lines.size }
+
   Question { supply, amounts, cap } = question
   for at, breakdown in tally.breakdowns(supply.denominations, amounts, cap) {
-    print("{amounts.first + at}: {counted(breakdown.total, "way")}")
+    spec amount = amounts.first + at
+    spec earlier = transcript.breakdowns(supply.denominations, amounts.first, amount, cap)
+
+    invariant say.calls.size == earlier.size
+
+    spec listed = listing(supply.denominations, amount, cap)
+    proof transcript.breakdowns_grow(
+      supply.denominations,
+      amounts.first,
+      amount + 1,
+      amounts.last + 1,
+      cap,
+    )
+    proof caps.no_more_pieces_than_amount(supply.denominations, amount, cap)
+    proof transcript.no_more_pieces(listed, breakdown.by_pieces.size, amount + 1)
+    say("{amounts.first + at}: {counted(breakdown.total, "way")}", print)
     for pieces, count in breakdown.by_pieces {
+      invariant say.calls.size == earlier.size + 1 + transcript.pieces_lines(listed, pieces).size
+
+      proof transcript.pieces_lines_grow(listed, pieces + 1, breakdown.by_pieces.size)
       if not count.is_zero() {
-        print("  {counted(pieces, "piece")}: {counted(count, "way")}")
+        say("  {counted(pieces, "piece")}: {counted(count, "way")}", print)
       }
     }
   }

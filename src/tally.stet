@@ -25,6 +25,7 @@ pub spec fn Breakdown.describes(self, listed: [[Int]]) -> Bool {
     and every pieces, count in @by_pieces {
       count.value() == listed.count(counts => counts.sum() == pieces)
     }
+    and every counts in listed { counts.sum() < @by_pieces.size }
 }
 
 pub fn breakdowns(
@@ -59,5 +60,6 @@ fn breakdown(table: Table, amount: Size, cap: Size) -> Breakdown {
     so_far = with_one_more
   }
 
+  proof caps.none_are_over(table.denominations, amount, cap, by_pieces.size - 1)
   Breakdown { total, by_pieces }
 }

@@ -99,3 +99,31 @@ proof fn filters_differ(listed: [[Int]], pieces: Int, cap: Int) {
     == listed.filter(counts => counts.sum() <= pieces - 1).size
       + allowed.count(counts => counts.sum() == pieces)
 }
+
+// If a cap leaves as many combinations as another does, it allows all of the other's.
+pub proof fn none_are_over(denominations: [Denomination], amount: Int, cap: Int, pieces: Int) {
+  spec listed = listing(denominations, amount, cap)
+
+  require listing(denominations, amount, pieces).size == listed.size
+
+  claim every counts in listed { counts.sum() <= pieces }
+
+  cap_is_a_filter(denominations, amount, cap)
+  cap_is_a_filter(denominations, amount, pieces)
+  filters_agree(listing(denominations, amount, none), cap, pieces)
+}
+
+proof fn filters_agree(listed: [[Int]], cap: Int, pieces: Int) {
+  spec allowed = listed.filter(counts => counts.sum() <= cap)
+  spec up_to_pieces = listed.filter(counts => counts.sum() <= pieces).size
+  claim if pieces < cap {
+    allowed.size == up_to_pieces + allowed.count(counts => counts.sum() > pieces)
+  }
+}
+
+pub proof fn no_more_pieces_than_amount(denominations: [Denomination], amount: Size, cap: Int?) {
+  claim every counts in listing(denominations, amount, cap) { counts.sum() <= amount } by {
+    combinations.listing_has(denominations, amount, cap, counts)
+    pieces_are_bounded(denominations, amount, counts, amount, 1)
+  }
+}

@@ -1,0 +1,35 @@
+// Lemmas about the lines that are printed.
+part of transcript
+
+pub proof fn breakdowns_grow(
+  denominations: [Denomination],
+  first: Int,
+  middle: Int,
+  end: Int,
+  cap: Int?,
+) {
+  require middle <= end
+  decreases end - middle
+  claim breakdowns(denominations, first, middle, cap)
+    .is_prefix_of(breakdowns(denominations, first, end, cap))
+
+  if middle < end { breakdowns_grow(denominations, first, middle, end - 1, cap) }
+}
+
+pub proof fn pieces_lines_grow(listed: [[Int]], middle: Int, end: Int) {
+  require middle <= end
+  decreases end - middle
+  claim pieces_lines(listed, middle).is_prefix_of(pieces_lines(listed, end))
+
+  if middle < end { pieces_lines_grow(listed, middle, end - 1) }
+}
+
+// Past the most pieces that any combination has, it makes no difference where the lines end.
+pub proof fn no_more_pieces(listed: [[Int]], a: Int, b: Int) {
+  require every counts in listed { counts.sum() < a and counts.sum() < b }
+  decreases (a - b).abs()
+  claim pieces_lines(listed, a) == pieces_lines(listed, b)
+
+  if a < b { no_more_pieces(listed, a, b - 1) }
+  if b < a { no_more_pieces(listed, a - 1, b) }
+}
