@@ -4,7 +4,7 @@ import ./advice
 import ./amounts { Amounts, runs }
 import ./caps
 import ./combinations { listing }
-import ./paging { Page, PageSize }
+import ./paging { Page, PageSize, listings }
 import ./reach { Reach }
 import ./supply { Quantity, Supply }
 import ./tally
@@ -82,6 +82,27 @@ pub fn breakdowns<E>(question: Question, print: fn(Str) fails E) {
 pub data NoSuchPage { last: Nat }
 
 pub fn page<E>(question: Question, number: Nat, size: PageSize, print: fn(Str) fails E) {
+  require not number.is_zero()
+  spec lines = transcript.page(
+    question.supply.denominations,
+    question.amounts,
+    question.cap,
+    number.value(),
+    size,
+  )
+  claim before say(line, _) { is_next(line, lines) }
+  claim if succeeds { say.calls.size == lines.size }
+
+  // A page is refused just when it isn't the first and would have no combination.
+  spec in_all = listings(
+    question.supply.denominations,
+    question.amounts.first,
+    question.amounts.last + 1,
+    question.cap,
+  ).size
+  claim (fails NoSuchPage) == (number.value() > 1 and (number.value() - 1) * size >= in_all)
+  claim if fails NoSuchPage { last } { last.value() == transcript.page_count(in_all, size) }
+
   Question { supply, amounts, cap } = question
   Page { rows, skipped, total } = paging.page(supply.denominations, amounts, cap, number, size)
   last = last_page(total, size)
@@ -89,15 +110,15 @@ pub fn page<E>(question: Question, number: Nat, size: PageSize, print: fn(Str) f
 
   for at, row in rows {
     position = skipped.add(Nat.from_u64(u64(at + 1)))
-    print("{position}. {row.amount} = {pieces_text(supply, row.counts)}")
+    say("{position}. {row.amount} = {pieces_text(supply, row.counts)}", print)
   }
 
-  print("page {number} of {last}, {counted(total, "way")} in all")
+  say("page {number} of {last}, {counted(total, "way")} in all", print)
 }
 
 // Even an empty listing has a first page.
 fn last_page(total: Nat, size: PageSize) -> Nat {
-  claim result.value() == max(1, total.value().ceil_div(size))
+  claim result.value() == transcript.page_count(total.value(), size)
 
   // No combination falls after the last page, and that page isn't empty unless they all are.
   claim total.value() <= result.value() * size
@@ -112,8 +133,13 @@ fn last_page(total: Nat, size: PageSize) -> Nat {
 
 // Writes the pieces from the largest down, as in "1x5 + 2x2".
 fn pieces_text(supply: Supply, counts: [Int]) -> Text {
+  proved require counts.size == supply.denominations.size, every count in counts { count >= 0 }
+  claim result == transcript.pieces_text(supply.denominations, counts)
+
   var terms = List<Text>()
   for at, count in reverse counts {
+    invariant terms.map(term => term.bytes) == transcript.terms(supply.denominations, counts, at)
+
     if count > 0 { terms.push("{count}x{supply.denominations[at].value}") }
   }
 

@@ -3,7 +3,8 @@
 part proofs/transcript
 
 import ./amounts { Amounts }
-import ./combinations { listing, ways }
+import ./combinations { listing, ways, worth }
+import ./paging { PageSize, listings }
 import ./supply { Denomination }
 
 pub spec fn counted(digits: [u8], noun: [u8]) -> [u8] {
@@ -46,4 +47,59 @@ pub spec fn breakdowns(denominations: [Denomination], first: Int, end: Int, cap:
 
   if end <= first { return [] }
   breakdowns(denominations, first, end - 1, cap) + breakdown(denominations, end - 1, cap)
+}
+
+// A term such as 2x5 for each value that's used, from the last denomination down to `first`.
+pub spec fn terms(denominations: [Denomination], counts: [Int], first: Int) -> [[u8]] {
+  require counts.size == denominations.size, first >= 0
+  decreases max(0, counts.size - first)
+
+  if first >= counts.size { return [] }
+  term = signed_decimal(counts[first]) + "x" + signed_decimal(denominations[first].value)
+  terms(denominations, counts, first + 1) + if counts[first] == 0 { [] } else { [term] }
+}
+
+pub spec fn pieces_text(denominations: [Denomination], counts: [Int]) -> [u8] {
+  require counts.size == denominations.size
+
+  used = terms(denominations, counts, 0)
+  if used.is_empty() { "no pieces" } else { used.join(" + ") }
+}
+
+// The amount that's shown is what the pieces beside it are worth.
+pub spec fn row(denominations: [Denomination], position: Int, counts: [Int]) -> [u8] {
+  require counts.size == denominations.size
+
+  signed_decimal(position)
+    + ". "
+    + signed_decimal(worth(denominations, counts))
+    + " = "
+    + pieces_text(denominations, counts)
+}
+
+pub spec fn page_count(total: Int, size: PageSize) -> Int { max(1, total.ceil_div(size)) }
+
+// A page past the end has no lines.
+pub spec fn page(
+  denominations: [Denomination],
+  amounts: Amounts,
+  cap: Int?,
+  number: Int,
+  size: PageSize,
+) -> [[u8]] {
+  all = listings(denominations, amounts.first, amounts.last + 1, cap)
+  last = page_count(all.size, size)
+  if not 1 <= number <= last { return [] }
+
+  rows = range_list((number - 1) * size, min(number * size, all.size))
+    .map(at => row(denominations, at + 1, all[at]))
+  rows + [
+    "page "
+      + signed_decimal(number)
+      + " of "
+      + signed_decimal(last)
+      + ", "
+      + so_many(all.size, "way")
+      + " in all",
+  ]
 }
