@@ -27,7 +27,12 @@ pub data NotNew { value: Int }
 
 pub fn advise(supply: Supply, candidates: Supply, amounts: Amounts, cap: Quantity?) -> Advice {
   spec options = candidates.denominations
-  claim fails == options.any(option => supply.has_value(option.value))
+  spec values = supply.denominations.map(denomination => denomination.value)
+  claim fails == options.any(option => values.has(option.value))
+  claim if fails NotNew { value } {
+    values.has(value) and options.any(option => option.value == value)
+  }
+
   claim if succeeds {
     result.gaps == range_list(amounts.first, amounts.last + 1)
       .count(amount => is_gap(supply.denominations, amount, cap))
@@ -94,7 +99,12 @@ fn first_highest(scores: [Int]) -> Size? {
 }
 
 // A new denomination opens no gap, so the gaps that it closes are the fall in their number.
-proof fn opens_no_gap(before: [Denomination], candidate: Denomination, amounts: [Int], cap: Int?) {
+pub proof fn opens_no_gap(
+  before: [Denomination],
+  candidate: Denomination,
+  amounts: [Int],
+  cap: Int?,
+) {
   spec after = before + [candidate]
 
   decreases amounts.size

@@ -3,15 +3,35 @@
 // Both ends are included.
 pub data Amounts { first: Size, last: Size } where first <= last
 
-pub fn Amounts.size(self) -> Int { @last - @first + 1 }
+pub fn Amounts.size(self) -> Int {
+  claim result == range_list(@first, @last + 1).size
+
+  @last - @first + 1
+}
+
+// The first and the last of each run of consecutive amounts.
+pub spec fn ends_of_runs(listed: [Int]) -> [(Int, Int)] {
+  amount = listed.last() else return []
+  earlier = ends_of_runs(listed[..listed.size - 1])
+  if earlier.last() is some((first, last)) and last + 1 == amount {
+    earlier[..earlier.size - 1] + [(first, amount)]
+  } else {
+    earlier + [(amount, amount)]
+  }
+}
 
 // Joins each run of consecutive amounts into a range.
 pub fn runs(listed: [Size]) -> List<Amounts> {
   claim result.flat_map(run => range_list(run.first, run.last + 1)) == listed
+  claim result.map(run => (Int(run.first), Int(run.last))) == ends_of_runs(listed)
+
+  // No two neighbors could have been joined.
+  claim every at in 1..result.size { result[at - 1].last + 1 != result[at].first }
 
   var found = List<Amounts>()
   for at, amount in listed {
     invariant found.flat_map(run => range_list(run.first, run.last + 1)) == listed[..at]
+    invariant found.map(run => (Int(run.first), Int(run.last))) == ends_of_runs(listed[..at])
 
     if found.last() is some(run) and run.last + 1 == amount {
       found[found.size - 1] = Amounts { first: run.first, last: amount }

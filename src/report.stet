@@ -147,23 +147,34 @@ fn pieces_text(supply: Supply, counts: [Int]) -> Text {
 }
 
 pub fn gaps<E>(question: Question, print: fn(Str) fails E) {
+  spec lines = transcript.gaps(question.supply.denominations, question.amounts, question.cap)
+  claim before say(line, _) { is_next(line, lines) }
+  claim if succeeds { say.calls.size == lines.size }
+
   Question { supply, amounts, cap } = question
   found = Reach.of(supply.denominations, amounts.last).gaps(amounts.first, cap)
-  for run in runs(found) { print("{run}") }
-  print("{counted(found.size, "gap")} in {amounts}")
+  for run in runs(found) { say("{run}", print) }
+  say("{counted(found.size, "gap")} in {amounts}", print)
 }
 
 pub fn suggestion<E>(question: Question, candidates: Supply, print: fn(Str) fails E) {
+  spec lines =
+    transcript.suggestion(question.supply, candidates.denominations, question.amounts, question.cap)
+  claim before say(line, _) { is_next(line, lines) }
+  claim if succeeds { say.calls.size == lines.size }
+
   Question { supply, amounts, cap } = question
   found = advice.advise(supply, candidates, amounts, cap)
-  print("{counted(found.gaps, "gap")} in {amounts}")
-  for at, candidate in candidates.denominations { print("  {candidate} closes {found.closed[at]}") }
+  say("{counted(found.gaps, "gap")} in {amounts}", print)
+  for at, candidate in candidates.denominations {
+    say("  {candidate} closes {found.closed[at]}", print)
+  }
 
-  print(
-    if found.best is some(best) {
-      "add {candidates.denominations[best]}, which leaves {counted(found.gaps - found.closed[best], "gap")}"
-    } else {
-      "no candidate closes a gap"
-    }
-  )
+  if found.best is some(best) {
+    candidate = candidates.denominations[best]
+    proof transcript.verdict_names(supply, candidates.denominations, amounts, cap, best)
+    say("add {candidate}, which leaves {counted(found.gaps - found.closed[best], "gap")}", print)
+  } else {
+    say("no candidate closes a gap", print)
+  }
 }

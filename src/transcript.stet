@@ -2,10 +2,12 @@
 // are written in these terms, and nothing here runs.
 part proofs/transcript
 
-import ./amounts { Amounts }
+import ./advice { gaps_closed }
+import ./amounts { Amounts, ends_of_runs }
 import ./combinations { listing, ways, worth }
 import ./paging { PageSize, listings }
-import ./supply { Denomination }
+import ./reach { is_gap }
+import ./supply { Denomination, Supply }
 
 pub spec fn counted(digits: [u8], noun: [u8]) -> [u8] {
   digits + " " + noun + if digits == "1" { "" } else { "s" }
@@ -102,4 +104,60 @@ pub spec fn page(
       + so_many(all.size, "way")
       + " in all",
   ]
+}
+
+pub spec fn span(first: Int, last: Int) -> [u8] {
+  signed_decimal(first) + if first == last { "" } else { ".." + signed_decimal(last) }
+}
+
+spec fn gaps_in(denominations: [Denomination], amounts: Amounts, cap: Int?) -> [Int] {
+  range_list(amounts.first, amounts.last + 1).filter(amount => is_gap(denominations, amount, cap))
+}
+
+spec fn gap_total(denominations: [Denomination], amounts: Amounts, cap: Int?) -> [u8] {
+  so_many(gaps_in(denominations, amounts, cap).size, "gap")
+    + " in "
+    + span(amounts.first, amounts.last)
+}
+
+pub spec fn gaps(denominations: [Denomination], amounts: Amounts, cap: Int?) -> [[u8]] {
+  ends_of_runs(gaps_in(denominations, amounts, cap)).map(((first, last)) => span(first, last))
+    + [gap_total(denominations, amounts, cap)]
+}
+
+pub spec fn written(denomination: Denomination) -> [u8] {
+  signed_decimal(denomination.value)
+    + if denomination.stock is some(stock) { ":" + signed_decimal(stock) } else { "" }
+}
+
+// The gaps that are left are counted afresh, with the candidate added.
+pub spec fn verdict(
+  supply: Supply,
+  candidates: [Denomination],
+  amounts: Amounts,
+  cap: Int?,
+) -> [u8] {
+  closed = candidates.map(candidate => gaps_closed(supply, candidate, amounts, cap))
+  best = closed.find_where(score => score > 0 and closed.all(other => other <= score))
+    else return "no candidate closes a gap"
+  left = gaps_in(supply.denominations + [candidates[best]], amounts, cap)
+  "add " + written(candidates[best]) + ", which leaves " + so_many(left.size, "gap")
+}
+
+pub spec fn suggestion(
+  supply: Supply,
+  candidates: [Denomination],
+  amounts: Amounts,
+  cap: Int?,
+) -> [[u8]] {
+  scores = candidates.map(candidate => {
+    "  "
+      + written(candidate)
+      + " closes "
+      + signed_decimal(gaps_closed(supply, candidate, amounts, cap))
+  })
+
+  [gap_total(supply.denominations, amounts, cap)]
+    + scores
+    + [verdict(supply, candidates, amounts, cap)]
 }

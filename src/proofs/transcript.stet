@@ -33,3 +33,35 @@ pub proof fn no_more_pieces(listed: [[Int]], a: Int, b: Int) {
   if a < b { no_more_pieces(listed, a, b - 1) }
   if b < a { no_more_pieces(listed, a - 1, b) }
 }
+
+// The verdict names the first of the best candidates, and what's left is what it doesn't close.
+pub proof fn verdict_names(
+  supply: Supply,
+  candidates: [Denomination],
+  amounts: Amounts,
+  cap: Int?,
+  best: Int,
+) {
+  require 0 <= best < candidates.size
+
+  spec most = gaps_closed(supply, candidates[best], amounts, cap)
+
+  require most > 0,
+    every at, candidate in candidates {
+      gaps_closed(supply, candidate, amounts, cap) + Int(at < best) <= most
+    }
+
+  spec left = gaps_in(supply.denominations, amounts, cap).size - most
+  claim verdict(supply, candidates, amounts, cap)
+    == "add " + written(candidates[best]) + ", which leaves " + so_many(left, "gap")
+
+  advice.opens_no_gap(
+    supply.denominations,
+    candidates[best],
+    range_list(amounts.first, amounts.last + 1),
+    cap,
+  )
+  prove gaps_in(supply.denominations + [candidates[best]], amounts, cap).size == left
+  spec closed = candidates.map(candidate => gaps_closed(supply, candidate, amounts, cap))
+  prove closed.find_where(score => score > 0 and closed.all(other => other <= score)) == best
+}
