@@ -6,14 +6,13 @@ import ./supply { Denomination, Quantity, Supply }
 
 // The number of amounts that can't be made now, and can be made once the candidate is added.
 pub spec fn gaps_closed(
-  supply: Supply,
+  denominations: [Denomination],
   candidate: Denomination,
   amounts: Amounts,
   cap: Int?,
 ) -> Int {
   range_list(amounts.first, amounts.last + 1).count(amount => {
-    is_gap(supply.denominations, amount, cap)
-      and not is_gap(supply.denominations + [candidate], amount, cap)
+    is_gap(denominations, amount, cap) and not is_gap(denominations + [candidate], amount, cap)
   })
 }
 
@@ -40,22 +39,22 @@ pub fn advise(supply: Supply, candidates: Supply, amounts: Amounts, cap: Quantit
 
   claim if succeeds {
     result.closed.size == options.size and every at, option in options {
-      result.closed[at] == gaps_closed(supply, option, amounts, cap)
+      result.closed[at] == gaps_closed(supply.denominations, option, amounts, cap)
     }
   }
 
   // No other candidate closes more gaps, and none that comes earlier closes as many.
   claim if succeeds and result.best is some(best) {
     best < options.size and every at, option in options {
-      gaps_closed(supply, option, amounts, cap) + Int(at < best)
-        <= gaps_closed(supply, options[best], amounts, cap)
+      gaps_closed(supply.denominations, option, amounts, cap) + Int(at < best)
+        <= gaps_closed(supply.denominations, options[best], amounts, cap)
     }
   }
 
   // Something is recommended if any candidate would help, and never one that wouldn't.
   claim if succeeds {
     (result.best is none)
-      == every option in options { gaps_closed(supply, option, amounts, cap) == 0 }
+      == every option in options { gaps_closed(supply.denominations, option, amounts, cap) == 0 }
   }
 
   for candidate in candidates.denominations {
@@ -67,7 +66,7 @@ pub fn advise(supply: Supply, candidates: Supply, amounts: Amounts, cap: Quantit
   var closed = List<Int>()
   for at, candidate in candidates.denominations {
     invariant closed.size == at and every done, count in closed {
-      count >= 0 and count == gaps_closed(supply, options[done], amounts, cap)
+      count >= 0 and count == gaps_closed(supply.denominations, options[done], amounts, cap)
     }
 
     proof opens_no_gap(

@@ -5,8 +5,9 @@ import io
 import ./advice
 import ./amounts { Amounts }
 import ./paging { PageSize }
-import ./report { Question }
-import ./supply { CommaList, Denomination, Quantity, Supply }
+import ./report { Question, is_next, say }
+import ./supply { CommaList, Denomination, Quantity, Supply, by_value }
+import ./transcript
 
 // Finds which amounts can be made from a set of coins, stamps or vouchers, and how.
 //
@@ -47,7 +48,30 @@ fn Options.question(self, denominations: [Denomination]) -> Question {
   Question { supply: Supply.of(denominations), amounts: @amounts, cap: @max_pieces }
 }
 
+// The lines that answer a command line.
+spec fn Options.answer(self) -> [[u8]] {
+  match @command {
+    :count(listed) => transcript.counts(by_value(listed), @amounts, @max_pieces)
+    :pieces(listed) =>
+      transcript.breakdowns(by_value(listed), @amounts.first, @amounts.last + 1, @max_pieces)
+    :list(listed, Paging { page, page_size }) => {
+      number = if page is some(given) { given.value() } else { 1 }
+      transcript.page(by_value(listed), @amounts, @max_pieces, number, page_size)
+    }
+    :gaps(listed) => transcript.gaps(by_value(listed), @amounts, @max_pieces)
+    :suggest(listed, Suggest { candidates }) => transcript.suggestion(
+      by_value(listed),
+      by_value(candidates.denominations),
+      @amounts,
+      @max_pieces,
+    )
+  }
+}
+
 fn run<E>(options: Options, print: fn(Str) fails E) {
+  claim before say(line, _) { is_next(line, options.answer()) }
+  claim if succeeds { say.calls.size == options.answer().size }
+
   match options.command {
     :count(denominations) => report.counts(options.question(denominations), print)
     :pieces(denominations) => report.breakdowns(options.question(denominations), print)

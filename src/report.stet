@@ -158,8 +158,9 @@ pub fn gaps<E>(question: Question, print: fn(Str) fails E) {
 }
 
 pub fn suggestion<E>(question: Question, candidates: Supply, print: fn(Str) fails E) {
-  spec lines =
-    transcript.suggestion(question.supply, candidates.denominations, question.amounts, question.cap)
+  spec lines = transcript.suggestion(
+    question.supply.denominations, candidates.denominations, question.amounts, question.cap,
+  )
   claim before say(line, _) { is_next(line, lines) }
   claim if succeeds { say.calls.size == lines.size }
 
@@ -172,7 +173,9 @@ pub fn suggestion<E>(question: Question, candidates: Supply, print: fn(Str) fail
 
   if found.best is some(best) {
     candidate = candidates.denominations[best]
-    proof transcript.verdict_names(supply, candidates.denominations, amounts, cap, best)
+    proof transcript.verdict_names(
+      supply.denominations, candidates.denominations, amounts, cap, best,
+    )
     say("add {candidate}, which leaves {counted(found.gaps - found.closed[best], "gap")}", print)
   } else {
     say("no candidate closes a gap", print)

@@ -53,8 +53,13 @@ pub spec fn is_repeated(listed: [Denomination], value: Int) -> Bool {
   listed.count(denomination => denomination.value == value) > 1
 }
 
+pub spec fn by_value(listed: [Denomination]) -> [Denomination] {
+  listed.sorted_by(denomination => denomination.value)
+}
+
 pub fn Supply.of(listed: [Denomination]) -> Supply {
   claim if succeeds { is_permutation(result.denominations, listed) }
+  claim if succeeds { result.denominations == by_value(listed) }
 
   // A list is refused only if a value really is repeated, and that's the value that's named.
   claim fails == any denomination in listed { is_repeated(listed, denomination.value) }

@@ -7,7 +7,7 @@ import ./amounts { Amounts, ends_of_runs }
 import ./combinations { listing, ways, worth }
 import ./paging { PageSize, listings }
 import ./reach { is_gap }
-import ./supply { Denomination, Supply }
+import ./supply { Denomination }
 
 pub spec fn counted(digits: [u8], noun: [u8]) -> [u8] {
   digits + " " + noun + if digits == "1" { "" } else { "s" }
@@ -132,20 +132,20 @@ pub spec fn written(denomination: Denomination) -> [u8] {
 
 // The gaps that are left are counted afresh, with the candidate added.
 pub spec fn verdict(
-  supply: Supply,
+  denominations: [Denomination],
   candidates: [Denomination],
   amounts: Amounts,
   cap: Int?,
 ) -> [u8] {
-  closed = candidates.map(candidate => gaps_closed(supply, candidate, amounts, cap))
+  closed = candidates.map(candidate => gaps_closed(denominations, candidate, amounts, cap))
   best = closed.find_where(score => score > 0 and closed.all(other => other <= score))
     else return "no candidate closes a gap"
-  left = gaps_in(supply.denominations + [candidates[best]], amounts, cap)
+  left = gaps_in(denominations + [candidates[best]], amounts, cap)
   "add " + written(candidates[best]) + ", which leaves " + so_many(left.size, "gap")
 }
 
 pub spec fn suggestion(
-  supply: Supply,
+  denominations: [Denomination],
   candidates: [Denomination],
   amounts: Amounts,
   cap: Int?,
@@ -154,10 +154,10 @@ pub spec fn suggestion(
     "  "
       + written(candidate)
       + " closes "
-      + signed_decimal(gaps_closed(supply, candidate, amounts, cap))
+      + signed_decimal(gaps_closed(denominations, candidate, amounts, cap))
   })
 
-  [gap_total(supply.denominations, amounts, cap)]
+  [gap_total(denominations, amounts, cap)]
     + scores
-    + [verdict(supply, candidates, amounts, cap)]
+    + [verdict(denominations, candidates, amounts, cap)]
 }

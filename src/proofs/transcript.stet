@@ -36,7 +36,7 @@ pub proof fn no_more_pieces(listed: [[Int]], a: Int, b: Int) {
 
 // The verdict names the first of the best candidates, and what's left is what it doesn't close.
 pub proof fn verdict_names(
-  supply: Supply,
+  denominations: [Denomination],
   candidates: [Denomination],
   amounts: Amounts,
   cap: Int?,
@@ -44,24 +44,24 @@ pub proof fn verdict_names(
 ) {
   require 0 <= best < candidates.size
 
-  spec most = gaps_closed(supply, candidates[best], amounts, cap)
+  spec most = gaps_closed(denominations, candidates[best], amounts, cap)
 
   require most > 0,
     every at, candidate in candidates {
-      gaps_closed(supply, candidate, amounts, cap) + Int(at < best) <= most
+      gaps_closed(denominations, candidate, amounts, cap) + Int(at < best) <= most
     }
 
-  spec left = gaps_in(supply.denominations, amounts, cap).size - most
-  claim verdict(supply, candidates, amounts, cap)
+  spec left = gaps_in(denominations, amounts, cap).size - most
+  claim verdict(denominations, candidates, amounts, cap)
     == "add " + written(candidates[best]) + ", which leaves " + so_many(left, "gap")
 
   advice.opens_no_gap(
-    supply.denominations,
+    denominations,
     candidates[best],
     range_list(amounts.first, amounts.last + 1),
     cap,
   )
-  prove gaps_in(supply.denominations + [candidates[best]], amounts, cap).size == left
-  spec closed = candidates.map(candidate => gaps_closed(supply, candidate, amounts, cap))
+  prove gaps_in(denominations + [candidates[best]], amounts, cap).size == left
+  spec closed = candidates.map(candidate => gaps_closed(denominations, candidate, amounts, cap))
   prove closed.find_where(score => score > 0 and closed.all(other => other <= score)) == best
 }
