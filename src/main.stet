@@ -6,7 +6,7 @@ import ./advice
 import ./amounts { Amounts }
 import ./paging { PageSize }
 import ./report { Question, is_next, say }
-import ./supply { CommaList, Denomination, Quantity, Supply, by_value }
+import ./supply { CommaList, Denomination, Quantity, Supply, by_value, has_repeat, share_a_value }
 import ./transcript
 
 // Finds which amounts can be made from a set of coins, stamps or vouchers, and how.
@@ -68,9 +68,23 @@ spec fn Options.answer(self) -> [[u8]] {
   }
 }
 
+// A value is given twice, or the page that's asked for is past the end.
+spec fn Options.is_mistaken(self) -> Bool {
+  match @command {
+    :count(listed) | :pieces(listed) | :gaps(listed) => has_repeat(listed)
+    :list(listed, _) => has_repeat(listed) or @answer().is_empty()
+    :suggest(listed, Suggest { candidates }) => has_repeat(listed)
+      or has_repeat(candidates.denominations)
+      or share_a_value(listed, candidates.denominations)
+  }
+}
+
 fn run<E>(options: Options, print: fn(Str) fails E) {
   claim before say(line, _) { is_next(line, options.answer()) }
   claim if succeeds { say.calls.size == options.answer().size }
+
+  // Every other command line is answered, and one that's refused prints nothing.
+  claim if options.is_mistaken() { fails and say never called } else { succeeds or say failed _ }
 
   match options.command {
     :count(denominations) => report.counts(options.question(denominations), print)
@@ -83,9 +97,16 @@ fn run<E>(options: Options, print: fn(Str) fails E) {
   }
 }
 
+fn print_answer(options: Options) {
+  // No line is written that didn't go through `say`, and none is dropped.
+  claim if succeeds { Stdout.write.calls.size == say.calls.size }
+
+  io.with_stdout(add => run(options, line => add("{line}\n")))
+}
+
 fn main() -> u8 {
   options = cli.read<Options>("ways", reject_repeats: true) catch e { return cli.report(e) }
-  io.with_stdout(add => run(options, line => add("{line}\n"))) catch e {
+  print_answer(options) catch e {
     return match e {
       supply.RepeatedValue(repeated) => io.report(2, "ways: {repeated.value} is listed twice")
       advice.NotNew(candidate) =>

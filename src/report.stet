@@ -6,7 +6,7 @@ import ./caps
 import ./combinations { listing }
 import ./paging { Page, PageSize, listings }
 import ./reach { Reach }
-import ./supply { Quantity, Supply }
+import ./supply { Quantity, Supply, share_a_value }
 import ./tally
 import ./transcript
 
@@ -33,6 +33,7 @@ pub fn counts<E>(question: Question, print: fn(Str) fails E) {
   spec lines = transcript.counts(question.supply.denominations, question.amounts, question.cap)
   claim before say(line, _) { is_next(line, lines) }
   claim if succeeds { say.calls.size == lines.size }
+  claim succeeds or say failed _
 
   Question { supply, amounts, cap } = question
   for at, count in tally.counts(supply.denominations, amounts, cap) {
@@ -49,6 +50,7 @@ pub fn breakdowns<E>(question: Question, print: fn(Str) fails E) {
   )
   claim before say(line, _) { is_next(line, lines) }
   claim if succeeds { say.calls.size == lines.size }
+  claim succeeds or say failed _
 
   Question { supply, amounts, cap } = question
   for at, breakdown in tally.breakdowns(supply.denominations, amounts, cap) {
@@ -92,6 +94,7 @@ pub fn page<E>(question: Question, number: Nat, size: PageSize, print: fn(Str) f
   )
   claim before say(line, _) { is_next(line, lines) }
   claim if succeeds { say.calls.size == lines.size }
+  claim if lines.is_empty() { fails and say never called } else { succeeds or say failed _ }
 
   // A page is refused just when it isn't the first and would have no combination.
   spec in_all = listings(
@@ -150,6 +153,7 @@ pub fn gaps<E>(question: Question, print: fn(Str) fails E) {
   spec lines = transcript.gaps(question.supply.denominations, question.amounts, question.cap)
   claim before say(line, _) { is_next(line, lines) }
   claim if succeeds { say.calls.size == lines.size }
+  claim succeeds or say failed _
 
   Question { supply, amounts, cap } = question
   found = Reach.of(supply.denominations, amounts.last).gaps(amounts.first, cap)
@@ -163,6 +167,11 @@ pub fn suggestion<E>(question: Question, candidates: Supply, print: fn(Str) fail
   )
   claim before say(line, _) { is_next(line, lines) }
   claim if succeeds { say.calls.size == lines.size }
+  claim if share_a_value(question.supply.denominations, candidates.denominations) {
+    fails and say never called
+  } else {
+    succeeds or say failed _
+  }
 
   Question { supply, amounts, cap } = question
   found = advice.advise(supply, candidates, amounts, cap)

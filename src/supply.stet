@@ -53,6 +53,16 @@ pub spec fn is_repeated(listed: [Denomination], value: Int) -> Bool {
   listed.count(denomination => denomination.value == value) > 1
 }
 
+pub spec fn has_repeat(listed: [Denomination]) -> Bool {
+  any denomination in listed { is_repeated(listed, denomination.value) }
+}
+
+pub spec fn share_a_value(a: [Denomination], b: [Denomination]) -> Bool {
+  any x in a {
+    any y in b { x.value == y.value }
+  }
+}
+
 pub spec fn by_value(listed: [Denomination]) -> [Denomination] {
   listed.sorted_by(denomination => denomination.value)
 }
@@ -62,7 +72,7 @@ pub fn Supply.of(listed: [Denomination]) -> Supply {
   claim if succeeds { result.denominations == by_value(listed) }
 
   // A list is refused only if a value really is repeated, and that's the value that's named.
-  claim fails == any denomination in listed { is_repeated(listed, denomination.value) }
+  claim fails == has_repeat(listed)
   claim if fails RepeatedValue { value } { is_repeated(listed, value) }
 
   denominations = listed.sorted_by(denomination => denomination.value)
