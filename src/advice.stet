@@ -57,6 +57,8 @@ pub fn advise(supply: Supply, candidates: Supply, amounts: Amounts, cap: Quantit
       == every option in options { gaps_closed(supply.denominations, option, amounts, cap) == 0 }
   }
 
+  claim terminates
+
   for candidate in candidates.denominations {
     if supply.has_value(candidate.value) { fail NotNew { value: candidate.value } }
   }

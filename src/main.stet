@@ -86,6 +86,9 @@ fn run<E>(options: Options, print: fn(Str) fails E) {
   // Every other command line is answered, and one that's refused prints nothing.
   claim if options.is_mistaken() { fails and say never called } else { succeeds or say failed _ }
 
+  // The only recursion is in `big`, which splits very long numbers to multiply and divide them.
+  claim never panics except ["deep recursion"]
+
   match options.command {
     :count(denominations) => report.counts(options.question(denominations), print)
     :pieces(denominations) => report.breakdowns(options.question(denominations), print)

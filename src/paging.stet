@@ -91,6 +91,8 @@ pub fn page(
       and is_combination(denominations, row.amount, cap, row.counts)
   }
 
+  claim terminates
+
   index = Index.of(denominations, amounts.last, caps.binding(denominations, amounts.last, cap))
   one = Nat.from_u64(1)
   skipped = (number.checked_sub(one) else panic("there's no page 0")).mul(Nat.from_u64(u64(size)))

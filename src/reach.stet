@@ -16,12 +16,13 @@ pub type Reach {
   fewest: List<Int>,  // This is above `highest` for an amount that no number of pieces makes.
 }
   claim @fewest.size == @highest + 1 and every amount, pieces in @fewest {
-    pieces >= 0
+    0 <= pieces <= @highest + 1
       and every cap in 0..=@highest { (pieces > cap) == is_gap(@denominations, amount, cap) }
   }
 
 pub fn Reach.of(denominations: [Denomination], highest: Size) -> Reach {
   claim result.denominations == denominations and result.highest == highest
+  claim terminates
 
   var fewest = List.filled(highest + 1, highest + 1)
   fewest[0] = 0
@@ -42,6 +43,7 @@ pub fn Reach.adding(take self, last: Denomination) -> Reach {
   while added < most {
     // The list is right for a stock of `added`.
     invariant 0 <= added <= most and is_fewest(fewest, denominations, last, added, highest)
+    invariant every count in fewest { 0 <= count <= highest + 1 }
 
     bundle = min(added + 1, most - added)
     spec without = fewest
@@ -57,6 +59,7 @@ pub fn Reach.adding(take self, last: Denomination) -> Reach {
 // Lets each amount use one bundle. Going downward keeps it from being used twice.
 fn add_bundle(edit fewest: [Int], pieces: Size, worth: Size) {
   require worth >= 1
+  proved require every count in fewest { 0 <= count <= fewest.size }
   claim has_bundle(old fewest, fewest, pieces, worth)
 
   for amount in reverse worth..fewest.size {
@@ -68,6 +71,7 @@ fn add_bundle(edit fewest: [Int], pieces: Size, worth: Size) {
 pub fn Reach.gaps(self, first: Size, cap: Quantity?) -> List<Size> {
   claim result
     == range_list(first, @highest + 1).filter(amount => is_gap(@denominations, amount, cap))
+  claim terminates
 
   most = caps.tightened(@denominations, @highest, cap)
   var gaps = List<Size>()

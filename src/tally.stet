@@ -12,6 +12,8 @@ pub fn counts(denominations: [Denomination], amounts: Amounts, cap: Quantity?) -
     count.value() == ways(denominations, amounts.first + at, cap)
   }
 
+  claim terminates
+
   table = Table.of(denominations, amounts.last, caps.binding(denominations, amounts.last, cap))
   List.filled_by(amounts.size(), at => table.ways(amounts.first + at, table.cap))
 }
@@ -38,6 +40,8 @@ pub fn breakdowns(
     found.describes(listing(denominations, amounts.first + at, cap))
   }
 
+  claim terminates
+
   most = caps.tightened(denominations, amounts.last, cap)
   table = Table.of(denominations, amounts.last, most)
   List.filled_by(amounts.size(), at => breakdown(table, amounts.first + at, most))
@@ -53,6 +57,7 @@ fn breakdown(table: Table, amount: Size, cap: Size) -> Breakdown {
   while so_far.compare(total) < 0 {
     invariant so_far.value() == ways(table.denominations, amount, by_pieces.size - 1)
     invariant so_far.value() == by_pieces.sum(count => count.value()) <= total.value()
+    decreases cap + 1 - by_pieces.size
 
     proof caps.one_more_piece(table.denominations, amount, by_pieces.size, cap)
     with_one_more = table.ways(amount, by_pieces.size)
