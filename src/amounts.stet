@@ -60,6 +60,16 @@ pub Amounts is FromText {
   }
 }
 
+// Any amount or range can be typed, and means what it says.
+pub proof fn reads_back(first: Size, last: Size) {
+  claim Amounts.read("{first}") == Amounts { first, last: first }
+  claim Amounts.read("{first}..{last}")
+    == if first <= last { Amounts { first, last } } else { none }
+
+  number_reads_back(first, 0)
+  number_reads_back(last, 0)
+}
+
 expect Amounts.read("7") == Amounts { first: 7, last: 7 }
 expect Amounts.read("0..20") == Amounts { first: 0, last: 20 }
 expect Amounts.read(each("", "-1", "5..", "..5", "5..4", "1...3", "1-3", "1.5")) is none

@@ -23,6 +23,15 @@ pub Denomination is FromText {
   }
 }
 
+// Any value and stock can be typed, and means what it says.
+pub proof fn reads_back(value: Value, stock: Quantity) {
+  claim Denomination.read("{value}") == Denomination { value }
+  claim Denomination.read("{value}:{stock}") == Denomination { value, stock }
+
+  number_reads_back(value, 0)
+  number_reads_back(stock, 0)
+}
+
 // Several denominations in one argument, such as 2,4,7:1.
 pub data CommaList { denominations: List<Denomination> } where denominations.size > 0
 

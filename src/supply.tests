@@ -19,6 +19,10 @@ test "a list has commas between its denominations" {
   expect CommaList.read(each("", ",", "2,", "2,,3", "2,0", "2 3")) is none
 }
 
+test "a list reads back as it's printed" (list: CommaList) {
+  expect CommaList.read("{list}") == list
+}
+
 test "a supply is sorted, and refuses a value that's listed twice" {
   two = Denomination { value: 2, stock: 1 }
   five = Denomination { value: 5 }
