@@ -18,6 +18,12 @@ expect_last "1000000: $ways ways" count 1 2 3 --amounts 1..1000000
 expect_last "page $ways of $ways, $ways ways in all" list 1 2 3 -a 1000000 -n 1 -p "$ways"
 grep -qx "$ways. 1000000 = 1000000x1" out
 
+# The number of partitions of 500 needs more than 64 bits, and so does the number of its last page.
+ways=2300165032574323995027
+expect_last "500: $ways ways" count $(seq 1 500) -a 500
+expect_last "page $ways of $ways, $ways ways in all" list $(seq 1 500) -a 500 -n 1 -p "$ways"
+grep -qx "$ways. 500 = 500x1" out
+
 # With 1 and 2, there's one way for each number of pieces from n / 2 to n.
 expect_last "  3000 pieces: 1 way" pieces 1 2 --amounts 3000
 [ "$(grep -c 'pieces: 1 way$' out)" = 1501 ]
