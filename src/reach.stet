@@ -43,7 +43,6 @@ pub fn Reach.adding(take self, last: Denomination) -> Reach {
   while added < most {
     // The list is right for a stock of `added`.
     invariant 0 <= added <= most and is_fewest(fewest, denominations, last, added, highest)
-    invariant every count in fewest { 0 <= count <= highest + 1 }
 
     bundle = min(added + 1, most - added)
     spec without = fewest

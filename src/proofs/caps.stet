@@ -108,7 +108,6 @@ pub proof fn none_are_over(denominations: [Denomination], amount: Int, cap: Int,
 
   claim every counts in listed { counts.sum() <= pieces }
 
-  cap_is_a_filter(denominations, amount, cap)
   cap_is_a_filter(denominations, amount, pieces)
   filters_agree(listing(denominations, amount, none), cap, pieces)
 }

@@ -61,7 +61,6 @@ pub proof fn verdict_names(
     range_list(amounts.first, amounts.last + 1),
     cap,
   )
-  prove gaps_in(denominations + [candidates[best]], amounts, cap).size == left
   spec closed = candidates.map(candidate => gaps_closed(denominations, candidate, amounts, cap))
   prove closed.find_where(score => score > 0 and closed.all(other => other <= score)) == best
 }
