@@ -102,7 +102,9 @@ fn run<E>(options: Options, print: fn(Str) fails E) {
 
 fn print_answer(options: Options) {
   // No line is written that didn't go through `say`, and none is dropped.
-  claim if succeeds { Stdout.write.calls.size == say.calls.size }
+  claim if succeeds { Stdout.write.calls.size == say.calls.size } by {
+    cases options.command  // The search is much longer without this.
+  }
 
   io.with_stdout(add => run(options, line => add("{line}\n")))
 }
