@@ -63,7 +63,22 @@ src/combinations.stet defines a combination. For any denominations, stock, cap a
 - Each candidate's score is the number of gaps that it closes. None closes more than the one that's
   recommended, and one is recommended whenever any would close a gap.
 
-Those are about the answers that are worked out. Reading the command line, wording the output and
-numbering the last page are only tested. So is that a run finishes without a panic. The tests
-also compare the answers with a slow model that tries every handful of pieces, and with known
-formulas on large inputs.
+The proofs go on to the text of the answer, which src/transcript.stet defines:
+- Each command makes just the lines that it should, in order, with every number in its place.
+- Every page up to the last can be read, and no combination falls after it.
+- Once its options have been read, a question is refused only if it gives a value twice or asks for
+  a page past the end. Then nothing is printed.
+- The order that denominations or candidates are given in makes no difference.
+- A denomination or a range in plain digits is read as what it says.
+- Working out an answer comes to an end, and neither that nor wording it panics. Running out of
+  memory isn't ruled out, and nor is running out of stack in the library for big numbers.
+
+## What's only tested
+- **The way in:** splitting the command line into options and candidates, the default page size,
+  and refusing what's malformed.
+- **The way out:** adding a newline to each line and writing it, the error messages, and the exit
+  codes. It's proved only that there's one write for each line.
+
+The tests compare all that each command prints with a slow model that tries every handful of
+pieces, on small drawn inputs. They also run the examples on this page, and check large inputs
+against known answers. The times and sizes above were measured by hand.
