@@ -69,7 +69,7 @@ The proofs go on to the text of the answer, which src/transcript.stet defines:
 - Once its options have been read, a question is refused only if it gives a value twice or asks for
   a page past the end. Then nothing is printed.
 - The order that denominations or candidates are given in makes no difference.
-- A denomination or a range in plain digits is read as what it says.
+- A valid denomination or range is read as what it says. The proof leaves out leading zeros.
 - Working out an answer comes to an end, and neither that nor wording it panics. Running out of
   memory isn't ruled out, and nor is running out of stack in the library for big numbers.
 
