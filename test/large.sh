@@ -24,6 +24,10 @@ expect_last "500: $ways ways" count $(seq 1 500) -a 500
 expect_last "page $ways of $ways, $ways ways in all" list $(seq 1 500) -a 500 -n 1 -p "$ways"
 grep -qx "$ways. 500 = 500x1" out
 
+# A page that's far too long to hold starts at once, so its reader can stop early.
+first=$(timeout 20 "$PROGRAM" list 1 2 5 10 20 50 -a 2000 -n 1000000000 | head -n 1)
+[ "$first" = "1. 2000 = 40x50" ] || { echo "a long page began with '$first'"; exit 1; }
+
 # With 1 and 2, there's one way for each number of pieces from n / 2 to n.
 expect_last "  3000 pieces: 1 way" pieces 1 2 --amounts 3000
 [ "$(grep -c 'pieces: 1 way$' out)" = 1501 ]
