@@ -1,6 +1,7 @@
 // These tests run the real main on a simulated machine.
+import tasks
 import server/scenarios { CommandResult, run_command, start_command }
-import ./model { Picks, SmallValue }
+import ./model { Picks, Small, SmallValue }
 import ./wording { Asked, as_typed, word_for }
 
 fn with_tool(scene: fn()) { scenarios.run(main, autostart: false, scene) }
@@ -159,6 +160,28 @@ test "a cap that's too high to matter costs nothing" with scenarios {
     expect run_command("pieces 5 -a 5 -m {Int.max_value()}")
       == prints(["5: 1 way", "  1 piece: 1 way"])
   })
+}
+
+const little_memory = tasks.Limits { memory: 8 << 20 }
+
+data ReaderLeft { line: Text }
+
+// Answers a command line in little memory, for a reader that leaves after one line.
+fn first_line(arguments: Str) -> Text {
+  options = cli.parse<Options>("ways", arguments.words().list())
+  tasks.isolated(limits: little_memory, () => {
+    run(options, line => { fail ReaderLeft { line } })
+    panic("every answer has a line")
+  }) catch ReaderLeft(left) {
+    left.line
+  }
+}
+
+test "a page starts in little memory, however long it is" (size: PageSize, earlier: Small) {
+  // There are over 10^21 combinations, so each of these pages is there, and is full.
+  coins = List.filled_by(20, at => "{at + 1}").join(" ")
+  expect first_line("list {coins} -a 1000 -n {size} -p {earlier + 1}")
+    .starts_with("{i128(earlier) * size + 1}. 1000 = ")
 }
 
 test "a mistake on the command line is refused" with scenarios {
