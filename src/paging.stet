@@ -1,4 +1,4 @@
-// Cuts the combinations for a range of amounts into pages.
+// Reads the combinations for a range of amounts one at a time, from any position in their list.
 import big { Nat }
 import ./amounts { Amounts }
 import ./caps
@@ -9,9 +9,6 @@ import ./supply { Denomination, Quantity }
 pub type PageSize = Int where it >= 1
 
 pub data Row { amount: Size, counts: List<Int> }
-
-// `total` counts the combinations on all of the pages, and `skipped` those before this one.
-pub data Page { rows: List<Row>, skipped: Nat, total: Nat }
 
 // The listings for the amounts from `first` up to but not including `end`, one after another.
 pub spec fn listings(denominations: [Denomination], first: Int, end: Int, cap: Int?) -> [[Int]] {
@@ -68,73 +65,111 @@ pub spec fn is_listed_before(denominations: [Denomination], a: [Int], b: [Int]) 
     or (worth(denominations, a) == worth(denominations, b) and comes_before(a, b))
 }
 
-// Pages are numbered from 1. One that's past the end has no rows.
-pub fn page(
+// A place in the list. It holds no rows, so a page of any size takes the same memory.
+pub type Cursor {
+  pub readonly amounts: Amounts,
+  pub readonly cap: Quantity?,
+  pub readonly position: Nat,  // how many combinations come before the next one
+  index: Index,
+  // The next one has `rank` others before it, counting from the first combination for `amount`.
+  amount: Int,
+  rank: Nat,
+}
+  claim @index.highest == @amounts.last
+    and caps.allow_the_same(@index.denominations, @amounts.last, @index.cap, @cap)
+  claim @amounts.first <= @amount <= @amounts.last + 1
+  claim @position.value()
+    == listings(@index.denominations, @amounts.first, @amount, @cap).size + @rank.value()
+
+pub spec fn Cursor.denominations(self) -> [Denomination] { @index.denominations }
+
+pub spec fn Cursor.all(self) -> [[Int]] {
+  listings(@denominations(), @amounts.first, @amounts.last + 1, @cap)
+}
+
+// The position may be past the end.
+pub fn Cursor.at(
+  position: Nat,
   denominations: [Denomination],
   amounts: Amounts,
   cap: Quantity?,
-  number: Nat,
-  size: PageSize,
-) -> Page {
-  require not number.is_zero()
-  spec all = listings(denominations, amounts.first, amounts.last + 1, cap)
-  spec start = (number.value() - 1) * size
+) -> Cursor {
+  claim result.denominations() == denominations and result.amounts == amounts and result.cap == cap
+  claim result.position == position
+  claim terminates
 
-  // A page is its own stretch of the whole listing, and only the last one is short.
-  claim result.total.value() == all.size and result.skipped.value() == start
-  claim result.rows.size == max(0, min(size, all.size - start))
-  claim every at, row in result.rows { row.counts == all[start + at] }
+  index = Index.of(denominations, amounts.last, caps.binding(denominations, amounts.last, cap))
+  Cursor { amounts, cap, position, index, amount: amounts.first, rank: position }
+}
+
+// Counts the whole list, wherever the cursor is.
+pub fn Cursor.total(self) -> Nat {
+  claim result.value() == @all().size
+  claim terminates
+
+  var total = Nat.zero()
+  for amount in @amounts.first..@amounts.last + 1 {
+    invariant total.value() == listings(@denominations(), @amounts.first, amount, @cap).size
+
+    total = total.add(@index.ways(amount))
+  }
+
+  total
+}
+
+pub fn Cursor.next(edit self) -> Row? {
+  spec at = (old self).position.value()
+  claim @denominations() == (old self).denominations()
+    and @amounts == (old self).amounts
+    and @cap == (old self).cap
+
+  // It gives each row of the list in turn, and stops only at the end.
+  claim if result is some(row) {
+    at < @all().size and row.counts == @all()[at] and @position.value() == at + 1
+  } else {
+    at >= @all().size and @position.value() == at
+  }
 
   // Nobody is shown a combination that they can't use.
-  claim every row in result.rows {
-    amounts.first <= row.amount <= amounts.last
-      and is_combination(denominations, row.amount, cap, row.counts)
+  claim if result is some(row) {
+    @amounts.first <= row.amount <= @amounts.last
+      and is_combination(@denominations(), row.amount, @cap, row.counts)
   }
 
   claim terminates
 
-  index = Index.of(denominations, amounts.last, caps.binding(denominations, amounts.last, cap))
-  one = Nat.from_u64(1)
-  skipped = (number.checked_sub(one) else panic("there's no page 0")).mul(Nat.from_u64(u64(size)))
-  var rows = List<Row>(), total = Nat.zero()
-  for amount in amounts.first..amounts.last + 1 {
-    spec earlier = listings(denominations, amounts.first, amount, cap)
+  while @amount <= @amounts.last {
+    invariant @amounts.first <= @amount <= @amounts.last + 1
+    invariant at == listings(@denominations(), @amounts.first, @amount, @cap).size + @rank.value()
 
-    invariant total.value() == earlier.size
-    invariant rows.size == max(0, min(size, earlier.size - start))
-    invariant every at, row in rows { row.counts == earlier[start + at] }
-
-    // The page may start partway through this amount's combinations, or after them.
-    rank = skipped.checked_sub(total) else Nat.zero()
-    rows.append(rows_from(index, amount, rank, size - rows.size))
-    total = total.add(index.ways(amount))
-    prove every counts in listing(denominations, amount, cap) {
-      is_combination(denominations, amount, cap, counts)
-    } by {
-      combinations.listing_has(denominations, amount, cap, counts)
+    if @rank.checked_sub(@index.ways(@amount)) is some(beyond) {
+      @amount += 1
+      @rank = beyond
+    } else {
+      row = Row { amount: @amount, counts: @index.combination(@amount, @rank) }
+      proof listings_grow(@denominations(), @amounts.first, @amount + 1, @amounts.last + 1, @cap)
+      proof combinations.listing_has(@denominations(), @amount, @cap, row.counts)
+      one = Nat.from_u64(1)
+      @rank = @rank.add(one)
+      @position = @position.add(one)
+      return row
     }
   }
 
-  Page { rows, skipped, total }
+  none
 }
 
-// Returns as many of an amount's combinations as there's room for, from the one at rank `first`.
-fn rows_from(index: Index, amount: Size, first: Nat, room: Quantity) -> List<Row> {
-  proved require amount <= index.highest
-  spec listed = listing(index.denominations, amount, index.cap)
-  claim result.size == max(0, min(room, listed.size - first.value()))
-  claim every at, row in result {
-    row.amount == amount and row.counts == listed[first.value() + at]
-  }
+proof fn listings_grow(
+  denominations: [Denomination],
+  first: Int,
+  middle: Int,
+  end: Int,
+  cap: Int?,
+) {
+  require middle <= end
+  decreases end - middle
+  claim listings(denominations, first, middle, cap)
+    .is_prefix_of(listings(denominations, first, end, cap))
 
-  end = index.ways(amount)
-  var rows = List<Row>(), rank = first
-  while rows.size < room and rank.compare(end) < 0 {
-    invariant rank.value() == first.value() + rows.size
-
-    rows.push(Row { amount, counts: index.combination(amount, rank) })
-    rank = rank.add(Nat.from_u64(1))
-  }
-
-  rows
+  if middle < end { listings_grow(denominations, first, middle, end - 1, cap) }
 }

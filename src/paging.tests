@@ -16,9 +16,12 @@ test "the pages together are the model's list" (
 
   // This goes on to the first page that's empty.
   for earlier in 0..=expected.size.ceil_div(size) {
-    found = page(denominations, amounts, cap, Nat.from_u64(u64(earlier + 1)), size)
-    expect found.total == Nat.from_u64(u64(expected.size))
-    expect found.rows.map(row => (Int(row.amount), model.handful_of(denominations, row.counts)))
-      == expected[min(earlier * size, expected.size)..].first_items(size)
+    var cursor = Cursor.at(Nat.from_u64(u64(earlier * size)), denominations, amounts, cap)
+    expect cursor.total() == Nat.from_u64(u64(expected.size))
+    for at in earlier * size..(earlier + 1) * size {
+      found =
+        cursor.next().map(row => (Int(row.amount), model.handful_of(denominations, row.counts)))
+      expect found == expected.get(at)
+    }
   }
 }

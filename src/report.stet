@@ -4,7 +4,7 @@ import ./advice
 import ./amounts { Amounts, runs }
 import ./caps
 import ./combinations { listing }
-import ./paging { Page, PageSize, listings }
+import ./paging { Cursor, PageSize, listings }
 import ./reach { Reach }
 import ./supply { Quantity, Supply, share_a_value }
 import ./tally
@@ -107,13 +107,22 @@ pub fn page<E>(question: Question, number: Nat, size: PageSize, print: fn(Str) f
   claim if fails NoSuchPage { last } { last.value() == transcript.page_count(in_all, size) }
 
   Question { supply, amounts, cap } = question
-  Page { rows, skipped, total } = paging.page(supply.denominations, amounts, cap, number, size)
+  earlier_pages = number.checked_sub(Nat.from_u64(1)) else panic("there's no page 0")
+  skipped = earlier_pages.mul(Nat.from_u64(u64(size)))
+  var cursor = Cursor.at(skipped, supply.denominations, amounts, cap)
+  total = cursor.total()
   last = last_page(total, size)
   if number.compare(last) > 0 { fail NoSuchPage { last } }
 
-  for at, row in rows {
-    position = skipped.add(Nat.from_u64(u64(at + 1)))
-    say("{position}. {row.amount} = {pieces_text(supply, row.counts)}", print)
+  for shown in 0..size {
+    invariant cursor.denominations() == supply.denominations
+      and cursor.amounts == amounts
+      and cursor.cap == cap
+    invariant say.calls.size == shown and cursor.position.value() == skipped.value() + shown
+    invariant cursor.position.value() <= in_all
+
+    row = cursor.next() else break
+    say("{cursor.position}. {row.amount} = {pieces_text(supply, row.counts)}", print)
   }
 
   say("page {number} of {last}, {counted(total, "way")} in all", print)
