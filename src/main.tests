@@ -177,10 +177,15 @@ fn first_line(arguments: Str) -> Text {
   }
 }
 
+fn values_up_to(highest: Int) -> Text { List.filled_by(highest, at => "{at + 1}").join(" ") }
+
+test "thousands of denominations can be listed from in little memory" {
+  expect first_line("list {values_up_to(3000)} -a 10") == "1. 10 = 1x10"
+}
+
 test "a page starts in little memory, however long it is" (size: PageSize, earlier: Small) {
   // There are over 10^21 combinations, so each of these pages is there, and is full.
-  coins = List.filled_by(20, at => "{at + 1}").join(" ")
-  expect first_line("list {coins} -a 1000 -n {size} -p {earlier + 1}")
+  expect first_line("list {values_up_to(20)} -a 1000 -n {size} -p {earlier + 1}")
     .starts_with("{i128(earlier) * size + 1}. 1000 = ")
 }
 
