@@ -183,6 +183,15 @@ test "thousands of denominations can be listed from in little memory" {
   expect first_line("list {values_up_to(3000)} -a 10") == "1. 10 = 1x10"
 }
 
+type Many = Int where 1 <= it <= 3000
+
+// At this size, a cost that grows with the square of their number is far over the limit.
+test "every command takes little memory for each denomination" (highest: Many, cap: Small?) {
+  command = each("count", "pieces", "list", "gaps", "suggest -c 3001")
+  limit = if cap is some(most) { " -m {most}" } else { "" }
+  expect not first_line("{command} {values_up_to(highest)} -a 3{limit}").is_empty()
+}
+
 test "a page starts in little memory, however long it is" (size: PageSize, earlier: Small) {
   // There are over 10^21 combinations, so each of these pages is there, and is full.
   expect first_line("list {values_up_to(20)} -a 1000 -n {size} -p {earlier + 1}")

@@ -28,6 +28,12 @@ grep -qx "$ways. 500 = 500x1" out
 first=$(timeout 20 "$PROGRAM" list 1 2 5 10 20 50 -a 2000 -n 1000000000 | head -n 1)
 [ "$first" = "1. 2000 = 40x50" ] || { echo "a long page began with '$first'"; exit 1; }
 
+# These take well under a second, unless time grows with the square of the number of denominations.
+for command in count pieces list; do
+  timeout 5 "$PROGRAM" $command $(seq 1 100000) -a 10 > out || { echo "$command: got $?"; exit 1; }
+  grep -q ' 42 ways' out
+done
+
 # With 1 and 2, there's one way for each number of pieces from n / 2 to n.
 expect_last "  3000 pieces: 1 way" pieces 1 2 --amounts 3000
 [ "$(grep -c 'pieces: 1 way$' out)" = 1501 ]
