@@ -24,7 +24,9 @@ spec fn ways_if_unlimited(
 // Its cells ignore the stock of the last denomination. That way, the combinations that have any
 // range of counts of it are the difference of two cells, and a large stock costs nothing.
 pub type Table {
-  pub readonly denominations: List<Denomination>,
+  // Only claims need them all. An index has a table for each, so real copies would be costly.
+  pub readonly denominations: ProofOnly<List<Denomination>>,
+  last: Denomination?,
   pub readonly highest: Size,
   pub readonly cap: Quantity?,
   // There's a row for each cap from 0, or just one if there's no cap. They share one block of
@@ -32,6 +34,7 @@ pub type Table {
   // the machine.
   cells: Counts,
 }
+  claim @last == @denominations.last()
   claim @denominations.is_empty()
     or (@cells.values().size == ((@cap else 0) + 1) * (@highest + 1)
       and is_filled(
@@ -66,7 +69,7 @@ pub spec fn Table.covers(self, amount: Int, cap: Int?) -> Bool {
 pub fn Table.empty(highest: Size, cap: Quantity?) -> Table {
   claim result.denominations.is_empty() and result.highest == highest and result.cap == cap
 
-  Table { denominations: [], highest, cap, cells: Counts.with_room(0) }
+  Table { denominations: proof_only([]), last: none, highest, cap, cells: Counts.with_room(0) }
 }
 
 pub fn Table.of(denominations: [Denomination], highest: Size, cap: Quantity?) -> Table {
@@ -105,15 +108,28 @@ pub fn Table.adding(self, last: Denomination) -> Table {
     }
   }
 
-  Table { denominations: copy @denominations + [last], highest: @highest, cap: @cap, cells }
+  Table {
+    denominations: proof_only(@denominations + [last]),
+    last,
+    highest: @highest,
+    cap: @cap,
+    cells,
+  }
 }
 
 pub fn Table.ways(self, amount: Size, cap: Int?) -> Nat {
   proved require @covers(amount, cap)
   claim result.value() == ways(@denominations, amount, cap)
 
-  if not @denominations.is_empty() { return @ways_from(0, amount, cap) }
+  if @last is not none { return @ways_from(0, amount, cap) }
   Nat.from_u64(if amount == 0 and (cap else 0) >= 0 { 1 } else { 0 })
+}
+
+pub fn Table.last_denomination(self) -> Denomination {
+  proved require not @denominations.is_empty()
+  claim result == @denominations[@denominations.size - 1]
+
+  @last else panic("the table has a denomination")
 }
 
 // Counts the combinations that have `least` or more pieces of the last denomination.
@@ -122,7 +138,7 @@ pub fn Table.ways_from(self, least: Quantity, amount: Size, cap: Int?) -> Nat {
   spec others = @denominations[..@denominations.size - 1]
   claim result.value() == listing_from(others, @denominations[others.size], least, amount, cap).size
 
-  last = @denominations[@denominations.size - 1]
+  last = @last_denomination()
   proof from_is_a_difference(others, last, least, amount, cap)
   enough = @cell_after(least, amount, cap)
   stock = last.stock else return enough
@@ -140,7 +156,7 @@ fn Table.cell_after(self, used: Quantity, amount: Size, cap: Int?) -> Nat {
   claim result.value()
     == ways_if_unlimited(others, last, amount - used * last.value, less(cap, used))
 
-  left = amount - i128(used) * @denominations[@denominations.size - 1].value
+  left = amount - i128(used) * @last_denomination().value
   row = if cap is some(most) { i128(most) - used } else { 0 }
   if left < 0 or row < 0 { return Nat.zero() }
   @cells.get(Int(row) * (@highest + 1) + Int(left))

@@ -77,7 +77,7 @@ fn split_last(table: Table, place: Place) -> (Size, Place) {
   claim place.combination(table.denominations) == result.1.combination(others) + [result.0]
 
   Place { amount, cap, rank } = place
-  last = table.denominations[table.denominations.size - 1]
+  last = table.last_denomination()
 
   // Those with the most pieces of `last` come first, so bisect for the count that reaches `rank`.
   var count = 0, too_many = amount / last.value + 1
