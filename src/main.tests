@@ -219,6 +219,14 @@ test "a mistake on the command line is refused" with scenarios {
   })
 }
 
+const page_rule = "--page must be a whole number, 1 or more (see --help)"
+
+test "a page number that's refused isn't told that 0 would do" with scenarios {
+  with_tool(() => {
+    expect run_command("list 5 -a 10 -p -1") == refuses(page_rule)
+  })
+}
+
 test "a reader that goes away ends the tool with 141" with scenarios {
   with_tool(() => {
     process = start_command("count 1 -a 1..10")
