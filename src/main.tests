@@ -227,6 +227,26 @@ test "a page number that's refused isn't told that 0 would do" with scenarios {
   })
 }
 
+test "a number is taken, or else refused by a rule that it really breaks" (drawn: i128)
+    with scenarios {
+  number = each(drawn, 0, 1, i128(Int.max_value()), i128(Int.max_value()) + 1)
+  value_rule = "must be VALUE or VALUE:STOCK in whole numbers below 2^63, with a value of 1 or more"
+  answer = prints(["0: 1 way"])
+  refusal = refuses("DENOMINATIONS {value_rule} (see --help)")
+  with_tool(() => {
+    expect run_command("count {number} -a 0")
+      == if 1 <= number <= Int.max_value() { answer } else { refusal }
+    expect run_command("count 5:{number} -a 0")
+      == if 0 <= number <= Int.max_value() { answer } else { refusal }
+    expect run_command("list 5 -a 4 -p {number}")
+      == if number == 1 {
+        prints(["page 1 of 1, 0 ways in all"])
+      } else {
+        refuses(if number > 1 { "the last page is 1" } else { page_rule })
+      }
+  })
+}
+
 test "a reader that goes away ends the tool with 141" with scenarios {
   with_tool(() => {
     process = start_command("count 1 -a 1..10")
