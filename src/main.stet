@@ -4,7 +4,7 @@ import cli
 import io
 import ./advice
 import ./amounts { Amounts }
-import ./paging { PageSize }
+import ./paging { PageNumber, PageSize }
 import ./report { Question, is_next, say }
 import ./supply { CommaList, Denomination, Quantity, Supply, by_value, has_repeat, share_a_value }
 import ./transcript
@@ -34,7 +34,6 @@ data Suggest {
   candidates: CommaList,  // the new denominations to choose from, such as 2,4,7:1
 }
 
-type PageNumber = Nat where not it.is_zero(), "must be at least 1"
 type Denominations = List<Denomination> where it.size > 0
 
 Options is cli.Cli {
@@ -55,7 +54,7 @@ spec fn Options.answer(self) -> [[u8]] {
     :pieces(listed) =>
       transcript.breakdowns(by_value(listed), @amounts.first, @amounts.last + 1, @max_pieces)
     :list(listed, Paging { page, page_size }) => {
-      number = if page is some(given) { given.value() } else { 1 }
+      number = if page is some(given) { given.number.value() } else { 1 }
       transcript.page(by_value(listed), @amounts, @max_pieces, number, page_size)
     }
     :gaps(listed) => transcript.gaps(by_value(listed), @amounts, @max_pieces)
@@ -92,8 +91,12 @@ fn run<E>(options: Options, print: fn(Str) fails E) {
   match options.command {
     :count(denominations) => report.counts(options.question(denominations), print)
     :pieces(denominations) => report.breakdowns(options.question(denominations), print)
-    :list(denominations, Paging { page, page_size }) =>
-      report.page(options.question(denominations), page else Nat.from_u64(1), page_size, print)
+    :list(denominations, Paging { page, page_size }) => report.page(
+      options.question(denominations),
+      page?.number else Nat.from_u64(1),
+      page_size,
+      print,
+    )
     :gaps(denominations) => report.gaps(options.question(denominations), print)
     :suggest(denominations, Suggest { candidates }) =>
       report.suggestion(options.question(denominations), Supply.of(candidates.denominations), print)

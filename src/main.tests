@@ -80,6 +80,7 @@ test "list shows one page, and refuses one that isn't there" with scenarios {
     expect run_command("list 1 -a 1..40 -p 99999999999999999999999")
       == refuses("the last page is 2")
     expect run_command("list 5 -a 4 -p 2") == refuses("the last page is 1")
+    expect run_command("list 5 -a 4 -p {"9".repeat(5001)}") == refuses("the last page is 1")
     expect run_command("list 5 -a 5 -n {Int.max_value()}")
       == prints(["1. 5 = 1x5", "page 1 of 1, 1 way in all"])
   })

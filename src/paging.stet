@@ -1,5 +1,6 @@
 // Reads the combinations for a range of amounts one at a time, from any position in their list.
 import big { Nat }
+import system
 import ./amounts { Amounts }
 import ./caps
 import ./combinations { comes_before, is_combination, listing, worth }
@@ -7,6 +8,21 @@ import ./ranking { Index }
 import ./supply { Denomination, Quantity }
 
 pub type PageSize = Int where it >= 1
+
+pub data PageNumber { number: Nat } where not number.is_zero()
+
+pub PageNumber is Shown {
+  fn text(self) -> Text { "{@number}" }
+}
+
+pub PageNumber is FromText {
+  misfit = "must be a whole number, 1 or more"
+
+  fn read(text: Str) -> PageNumber? {
+    number = try Nat.parse_decimal(text, system.no_limit)
+    if number.is_zero() { none } else { PageNumber { number } }
+  }
+}
 
 pub data Row { amount: Size, counts: List<Int> }
 

@@ -13,7 +13,7 @@ pub Denomination is Shown {
 }
 
 pub Denomination is FromText {
-  misfit = "must be VALUE or VALUE:STOCK in whole numbers, with a value of 1 or more"
+  misfit = "must be VALUE or VALUE:STOCK in whole numbers below 2^63, with a value of 1 or more"
 
   fn read(text: Str) -> Denomination? {
     (digits, rest) = text.cut(':')
