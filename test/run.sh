@@ -32,7 +32,7 @@ without_output() { "$PROGRAM" "$@" >&-; }
 on_a_full_disk() { "$PROGRAM" "$@" > /dev/full; }
 
 for question in "count 1 -a 1" "pieces 1 -a 1" "list 1 -a 1" "gaps 2 -a 1" "suggest 2 -a 1 -c 1" \
-  "count 1 -a 1..100000"
+  "count 1 -a 1..100000" --help "list -h" "help suggest"
 do
   expect_exit 3 without_output $question
   expect_text err 'ways: the output is incomplete'
