@@ -26,4 +26,3 @@ SPEC.md is a brief, so these were decided here. The owner may want them otherwis
   but page 1 always exists, even if it's empty.
 - `pieces` leaves out the numbers of pieces that have no combination.
 - An option that's given twice is refused, so that a second `--candidates` can't hide the first.
-- If the text of `--help` can't be written, the exit code is 101, and not the 3 of a lost answer.

@@ -43,7 +43,7 @@ a stock too, and a tie goes to the smallest value.
       7:1 closes 1
     add 2, which leaves 1 gap
 
-It exits with 0 for any answer, 2 for a mistake on the command line, 3 if the answer couldn't be
+It exits with 0 for any answer, 2 for a mistake on the command line, 3 if its output couldn't be
 written, and 102 if it can't get the memory that a question needs. If its reader stops early, as
 `| head` does, it ends quietly with 141.
 

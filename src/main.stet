@@ -112,15 +112,31 @@ fn print_answer(options: Options) {
   io.with_stdout(add => run(options, line => add("{line}\n")))
 }
 
+fn report_lost_output(reason: io.Error) -> u8 {
+  io.report(3, "ways: the output is incomplete: {reason}")
+}
+
+// `cli` would exit with 101 if the help couldn't be written.
+fn print_help(help: [LogLine]) -> u8 {
+  io.with_stdout(add => for line in help { add("{line}\n") }) catch e {
+    return report_lost_output(e)
+  }
+
+  0
+}
+
 fn main() -> u8 {
-  options = cli.read<Options>("ways", reject_repeats: true) catch e { return cli.report(e) }
+  options = cli.read<Options>("ways", reject_repeats: true, prints_help: false) catch e {
+    return if e.reason is :help { print_help(e.help) } else { cli.report(e) }
+  }
+
   print_answer(options) catch e {
     return match e {
       supply.RepeatedValue(repeated) => io.report(2, "ways: {repeated.value} is listed twice")
       advice.NotNew(candidate) =>
         io.report(2, "ways: the candidate {candidate.value} is already a denomination")
       report.NoSuchPage(missing) => io.report(2, "ways: the last page is {missing.last}")
-      io.Error(reason) => io.report(3, "ways: the output is incomplete: {reason}")
+      io.Error(reason) => report_lost_output(reason)
     }
   }
 
