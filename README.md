@@ -69,13 +69,14 @@ The proofs go on to the text of the answer, which src/transcript.stet defines:
 - Once its options have been read, a question is refused only if it gives a value twice or asks for
   a page past the end. Then nothing is printed.
 - The order that denominations or candidates are given in makes no difference.
-- A valid denomination or range is read as what it says. The proof leaves out leading zeros.
+- A valid denomination or range is read as what it says, with or without leading zeros. A list of
+  candidates is read as just the denominations between its commas.
 - Working out an answer comes to an end, and neither that nor wording it panics. Running out of
   memory isn't ruled out, and nor is running out of stack in the library for big numbers.
 
 ## What's only tested
-- **The way in:** splitting the command line into options and candidates, the default page size,
-  and refusing what's malformed.
+- **The way in:** splitting the command line into options, reading the cap and the page's number
+  and size, the default page size, and refusing what's malformed.
 - **The way out:** adding a newline to each line and writing it, the error messages, and the exit
   codes. It's proved only that there's one write for each line.
 

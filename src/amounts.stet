@@ -60,14 +60,19 @@ pub Amounts is FromText {
   }
 }
 
-// Any amount or range can be typed, and means what it says.
-pub proof fn reads_back(first: Size, last: Size) {
+// Any amount or range can be typed, with or without leading zeros, and means what it says.
+pub proof fn reads_back(first: Size, last: Size, first_width: u32, last_width: u32) {
   claim Amounts.read("{first}") == Amounts { first, last: first }
   claim Amounts.read("{first}..{last}")
+    == if first <= last { Amounts { first, last } } else { none }
+  claim Amounts.read(first.zero_pad(first_width)) == Amounts { first, last: first }
+  claim Amounts.read("{first.zero_pad(first_width)}..{last.zero_pad(last_width)}")
     == if first <= last { Amounts { first, last } } else { none }
 
   number_reads_back(first, 0)
   number_reads_back(last, 0)
+  number_reads_back(first, first_width)
+  number_reads_back(last, last_width)
 }
 
 expect Amounts.read("7") == Amounts { first: 7, last: 7 }

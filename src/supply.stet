@@ -23,13 +23,18 @@ pub Denomination is FromText {
   }
 }
 
-// Any value and stock can be typed, and means what it says.
-pub proof fn reads_back(value: Value, stock: Quantity) {
+// Any value and stock can be typed, with or without leading zeros, and means what it says.
+pub proof fn reads_back(value: Value, stock: Quantity, value_width: u32, stock_width: u32) {
   claim Denomination.read("{value}") == Denomination { value }
   claim Denomination.read("{value}:{stock}") == Denomination { value, stock }
+  claim Denomination.read(value.zero_pad(value_width)) == Denomination { value }
+  claim Denomination.read("{value.zero_pad(value_width)}:{stock.zero_pad(stock_width)}")
+    == Denomination { value, stock }
 
   number_reads_back(value, 0)
   number_reads_back(stock, 0)
+  number_reads_back(value, value_width)
+  number_reads_back(stock, stock_width)
 }
 
 // Several denominations in one argument, such as 2,4,7:1.
@@ -45,6 +50,16 @@ pub CommaList is FromText {
   misfit = "must be denominations with commas between them, such as 2,4,7:1"
 
   fn read(text: Str) -> CommaList? {
+    spec items = text.split(',').remaining()
+
+    // No candidate is dropped or added, and a list is refused only if one of its items is.
+    claim if result is some(list) {
+      list.denominations.size == items.size
+        and every at, item in items { Denomination.read(item) == list.denominations[at] }
+    } else {
+      any item in items { Denomination.read(item) is none }
+    }
+
     var denominations = List<Denomination>()
     for item in text.split(',') { denominations.push(try Denomination.read(item)) }
     CommaList { denominations }
