@@ -68,6 +68,8 @@ The proofs go on to the text of the answer, which src/transcript.stet defines:
 - Every page up to the last can be read, and no combination falls after it.
 - Once its options have been read, a question is refused only if it gives a value twice or asks for
   a page past the end. Then nothing is printed.
+- The options that were read are the ones that are answered, and the exit code is then 0 only if
+  every line of the answer was made.
 - The order that denominations or candidates are given in makes no difference.
 - A valid denomination or range is read as what it says, with or without leading zeros. A list of
   candidates is read as just the denominations between its commas.
@@ -77,8 +79,8 @@ The proofs go on to the text of the answer, which src/transcript.stet defines:
 ## What's only tested
 - **The way in:** splitting the command line into options, reading the cap and the page's number
   and size, the default page size, and refusing what's malformed.
-- **The way out:** adding a newline to each line and writing it, the error messages, and the exit
-  codes. It's proved only that there's one write for each line.
+- **The way out:** adding a newline to each line and writing it, the help, the error messages,
+  and which exit code each failure gets. It's proved only that there's one write for each line.
 
 The tests compare all that each command prints with a slow model that tries every handful of
 pieces, on small drawn inputs. They also run the examples on this page, and check large inputs

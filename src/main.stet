@@ -104,6 +104,15 @@ fn run<E>(options: Options, print: fn(Str) fails E) {
 }
 
 fn print_answer(options: Options) {
+  // It answers these very options, and writes nothing if they're refused.
+  claim before say(line, _) { is_next(line, options.answer()) }
+  claim if succeeds { say.calls.size == options.answer().size }
+  claim if options.is_mistaken() {
+    fails and Stdout.write never called
+  } else {
+    succeeds or fails io.Error
+  }
+
   // No line is written that didn't go through `say`, and none is dropped.
   claim if succeeds { Stdout.write.calls.size == say.calls.size } by {
     cases options.command  // The search is much longer without this.
@@ -126,6 +135,12 @@ fn print_help(help: [LogLine]) -> u8 {
 }
 
 fn main() -> u8 {
+  // It answers the question that was read, and exits with 0 just when that answer is complete.
+  claim before print_answer(options) { cli.read<Options>(_, _, _, _, _) returned options }
+  claim if cli.read<Options>(_, _, _, _, _) returned _ {
+    print_answer.calls.size == 1 and (result == 0) == (print_answer returned _)
+  }
+
   options = cli.read<Options>("ways", reject_repeats: true, prints_help: false) catch e {
     return if e.reason is :help { print_help(e.help) } else { cli.report(e) }
   }
