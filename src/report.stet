@@ -107,8 +107,7 @@ pub fn page<E>(question: Question, number: Nat, size: PageSize, print: fn(Str) f
   claim if fails NoSuchPage { last } { last.value() == transcript.page_count(in_all, size) }
 
   Question { supply, amounts, cap } = question
-  earlier_pages = number.checked_sub(Nat.from_u64(1)) else panic("there's no page 0")
-  skipped = earlier_pages.mul(Nat.from_u64(u64(size)))
+  skipped = rows_before(number, size)
   var cursor = Cursor.at(skipped, supply.denominations, amounts, cap)
   total = cursor.total()
   last = last_page(total, size)
@@ -128,6 +127,15 @@ pub fn page<E>(question: Question, number: Nat, size: PageSize, print: fn(Str) f
   say("page {number} of {last}, {counted(total, "way")} in all", print)
 }
 
+fn rows_before(number: Nat, size: PageSize) -> Nat {
+  require not number.is_zero()
+  claim result.value() == (number.value() - 1) * size
+  claim terminates
+
+  earlier_pages = number.checked_sub(Nat.from_u64(1)) else panic("there's no page 0")
+  earlier_pages.mul(Nat.from_u64(u64(size)))
+}
+
 // Even an empty listing has a first page.
 fn last_page(total: Nat, size: PageSize) -> Nat {
   claim result.value() == transcript.page_count(total.value(), size)
@@ -135,6 +143,8 @@ fn last_page(total: Nat, size: PageSize) -> Nat {
   // No combination falls after the last page, and that page isn't empty unless they all are.
   claim total.value() <= result.value() * size
   claim result.value() == 1 or (result.value() - 1) * size < total.value()
+
+  claim terminates
 
   one = Nat.from_u64(1)
   before_last_row = total.checked_sub(one) else return one
