@@ -2,6 +2,15 @@
 
 ## Open questions
 SPEC.md is a brief, so these were decided here. The owner may want them otherwise.
+- **Should a denomination that comes after an option be refused?** It's accepted, as in most
+  commands. So `suggest 3 5 -a 1..10 -c 7 2 4` takes 2 and 4 as denominations and says that no
+  candidate closes a gap, where `-c 7,2,4` recommends 2. Likewise `count 1 -a 5 10` isn't about the
+  amount 10. Refusing denominations on both sides of an option would catch both slips, but would
+  also refuse someone who adds a denomination at the end of their last command.
+- **Should there be a limit on a question's size?** There's none, so a large one can fill the
+  machine's memory. `list` with 40 denominations and the amount 100000000 needs over 30 GB, and
+  isn't refused first. A limit would stop that, but also some questions that a larger machine could
+  answer.
 - **May a candidate be a value that's already in the set?** It's refused, since the spec asks for a
   *new* denomination. To see what more stock would do, run `gaps` again with that stock.
 - **Is a value that's listed twice a mistake, or two lots of stock?** It's refused as a mistake.
@@ -19,6 +28,7 @@ SPEC.md is a brief, so these were decided here. The owner may want them otherwis
 
 ## Other rules
 - The amount 0 can be made in one way, with no pieces, so it's never a gap.
+- A value, a stock, a cap and a page size are below 2^63, and an amount is at most 2^56.
 - A stock or a cap of 0 is allowed. A value of 0 isn't, and at least one denomination is needed.
 - The stock and the cap apply to each combination by itself. Making one amount uses nothing up.
 - The order that denominations or candidates are given in makes no difference.

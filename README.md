@@ -29,7 +29,8 @@ largest value, then of the next largest, and so on. `2x5` is two pieces of 5.
     page 2 of 3, 7 ways in all
 
 Find the **gaps**, and have it **suggest** the candidate that closes the most. A candidate may have
-a stock too, and a tie goes to the smallest value.
+a stock too, and a tie goes to the smallest value. Put commas between the candidates, and no spaces:
+a value after a space is taken as a denomination that you already have.
 
     $ ways gaps 3 5 --amounts 1..10
     1..2
@@ -44,14 +45,18 @@ a stock too, and a tie goes to the smallest value.
     add 2, which leaves 1 gap
 
 It exits with 0 for any answer, 2 for a mistake on the command line, 3 if its output couldn't be
-written, and 102 if it can't get the memory that a question needs. If its reader stops early, as
-`| head` does, it ends quietly with 141.
+written, and 102 if the system refuses the memory that a question needs. If its reader stops early,
+as `| head` does, it ends quietly with 141.
 
 ## Size
 Counts have no limit, and the last page is as quick as the first. Time and memory grow with the
 highest amount, so use the largest unit that you can. With six coins, counting every amount up to
 a million takes under a second. For `count`, `pieces` and `list`, they also grow with the cap.
-`pieces` with no cap is the most costly: 10000 with six coins from 1 takes about 10 s and 1.6 GB.
+`pieces` with no cap is the most costly: 10000 with six coins from 1 takes about 15 s and 1.6 GB.
+`list` keeps a table for each denomination, but a longer page takes no more memory.
+
+The command sets no limit of its own. A question that's far too large is refused at once, but one
+whose tables each fit can fill the machine's memory, and the system may then kill it.
 
 ## What's proved
 src/combinations.stet defines a combination. For any denominations, stock, cap and range:
