@@ -31,8 +31,6 @@ pub proof fn reads_back(value: Value, stock: Quantity, value_width: u32, stock_w
   claim Denomination.read("{value.zero_pad(value_width)}:{stock.zero_pad(stock_width)}")
     == Denomination { value, stock }
 
-  number_reads_back(value, 0)
-  number_reads_back(stock, 0)
   number_reads_back(value, value_width)
   number_reads_back(stock, stock_width)
 }
