@@ -220,6 +220,61 @@ test "a mistake on the command line is refused" with scenarios {
   })
 }
 
+fn refuses_apart(denomination: Str) -> CommandResult {
+  advice = "write the denominations together (candidates take commas, and a range takes ..)"
+  refuses("an option separates {denomination} from the denominations before it: {advice}")
+}
+
+test "denominations that are split by an option are refused" with scenarios {
+  with_tool(() => {
+    expect run_command("suggest 3 5 -a 1..10 -c 7 2 4") == refuses_apart("2")
+    expect run_command("gaps 3 5 --amounts 1 10") == refuses_apart("10")
+    expect run_command("gaps 3 5 --amounts 1 947") == refuses_apart("947")
+    expect run_command("list 1:2 2 --amounts=9..10 53:1") == refuses_apart("53:1")
+    expect run_command("suggest -c 7 2 4 -a1..10 3 5") == refuses_apart("3")
+    expect run_command("pieces 1 2 -m 3 5 -a 6") == refuses_apart("5")
+
+    // The first one that stands apart is named, just as it was typed.
+    expect run_command("count 1 -a 9 05:01 -m 3 7") == refuses_apart("05:01")
+
+    // Neither `--` nor a value that starts with a dash hides the split.
+    expect run_command("count 1 -a 5 -- 2") == refuses_apart("2")
+    expect run_command("count -a 5 1 -m -0 2") == refuses_apart("2")
+  })
+}
+
+test "options may come before and after denominations that are together" with scenarios {
+  with_tool(() => {
+    expect run_command("suggest -a 1..10 -c 7,2,4 3 5") == prints([
+      "4 gaps in 1..10",
+      "  2 closes 3",
+      "  4 closes 2",
+      "  7 closes 1",
+      "add 2, which leaves 1 gap",
+    ])
+    expect run_command("-m 5 list -n 2 1:2 2 5 --amounts=10 -p 2")
+      == prints(["3. 10 = 5x2", "page 2 of 2, 3 ways in all"])
+
+    // Nothing shows that 2 and 4 were meant as candidates.
+    expect run_command("suggest -a 1..10 -c 7 2 4")
+      == prints(["5 gaps in 1..10", "  7 closes 2", "add 7, which leaves 3 gaps"])
+
+    // `--` only ends the options, and isn't one itself.
+    expect run_command("count -a 5 1 -- 2") == prints(["5: 3 ways"])
+    expect run_command("count -m -0 1 2 -a 0") == prints(["0: 1 way"])
+  })
+}
+
+test "help is given even if the denominations are split" with scenarios {
+  with_tool(() => {
+    help = run_command("suggest --help")
+    expect help.exit_code == 0 and help.stdout.starts_with("usage: ways suggest")
+    expect run_command("suggest 3 5 -a 1..10 -c 7 2 4 --help") == help
+    expect run_command("suggest 3 -h 5") == help
+    expect run_command("help suggest 3 -a 1 5") == help
+  })
+}
+
 const page_rule = "--page must be a whole number, 1 or more (see --help)"
 
 test "a page number that's refused isn't told that 0 would do" with scenarios {
