@@ -275,6 +275,75 @@ test "help is given even if the denominations are split" with scenarios {
   })
 }
 
+type Spelling = short | short_joined | long | long_joined
+
+// `among` counts the denominations that come before the option.
+type Place = before_command | first | among(Small) | last
+
+data Placing { spelling: Spelling, place: Place }
+data TypedOption { letter: Char, name: Text, value: Text, placing: Placing }
+
+fn TypedOption.text(self) -> Text {
+  match @placing.spelling {
+    :short => "-{@letter} {@value}"
+    :short_joined => "-{@letter}{@value}"
+    :long => "--{@name} {@value}"
+    :long_joined => "--{@name}={@value}"
+  }
+}
+
+// How many of the command and its denominations come before the option.
+fn TypedOption.position(self, denominations: Int) -> Int {
+  match @placing.place {
+    // A command's own options can't come before it.
+    :before_command => if @letter is 'a' | 'm' { 0 } else { 1 }
+    :first => 1
+    :among(earlier) => 1 + min(earlier, denominations)
+    :last => 1 + denominations
+  }
+}
+
+test "wherever the options go, the answer is the model's unless one splits the denominations" (
+  asked: Asked,
+  placings: [Placing; 4],
+  size: SmallValue,
+) with scenarios {
+  command = each("count", "pieces", "list", "gaps", "suggest")
+  range = "{asked.first}..{asked.first + asked.more}"
+  var given: List<(Char, Text, Text)> = [('a', "amounts", range)]
+  if asked.cap is some(most) { given.push(('m', "max-pieces", "{most}")) }
+
+  answer = match command {
+    "count" => asked.count_lines()
+    "pieces" => asked.pieces_lines()
+    "gaps" => asked.gaps_lines()
+    "list" => {
+      pages = asked.pages(size)
+      given.extend([('n', "page-size", "{size}"), ('p', "page", "{pages.size}")])
+      pages[pages.size - 1]
+    }
+    else => {
+      given.push(('c', "candidates", "10,11:1"))
+      asked.suggest_lines([Denomination { value: 10 }, Denomination { value: 11, stock: 1 }])
+    }
+  }
+
+  denominations = asked.denominations().map(word_for)
+  var words: List<Text> = ["{command}"] + denominations + [""]
+  var splits = List<Int>()
+  for at, (letter, name, value) in given {
+    option = TypedOption { letter, name, value, placing: placings[at] }
+    position = option.position(denominations.size)
+    words[position] = "{option.text()} {words[position]}"
+    if 1 < position <= denominations.size { splits.push(position - 1) }
+  }
+
+  with_tool(() => {
+    expect run_command(words.join(" "))
+      == if splits.min() is some(at) { refuses_apart(denominations[at]) } else { prints(answer) }
+  })
+}
+
 const page_rule = "--page must be a whole number, 1 or more (see --help)"
 
 test "a page number that's refused isn't told that 0 would do" with scenarios {
