@@ -2,11 +2,6 @@
 
 ## Open questions
 SPEC.md is a brief, so these were decided here. The owner may want them otherwise.
-- **Should a denomination that comes after an option be refused?** It's accepted, as in most
-  commands. So `suggest 3 5 -a 1..10 -c 7 2 4` takes 2 and 4 as denominations and says that no
-  candidate closes a gap, where `-c 7,2,4` recommends 2. Likewise `count 1 -a 5 10` isn't about the
-  amount 10. Refusing denominations on both sides of an option would catch both slips, but would
-  also refuse someone who adds a denomination at the end of their last command.
 - **Should there be a limit on a question's size?** There's none, so a large one can fill the
   machine's memory. `list` with 40 denominations and the amount 100000000 needs over 30 GB, and
   isn't refused first. A limit would stop that, but also some questions that a larger machine could
@@ -25,6 +20,8 @@ SPEC.md is a brief, so these were decided here. The owner may want them otherwis
 4. If I read all the pages, I see every combination once, in the same order whatever the page size.
 5. An amount is called a gap if I can't make it, and only then.
 6. No other candidate closes more gaps than the one that's recommended.
+7. If an option stands between two of my denominations, I get a refusal and no answer.
+8. If my denominations are together, I get the same answer wherever I put the options.
 
 ## Other rules
 - The amount 0 can be made in one way, with no pieces, so it's never a gap.
@@ -36,3 +33,7 @@ SPEC.md is a brief, so these were decided here. The owner may want them otherwis
   but page 1 always exists, even if it's empty.
 - `pieces` leaves out the numbers of pieces that have no combination.
 - An option that's given twice is refused, so that a second `--candidates` can't hide the first.
+- The refusal of split denominations comes at once, and names the first that stands apart, as it was
+  typed. Asking for help still gives help.
+- `--` isn't an option, so it doesn't split the denominations.
+- A command's own options, such as `--page` and `--candidates`, can't come before the command.

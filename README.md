@@ -8,6 +8,12 @@ gaps in a set of denominations. `stet build` writes it to tmp/main. Copy that to
 Write a denomination as `5`, or as `5:3` if you have only three. A range is `10` or `1..100`, and
 includes both ends. All of these are whole numbers, so use cents if you need them.
 
+Write the denominations together. Options may come before the command, before the denominations or
+after them, but a command line with an option between two denominations is refused. That catches a
+space in place of a comma or `..`, as in `ways gaps 3 5 --amounts 1 10`. It can't catch one that
+leaves the denominations in a single run: in `ways suggest -a 1..10 -c 7 2 4`, the one candidate is
+7, and the denominations are 2 and 4.
+
 **Count** the combinations for each amount, or break them down by number of **pieces**:
 
     $ ways count 1:2 2 5 --amounts 9..10
@@ -29,8 +35,7 @@ largest value, then of the next largest, and so on. `2x5` is two pieces of 5.
     page 2 of 3, 7 ways in all
 
 Find the **gaps**, and have it **suggest** the candidate that closes the most. A candidate may have
-a stock too, and a tie goes to the smallest value. Put commas between the candidates, and no spaces:
-a value after a space is taken as a denomination that you already have.
+a stock too, and a tie goes to the smallest value. Put commas between the candidates, and no spaces.
 
     $ ways gaps 3 5 --amounts 1..10
     1..2
@@ -71,8 +76,10 @@ src/combinations.stet defines a combination. For any denominations, stock, cap a
 The proofs go on to the text of the answer, which src/transcript.stet defines:
 - Each command makes just the lines that it should, in order, with every number in its place.
 - Every page up to the last can be read, and no combination falls after it.
-- Once its options have been read, a question is refused only if it gives a value twice or asks for
-  a page past the end. Then nothing is printed.
+- Once the command line has been split into options and denominations, it's refused with exit code
+  2, and isn't answered, if an option stands between two denominations.
+- If they're together and the options have been read, a question is refused only if it gives a value
+  twice or asks for a page past the end. Then nothing is printed.
 - The options that were read are the ones that are answered, and the exit code is then 0 only if
   every line of the answer was made.
 - The order that denominations or candidates are given in makes no difference.
@@ -82,10 +89,11 @@ The proofs go on to the text of the answer, which src/transcript.stet defines:
   memory isn't ruled out, and nor is running out of stack in the library for big numbers.
 
 ## What's only tested
-- **The way in:** splitting the command line into options, reading the cap and the page's number
-  and size, the default page size, and refusing what's malformed.
+- **The way in:** splitting the command line into options and denominations, however an option is
+  spelled and wherever it's put, reading the cap and the page's number and size, the default page
+  size, and refusing what's malformed.
 - **The way out:** adding a newline to each line and writing it, the help, the error messages,
-  and which exit code each failure gets. It's proved only that there's one write for each line.
+  and which exit code each other failure gets. It's proved only that there's one write for each line.
 
 The tests compare all that each command prints with a slow model that tries every handful of
 pieces, on small drawn inputs. They also run the examples on this page, and check large inputs

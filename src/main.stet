@@ -4,6 +4,7 @@ import cli
 import io
 import ./advice
 import ./amounts { Amounts }
+import ./layout { Layout }
 import ./paging { PageNumber, PageSize }
 import ./report { Question, is_next, say }
 import ./supply { CommaList, Denomination, Quantity, Supply, by_value, has_repeat, share_a_value }
@@ -12,6 +13,7 @@ import ./transcript
 // Finds which amounts can be made from a set of coins, stamps or vouchers, and how.
 //
 // Write each denomination as VALUE, or as VALUE:STOCK if you have only so many.
+// Write the denominations together, with no option between them.
 data Options {
   amounts: Amounts,       // one amount, or a range such as 1..100
   max_pieces: Quantity?,  // use at most this many pieces for an amount
@@ -36,6 +38,7 @@ data Suggest {
 
 type Denominations = List<Denomination> where it.size > 0
 
+// layout.stet lists these names too.
 Options is cli.Cli {
   amounts as "-a --amounts RANGE", max_pieces as "-m --max-pieces N", command as "COMMAND"
 }
@@ -134,16 +137,34 @@ fn print_help(help: [LogLine]) -> u8 {
   0
 }
 
+fn report_split(apart: Str) -> u8 {
+  advice: LogLine =
+    "write the denominations together (candidates take commas, and a range takes ..)"
+  io.report(2, "ways: an option separates {apart} from the denominations before it: {advice}")
+}
+
 fn main() -> u8 {
-  // It answers the question that was read, and exits with 0 just when that answer is complete.
+  // It answers the question that was read, and only if the denominations are together.
   claim before print_answer(options) { cli.read<Options>(_, _, _, _, _) returned options }
+  claim before print_answer(_) {
+    any cli.given<Layout>() returned typed { not typed.is_split() }
+  }
+
+  // Split denominations are refused. Otherwise it exits with 0 just when the answer is complete.
   claim if cli.read<Options>(_, _, _, _, _) returned _ {
-    print_answer.calls.size == 1 and (result == 0) == (print_answer returned _)
+    if any cli.given<Layout>() returned typed { typed.is_split() } {
+      result == 2 and print_answer never called
+    } else {
+      print_answer.calls.size == 1 and (result == 0) == (print_answer returned _)
+    }
   }
 
   options = cli.read<Options>("ways", reject_repeats: true, prints_help: false) catch e {
     return if e.reason is :help { print_help(e.help) } else { cli.report(e) }
   }
+
+  layout = cli.given<Layout>() catch _ { panic("Layout has every option that Options has") }
+  if layout.first_apart() is some(apart) { return report_split(apart) }
 
   print_answer(options) catch e {
     return match e {

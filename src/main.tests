@@ -275,6 +275,12 @@ test "help is given even if the denominations are split" with scenarios {
   })
 }
 
+test "the help says that the denominations go together" with scenarios {
+  with_tool(() => {
+    expect run_command("--help").stdout.contains("Write the denominations together")
+  })
+}
+
 type Spelling = short | short_joined | long | long_joined
 
 // `among` counts the denominations that come before the option.

@@ -51,3 +51,11 @@ do
   "$PROGRAM" $question > out 2> err || code=$?
   [ "$code" = 102 ] && grep -q memory err || { echo "$question: got $code: $(cat err)"; exit 1; }
 done
+
+# Split denominations are refused before any work, which here would run out of memory.
+for command in count pieces list gaps "suggest -c 100002"; do
+  code=0
+  timeout 5 "$PROGRAM" $command $(seq 1 100000) -a 72057594037927936 100001 > out 2> err || code=$?
+  [ "$code" = 2 ] && [ ! -s out ] && grep -q ' 100001 .* together' err ||
+    { echo "$command: got $code: $(cat err)"; exit 1; }
+done

@@ -1,0 +1,59 @@
+// Where the denominations stand among the options on a command line.
+import cli
+
+// The options that main reads don't keep their order, so it reads the same line again as this.
+pub data Layout { command: Text, words: List<Word> }
+
+pub type Word = denomination(Text) | option(Text)
+
+pub Layout is cli.Cli { command as "NAME" }
+
+// This has to name every option that main.stet declares, or main panics when that one is used.
+pub Word is cli.Cli {
+  denomination as "WORD",
+  option as "-a --amounts -m --max-pieces -p --page -n --page-size -c --candidates"
+}
+
+// Before this word, an option has followed a denomination.
+spec fn Layout.run_ends_before(self, at: Int) -> Bool {
+  any between in 0..min(at, @words.size) {
+    @words[between] is :option(_)
+      and any earlier in 0..between { @words[earlier] is :denomination(_) }
+  }
+}
+
+// The word is a denomination, and an option stands between it and an earlier one.
+pub spec fn Layout.stands_apart(self, at: Int) -> Bool {
+  @words.get(at) is some(:denomination(_)) and @run_ends_before(at)
+}
+
+pub spec fn Layout.is_split(self) -> Bool {
+  any at in 0..@words.size { @stands_apart(at) }
+}
+
+// Returns the first denomination that stands apart, as it was typed.
+pub fn Layout.first_apart(self) -> Text? {
+  claim (result is not none) == @is_split()
+  claim if result is some(typed) {
+    any at, word in @words {
+      word == :denomination(typed)
+        and @stands_apart(at)
+        and every earlier in 0..at { not @stands_apart(earlier) }
+    }
+  }
+
+  var run_has_begun = false, run_has_ended = false
+  for at, word in @words {
+    invariant run_has_begun == any earlier in 0..at { @words[earlier] is :denomination(_) }
+    invariant run_has_ended == @run_ends_before(at)
+    invariant every earlier in 0..at { not @stands_apart(earlier) }
+
+    match word {
+      :denomination(typed) if run_has_ended => return typed
+      :denomination(_) => run_has_begun = true
+      :option(_) => run_has_ended = run_has_begun
+    }
+  }
+
+  none
+}
