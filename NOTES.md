@@ -1,15 +1,7 @@
 # Notes
 
 ## Open questions
-SPEC.md is a brief, so these were decided here. The owner may want them otherwise.
-- **Should there be a limit on a question's size?** There's none, so a large one can fill the
-  machine's memory. `list` with 40 denominations and the amount 100000000 needs over 30 GB, and
-  isn't refused first. A limit would stop that, but also some questions that a larger machine could
-  answer.
-- **May a candidate be a value that's already in the set?** It's refused, since the spec asks for a
-  *new* denomination. To see what more stock would do, run `gaps` again with that stock.
-- **Is a value that's listed twice a mistake, or two lots of stock?** It's refused as a mistake.
-- **Is anything recommended when no candidate closes a gap?** No. The command says so instead.
+None.
 
 ## Rules that must always hold
 1. Every combination that I'm shown makes its amount exactly, from pieces that I have in stock, and
@@ -28,6 +20,9 @@ SPEC.md is a brief, so these were decided here. The owner may want them otherwis
 - A value, a stock, a cap and a page size are below 2^63, and an amount is at most 2^56.
 - A stock or a cap of 0 is allowed. A value of 0 isn't, and at least one denomination is needed.
 - The stock and the cap apply to each combination by itself. Making one amount uses nothing up.
+- There's no limit on a question's size, so a large one can fill the machine's memory.
+- A value that's listed twice is refused, and so is a candidate whose value is already in the set.
+- Nothing is recommended when no candidate closes a gap. The command says so instead.
 - The order that denominations or candidates are given in makes no difference.
 - A page has 20 combinations unless `--page-size` says otherwise. A page past the end is refused,
   but page 1 always exists, even if it's empty.
