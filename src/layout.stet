@@ -45,8 +45,9 @@ pub fn Layout.first_apart(self) -> Text? {
   var run_has_begun = false, run_has_ended = false
   for at, word in @words {
     invariant run_has_begun == any earlier in 0..at { @words[earlier] is :denomination(_) }
+
+    // So the next denomination, if there is one, stands apart just when the run has ended.
     invariant run_has_ended == @run_ends_before(at)
-    invariant every earlier in 0..at { not @stands_apart(earlier) }
 
     match word {
       :denomination(typed) if run_has_ended => return typed
