@@ -31,4 +31,3 @@ None.
 - The refusal of split denominations comes at once, and names the first that stands apart, as it was
   typed. Asking for help still gives help.
 - `--` isn't an option, so it doesn't split the denominations.
-- A command's own options, such as `--page` and `--candidates`, can't come before the command.

@@ -8,11 +8,11 @@ gaps in a set of denominations. `stet build` writes it to tmp/main. Copy that to
 Write a denomination as `5`, or as `5:3` if you have only three. A range is `10` or `1..100`, and
 includes both ends. All of these are whole numbers, so use cents if you need them.
 
-Write the denominations together. Options may come before the command, before the denominations or
-after them, but a command line with an option between two denominations is refused. That catches a
-space in place of a comma or `..`, as in `ways gaps 3 5 --amounts 1 10`. It can't catch one that
-leaves the denominations in a single run: in `ways suggest -a 1..10 -c 7 2 4`, the one candidate is
-7, and the denominations are 2 and 4.
+Write the denominations together. Options may come before them or after them, and `--amounts` and
+`--max-pieces` before the command too, but an option between two denominations is refused. That
+catches a space in place of a comma or `..`, as in `ways gaps 3 5 --amounts 1 10`. It can't catch
+one that leaves the denominations in a single run: in `ways suggest -a 1..10 -c 7 2 4`, the one
+candidate is 7, and the denominations are 2 and 4.
 
 **Count** the combinations for each amount, or break them down by number of **pieces**:
 
