@@ -76,10 +76,10 @@ src/combinations.stet defines a combination. For any denominations, stock, cap a
 The proofs go on to the text of the answer, which src/transcript.stet defines:
 - Each command makes just the lines that it should, in order, with every number in its place.
 - Every page up to the last can be read, and no combination falls after it.
-- Once the command line has been split into options and denominations, it's refused with exit code
-  2, and isn't answered, if an option stands between two denominations.
-- If they're together and the options have been read, a question is refused only if it gives a value
-  twice or asks for a page past the end. Then nothing is printed.
+- Once a command line has been read as options and denominations, it's refused with exit code 2,
+  and isn't answered, if an option stands between two denominations.
+- If it's been read and they're together, a question is refused only if it gives a value twice or
+  asks for a page past the end. Then nothing is printed.
 - The options that were read are the ones that are answered, and the exit code is then 0 only if
   every line of the answer was made.
 - The order that denominations or candidates are given in makes no difference.

@@ -8,7 +8,7 @@ pub type Word = denomination(Text) | option(Text)
 
 pub Layout is cli.Cli { command as "NAME" }
 
-// This has to name every option that main.stet declares, or main panics when that one is used.
+// This has to name every option that main.stet declares, or a line that uses it is refused.
 pub Word is cli.Cli {
   denomination as "WORD",
   option as "-a --amounts -m --max-pieces -p --page -n --page-size -c --candidates"

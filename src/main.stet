@@ -152,7 +152,7 @@ fn main() -> u8 {
 
   // Split denominations are refused. Otherwise it exits with 0 just when the answer is complete.
   claim if cli.read<Options>(_, _, _, _, _) returned _ {
-    if any cli.given<Layout>() returned typed { typed.is_split() } {
+    if cli.given<Layout>() failed _ or any cli.given<Layout>() returned typed { typed.is_split() } {
       result == 2 and print_answer never called
     } else {
       print_answer.calls.size == 1 and (result == 0) == (print_answer returned _)
@@ -163,7 +163,10 @@ fn main() -> u8 {
     return if e.reason is :help { print_help(e.help) } else { cli.report(e) }
   }
 
-  layout = cli.given<Layout>() catch _ { panic("Layout has every option that Options has") }
+  layout = cli.given<Layout>() catch _ {
+    return io.report(2, "ways: the denominations couldn't be told from the options")
+  }
+
   if layout.first_apart() is some(apart) { return report_split(apart) }
 
   print_answer(options) catch e {
