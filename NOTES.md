@@ -11,17 +11,28 @@ None.
    the count.
 4. If I read all the pages, I see every combination once, in the same order whatever the page size.
 5. An amount is called a gap if I can't make it, and only then.
-6. No other candidate closes more gaps than the one that's recommended.
+6. No candidate, from a range or not, closes more gaps among my amounts than the one that's
+   recommended.
 7. If an option stands between two of my denominations, I get a refusal and no answer.
 8. If my denominations are together, I get the same answer wherever I put the options.
+9. An answer covers each amount that I asked about exactly once, and no other amount.
+10. Two ways of writing the same amounts get the same answer.
 
 ## Other rules
 - The amount 0 can be made in one way, with no pieces, so it's never a gap.
-- A value, a stock, a cap and a page size are below 2^63, and an amount is at most 2^56.
+- A value, a stock, a cap and a page size are below 2^63. An amount, a step and each end of a range
+  are at most 2^56, in the candidates too.
+- A question costs as much as its highest amount does. A range's end that its step never reaches
+  costs nothing.
 - A stock or a cap of 0 is allowed. A value of 0 isn't, and at least one denomination is needed.
 - The stock and the cap apply to each combination by itself. Making one amount uses nothing up.
 - There's no limit on a question's size, so a large one can fill the machine's memory.
-- A value that's listed twice is refused, and so is a candidate whose value is already in the set.
+- A value that's listed twice is refused, and so is one that two parts of the candidates both give.
+  The lowest such value is named.
+- A candidate that's already a denomination is refused if it's written by itself, and left out if it
+  comes from a range. `5..5` is a range.
+- A bad part is quoted, with its option and its place in the list. If both options have one, it's the
+  one in `--amounts`. It's reported ahead of split denominations.
 - Nothing is recommended when no candidate closes a gap. The command says so instead.
 - The order that denominations or candidates are given in makes no difference.
 - A page has 20 combinations unless `--page-size` says otherwise. A page past the end is refused,
