@@ -1,5 +1,5 @@
 // Picks the new denomination that closes the most gaps.
-import ./amounts { Amounts }
+import ./ranges { Range }
 import ./combinations { listing_from }
 import ./reach { Reach, is_gap }
 import ./supply { Denomination, Quantity, Supply }
@@ -8,7 +8,7 @@ import ./supply { Denomination, Quantity, Supply }
 pub spec fn gaps_closed(
   denominations: [Denomination],
   candidate: Denomination,
-  amounts: Amounts,
+  amounts: Range,
   cap: Int?,
 ) -> Int {
   range_list(amounts.first, amounts.last + 1).count(amount => {
@@ -24,7 +24,7 @@ pub data Advice {
 
 pub data NotNew { value: Int }
 
-pub fn advise(supply: Supply, candidates: Supply, amounts: Amounts, cap: Quantity?) -> Advice {
+pub fn advise(supply: Supply, candidates: Supply, amounts: Range, cap: Quantity?) -> Advice {
   spec options = candidates.denominations
   spec values = supply.denominations.map(denomination => denomination.value)
   claim fails == options.any(option => values.has(option.value))

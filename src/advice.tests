@@ -10,7 +10,7 @@ test "advice matches the model" (
   current = model.denominations_of(picks)
   candidates = model.denominations_of(new_picks)
     .filter(candidate => current.all(have => have.value != candidate.value))
-  amounts = Amounts { first, last: first + 2 * more }
+  amounts = Range { first, last: first + 2 * more }
   gaps = model.gaps(current, amounts.first, amounts.last, cap)
   closed = candidates
     .map(candidate => {

@@ -3,7 +3,7 @@ import big { Nat }
 import cli
 import io
 import ./advice
-import ./amounts { Amounts }
+import ./ranges { Range }
 import ./layout { Layout }
 import ./paging { PageNumber, PageSize }
 import ./report { Question, is_next, say }
@@ -15,7 +15,7 @@ import ./transcript
 // Write each denomination as VALUE, or as VALUE:STOCK if you have only so many.
 // Write the denominations together, with no option between them.
 data Options {
-  amounts: Amounts,       // one amount, or a range such as 1..100
+  amounts: Range,         // one amount, or a range such as 1..100
   max_pieces: Quantity?,  // use at most this many pieces for an amount
   command: Command,
 }

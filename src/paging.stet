@@ -1,7 +1,7 @@
 // Reads the combinations for a range of amounts one at a time, from any position in their list.
 import big { Nat }
 import system
-import ./amounts { Amounts }
+import ./ranges { Range }
 import ./caps
 import ./combinations { comes_before, is_combination, listing, worth }
 import ./ranking { Index }
@@ -83,7 +83,7 @@ pub spec fn is_listed_before(denominations: [Denomination], a: [Int], b: [Int]) 
 
 // A place in the list. It holds no rows, so a page of any size takes the same memory.
 pub type Cursor {
-  pub readonly amounts: Amounts,
+  pub readonly amounts: Range,
   pub readonly cap: Quantity?,
   pub readonly position: Nat,  // how many combinations come before the next one
   index: Index,
@@ -107,7 +107,7 @@ pub spec fn Cursor.all(self) -> [[Int]] {
 pub fn Cursor.at(
   position: Nat,
   denominations: [Denomination],
-  amounts: Amounts,
+  amounts: Range,
   cap: Quantity?,
 ) -> Cursor {
   claim result.denominations() == denominations and result.amounts == amounts and result.cap == cap

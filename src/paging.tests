@@ -8,7 +8,7 @@ test "the pages together are the model's list" (
   size: SmallValue,
 ) {
   denominations = model.denominations_of(picks)
-  amounts = Amounts { first, last: first + more }
+  amounts = Range { first, last: first + more }
   var expected = List<(Int, List<Int>)>()
   for amount in amounts.first..=amounts.last {
     for handful in model.handfuls(denominations, amount, cap) { expected.push((amount, handful)) }

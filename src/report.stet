@@ -1,7 +1,7 @@
 // Words the answers, and passes them to `print` a line at a time.
 import big { Nat }
 import ./advice
-import ./amounts { Amounts, runs }
+import ./ranges { Range, runs }
 import ./caps
 import ./combinations { listing }
 import ./paging { Cursor, PageSize, listings }
@@ -11,7 +11,7 @@ import ./tally
 import ./transcript
 
 // What every command is asked about.
-pub data Question { supply: Supply, amounts: Amounts, cap: Quantity? }
+pub data Question { supply: Supply, amounts: Range, cap: Quantity? }
 
 // A claim can't name the calls of a closure, so every line has to go through here.
 pub fn say<E>(line: Str, print: fn(Str) fails E) { print(line) }

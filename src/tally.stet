@@ -1,12 +1,12 @@
 // Answers how many ways there are to make each amount in a range.
 import big { Nat }
-import ./amounts { Amounts }
+import ./ranges { Range }
 import ./caps
 import ./combinations { listing, ways }
 import ./counting { Table }
 import ./supply { Denomination, Quantity }
 
-pub fn counts(denominations: [Denomination], amounts: Amounts, cap: Quantity?) -> List<Nat> {
+pub fn counts(denominations: [Denomination], amounts: Range, cap: Quantity?) -> List<Nat> {
   claim result.size == amounts.size()
   claim every at, count in result {
     count.value() == ways(denominations, amounts.first + at, cap)
@@ -32,7 +32,7 @@ pub spec fn Breakdown.describes(self, listed: [[Int]]) -> Bool {
 
 pub fn breakdowns(
   denominations: [Denomination],
-  amounts: Amounts,
+  amounts: Range,
   cap: Quantity?,
 ) -> List<Breakdown> {
   claim result.size == amounts.size()

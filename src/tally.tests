@@ -7,7 +7,7 @@ test "counts over a range match the model" (
   cap: Small?,
 ) {
   denominations = model.denominations_of(picks)
-  amounts = Amounts { first: min(a, b), last: max(a, b) }
+  amounts = Range { first: min(a, b), last: max(a, b) }
   expect counts(denominations, amounts, cap).map(count => "{count}") == List.filled_by(
     amounts.size(),
     at => "{model.handfuls(denominations, amounts.first + at, cap).size}",
@@ -16,7 +16,7 @@ test "counts over a range match the model" (
 
 test "breakdowns match the model" (picks: Picks, a: SmallAmount, b: SmallAmount, cap: Small?) {
   denominations = model.denominations_of(picks)
-  amounts = Amounts { first: min(a, b), last: max(a, b) }
+  amounts = Range { first: min(a, b), last: max(a, b) }
   found = breakdowns(denominations, amounts, cap)
   for amount in amounts.first..=amounts.last {
     sizes = model.handfuls(denominations, amount, cap).map(handful => handful.size)

@@ -3,7 +3,7 @@
 part proofs/transcript
 
 import ./advice { gaps_closed }
-import ./amounts { Amounts, ends_of_runs }
+import ./ranges { Range, ends_of_runs }
 import ./combinations { listing, ways, worth }
 import ./paging { PageSize, listings }
 import ./reach { is_gap }
@@ -19,7 +19,7 @@ pub spec fn count_line(denominations: [Denomination], amount: Int, cap: Int?) ->
   signed_decimal(amount) + ": " + so_many(ways(denominations, amount, cap), "way")
 }
 
-pub spec fn counts(denominations: [Denomination], amounts: Amounts, cap: Int?) -> [[u8]] {
+pub spec fn counts(denominations: [Denomination], amounts: Range, cap: Int?) -> [[u8]] {
   range_list(amounts.first, amounts.last + 1).map(amount => count_line(denominations, amount, cap))
 }
 
@@ -84,7 +84,7 @@ pub spec fn page_count(total: Int, size: PageSize) -> Int { max(1, total.ceil_di
 // A page past the end has no lines.
 pub spec fn page(
   denominations: [Denomination],
-  amounts: Amounts,
+  amounts: Range,
   cap: Int?,
   number: Int,
   size: PageSize,
@@ -110,17 +110,17 @@ pub spec fn span(first: Int, last: Int) -> [u8] {
   signed_decimal(first) + if first == last { "" } else { ".." + signed_decimal(last) }
 }
 
-spec fn gaps_in(denominations: [Denomination], amounts: Amounts, cap: Int?) -> [Int] {
+spec fn gaps_in(denominations: [Denomination], amounts: Range, cap: Int?) -> [Int] {
   range_list(amounts.first, amounts.last + 1).filter(amount => is_gap(denominations, amount, cap))
 }
 
-spec fn gap_total(denominations: [Denomination], amounts: Amounts, cap: Int?) -> [u8] {
+spec fn gap_total(denominations: [Denomination], amounts: Range, cap: Int?) -> [u8] {
   so_many(gaps_in(denominations, amounts, cap).size, "gap")
     + " in "
     + span(amounts.first, amounts.last)
 }
 
-pub spec fn gaps(denominations: [Denomination], amounts: Amounts, cap: Int?) -> [[u8]] {
+pub spec fn gaps(denominations: [Denomination], amounts: Range, cap: Int?) -> [[u8]] {
   ends_of_runs(gaps_in(denominations, amounts, cap)).map(((first, last)) => span(first, last))
     + [gap_total(denominations, amounts, cap)]
 }
@@ -134,7 +134,7 @@ pub spec fn written(denomination: Denomination) -> [u8] {
 pub spec fn verdict(
   denominations: [Denomination],
   candidates: [Denomination],
-  amounts: Amounts,
+  amounts: Range,
   cap: Int?,
 ) -> [u8] {
   closed = candidates.map(candidate => gaps_closed(denominations, candidate, amounts, cap))
@@ -147,7 +147,7 @@ pub spec fn verdict(
 pub spec fn suggestion(
   denominations: [Denomination],
   candidates: [Denomination],
-  amounts: Amounts,
+  amounts: Range,
   cap: Int?,
 ) -> [[u8]] {
   scores = candidates.map(candidate => {

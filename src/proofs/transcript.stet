@@ -38,7 +38,7 @@ pub proof fn no_more_pieces(listed: [[Int]], a: Int, b: Int) {
 pub proof fn verdict_names(
   denominations: [Denomination],
   candidates: [Denomination],
-  amounts: Amounts,
+  amounts: Range,
   cap: Int?,
   best: Int,
 ) {
