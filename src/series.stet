@@ -1,0 +1,56 @@
+// A range with a step, which is what each part of a list of amounts is.
+import ./ranges { Range }
+
+pub type Step = Size where it >= 1
+
+pub data Series { range: Range, step: Step = 1 }
+
+// It starts at the range's first number, and never passes its last.
+pub spec fn Series.has(self, number: Int) -> Bool {
+  @range.first <= number <= @range.last and (number - @range.first) % @step == 0
+}
+
+pub fn Series.size(self) -> Int { (@range.last - @range.first) / @step + 1 }
+
+// This is below the range's last number if the step passes over that.
+pub fn Series.highest(self) -> Size {
+  claim @has(result)
+  claim every number: Int {
+    if @has(number) { number <= result }
+  }
+
+  @range.last - (@range.last - @range.first) % @step
+}
+
+pub Series is Shown {
+  fn text(self) -> Text {
+    if @step == 1 { "{@range}" } else { "{@range.first}..{@range.last}/{@step}" }
+  }
+}
+
+pub Series is FromText {
+  fn read(text: Str) -> Series? {
+    (ends, after) = text.cut('/')
+    range = try Range.read(ends)
+    step = after else return Series { range }
+    if not ends.has('.') { return none }
+    Series { range, step: try Step.of(try step.parse_digits(10)) }
+  }
+}
+
+// Any amount or range can be typed, with or without a step, and means what it says.
+pub proof fn reads_back(first: Size, last: Size, step: Step, widths: [u32; 3]) {
+  require first <= last
+
+  spec range = Range { first, last }
+  claim Series.read(first.zero_pad(widths[0])) == Series { range: Range { first, last: first } }
+  claim Series.read("{first.zero_pad(widths[0])}..{last.zero_pad(widths[1])}") == Series { range }
+  claim Series.read(
+    "{first.zero_pad(widths[0])}..{last.zero_pad(widths[1])}/{step.zero_pad(widths[2])}"
+  ) == Series { range, step }
+
+  ranges.reads_back(first, last, widths[0], widths[1])
+  number_reads_back(first, widths[0])
+  number_reads_back(last, widths[1])
+  number_reads_back(step, widths[2])
+}

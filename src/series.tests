@@ -1,0 +1,26 @@
+fn series_of(text: Str) -> Series { Series.read(text) else panic("it's well formed") }
+
+test "a range may have a step" {
+  expect Series.read("87") == Series { range: Range { first: 87, last: 87 } }
+  expect Series.read("1..100") == Series { range: Range { first: 1, last: 100 } }
+  expect Series.read("0..9/04") == Series { range: Range { first: 0, last: 9 }, step: 4 }
+  expect Series.read("5..5/{1 << 56}")
+    == Series { range: Range { first: 5, last: 5 }, step: 1 << 56 }
+}
+
+test "a step needs a range, and is a whole number from 1 to 2^56" {
+  expect Series.read(each("10/5", "10/1", "/5", "9..1/2", "1../2", "1/2..9")) is none
+  expect Series.read("1..9/{each("", "0", "-1", "+1", "1.5", "2/2", " 2", "{(1 << 56) + 1}")}")
+    is none
+}
+
+test "a series never passes its last number" {
+  expect series_of("1..10/4").highest() == 9 and series_of("1..10/4").size() == 3
+  expect series_of("1..9/4").highest() == 9 and series_of("1..9/4").size() == 3
+  expect series_of("1..{1 << 56}/{1 << 56}").highest() == 1
+  expect series_of("0..{1 << 56}").size() == (1 << 56) + 1
+}
+
+test "a series reads back as it's printed" (series: Series) {
+  expect Series.read("{series}") == series
+}
