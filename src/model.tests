@@ -1,10 +1,48 @@
 // A slow and obvious model of the spec, which shares no logic with the program.
+import ./amounts { Amounts }
 import ./supply { Denomination, Quantity }
 
 pub type Small = Int where 0 <= it <= 6
 pub type SmallValue = Int where 1 <= it <= 9
 pub type SmallAmount = Int where 0 <= it <= 20
 pub type Picks = List<(SmallValue, Small?)> where it.size <= 5
+
+// One part of a list of amounts, as it's typed.
+pub type Part =
+  | single(SmallAmount)
+  | range(first: SmallAmount, more: Small)
+  | stepped(first: SmallAmount, more: Small, step: SmallValue)
+
+pub type Parts = List<Part> where 1 <= it.size <= 4
+
+pub fn Part.word(self) -> Text {
+  match self {
+    :single(number) => "{number}"
+    :range(first, more) => "{first}..{first + more}"
+    :stepped(first, more, step) => "{first}..{first + more}/{step}"
+  }
+}
+
+pub fn Part.numbers(self) -> List<Int> {
+  match self {
+    :single(number) => [number]
+    :range(first, more) => List.filled_by(more + 1, at => first + at)
+    :stepped(first, more, step) =>
+      List.filled_by(more + 1, at => first + at * step).filter(number => number <= first + more)
+  }
+}
+
+pub fn written(parts: Parts) -> Text { parts.map(part => part.word()).join(",") }
+
+// Each number that the parts name, once, from the lowest up.
+pub fn named(parts: Parts) -> List<Int> {
+  Set.of(parts.flat_map(part => part.numbers())).keys().sorted()
+}
+
+// Gives the same parts to the program.
+pub fn amounts_of(parts: Parts) -> Amounts {
+  Amounts.read(written(parts)) else panic("they're well formed")
+}
 
 // Makes denominations with different values, from the smallest up.
 pub fn denominations_of(picks: Picks) -> List<Denomination> {

@@ -1,0 +1,93 @@
+// The amounts that a command is asked about.
+import ./series { Series }
+
+// The parts are kept as they were written, so they may be in any order, and may overlap.
+pub data Amounts { parts: List<Series> } where parts.size > 0
+
+pub spec fn Amounts.has(self, amount: Int) -> Bool {
+  any part in @parts { part.has(amount) }
+}
+
+// The amounts that are less than `end`, from the lowest up.
+pub spec fn Amounts.below(self, end: Int) -> [Int] {
+  decreases max(0, end)
+
+  claim every amount: Int { result.has(amount) == (amount < end and @has(amount)) }
+  claim result.strictly_sorted((a, b) => a < b)
+
+  if end <= 0 { return [] }
+  @below(end - 1) + if @has(end - 1) { [end - 1] } else { [] }
+}
+
+// Every answer is defined by this list, and not by the parts.
+pub spec fn Amounts.listed(self) -> [Int] {
+  // It has each amount that was asked about exactly once, and no other.
+  claim every amount: Int { result.has(amount) == @has(amount) }
+  claim result.strictly_sorted((a, b) => a < b)
+
+  @below(@highest() + 1)
+}
+
+pub fn Amounts.highest(self) -> Size {
+  claim @has(result)
+  claim every amount: Int {
+    if @has(amount) { amount <= result }
+  }
+
+  var highest = @parts[0].highest()
+  for part in @parts { highest = max(highest, part.highest()) }
+  highest
+}
+
+// Says whether each number from 0 to the highest amount is asked about.
+//
+// This fills a byte for each, so call it after making the tables. Then a question that's far too
+// large is still refused at once.
+pub fn Amounts.marks(self) -> List<Bool> {
+  claim result.size == @highest() + 1
+  claim every amount, is_asked in result { is_asked == @has(amount) }
+
+  var marks = List.filled(@highest() + 1, false)
+  for part in @parts {
+    for amount in part.range.first..=part.range.last by part.step { marks[amount] = true }
+  }
+
+  marks
+}
+
+pub fn Amounts.list(self) -> List<Size> {
+  claim result == @listed()
+
+  var found = List<Size>()
+  for amount, is_asked in @marks() {
+    invariant found == @below(amount)
+
+    if is_asked { found.push(amount) }
+  }
+
+  found
+}
+
+pub Amounts is Shown {
+  fn text(self) -> Text { @parts.map(part => "{part}").join(",") }
+}
+
+pub Amounts is FromText {
+  misfit = "must be amounts or ranges with commas between them, such as 87,1..20,100..500/50"
+
+  fn read(text: Str) -> Amounts? {
+    spec items = text.split(',').remaining()
+
+    // No part is dropped or added, and a list is refused only if one of its parts is.
+    claim if result is some(amounts) {
+      amounts.parts.size == items.size
+        and every at, item in items { Series.read(item) == amounts.parts[at] }
+    } else {
+      any item in items { Series.read(item) is none }
+    }
+
+    var parts = List<Series>()
+    for item in text.split(',') { parts.push(try Series.read(item)) }
+    Amounts { parts }
+  }
+}

@@ -1,0 +1,24 @@
+import ./model { Parts }
+
+test "parts may come in any order, and may overlap" {
+  expect Amounts.read("9,1..10/4,5")?.list() == [1, 5, 9]
+  expect Amounts.read("2..6/2,1..5/2,3..4,0")?.list() == [0, 1, 2, 3, 4, 5, 6]
+}
+
+test "a list is refused if any part is bad" {
+  expect Amounts.read(each("", ",", "2,", ",2", "2,,3", "2, 3", "2,4..3", "2,10/5", "2:1")) is none
+}
+
+test "an end that the step never reaches costs nothing" {
+  expect Amounts.read("7,3..{1 << 56}/{1 << 56}")?.list() == [3, 7]
+}
+
+test "the amounts are the model's" (parts: Parts) {
+  amounts = model.amounts_of(parts)
+  expect amounts.list().map(amount => Int(amount)) == model.named(parts)
+  expect model.named(parts).last() == amounts.highest()
+}
+
+test "a list reads back as it's printed" (amounts: Amounts) {
+  expect Amounts.read("{amounts}") == amounts
+}
