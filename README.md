@@ -3,10 +3,13 @@
 `ways` counts the ways to reach an amount from limited coins, stamps or vouchers, and finds the
 gaps in a set of denominations. `stet build` writes it to tmp/main. Copy that to your PATH as `ways`.
 
-    ways COMMAND DENOMINATIONS... --amounts RANGE [--max-pieces N]
+    ways COMMAND DENOMINATIONS... --amounts LIST [--max-pieces N]
 
-Write a denomination as `5`, or as `5:3` if you have only three. A range is `10` or `1..100`, and
-includes both ends. All of these are whole numbers, so use cents if you need them.
+Write a denomination as `5`, or as `5:3` if you have only three. The amounts are one or more parts,
+with commas between them and no spaces. A part is an amount such as `87`, a range such as `1..100`,
+which includes both ends, or a range with a step. That starts at its first number and never passes
+its last, so `1..10/4` is 1, 5 and 9. Parts may come in any order, and an amount that's named twice
+is asked about once. All of these are whole numbers, so use cents if you need them.
 
 Write the denominations together. Options may come before them or after them, and `--amounts` and
 `--max-pieces` before the command too, but an option between two denominations is refused. That
@@ -48,6 +51,15 @@ a stock too, and a tie goes to the smallest value. Put commas between the candid
       4 closes 2
       7:1 closes 1
     add 2, which leaves 1 gap
+
+A **tariff** is a list of amounts. Gaps are joined only where every number between them was asked
+about, and the summary counts the amounts unless they come to one unbroken range.
+
+    $ ways gaps 10 20 50 85 --amounts 87,155,170,190,200..400/100 --max-pieces 4
+    87
+    300
+    400
+    3 gaps in 7 amounts
 
 It exits with 0 for any answer, 2 for a mistake on the command line, 3 if its output couldn't be
 written, and 102 if the system refuses the memory that a question needs. If its reader stops early,

@@ -1,5 +1,5 @@
 // Picks the new denomination that closes the most gaps.
-import ./ranges { Range }
+import ./amounts { Amounts }
 import ./combinations { listing_from }
 import ./reach { Reach, is_gap }
 import ./supply { Denomination, Quantity, Supply }
@@ -8,10 +8,10 @@ import ./supply { Denomination, Quantity, Supply }
 pub spec fn gaps_closed(
   denominations: [Denomination],
   candidate: Denomination,
-  amounts: Range,
+  amounts: [Int],
   cap: Int?,
 ) -> Int {
-  range_list(amounts.first, amounts.last + 1).count(amount => {
+  amounts.count(amount => {
     is_gap(denominations, amount, cap) and not is_gap(denominations + [candidate], amount, cap)
   })
 }
@@ -24,7 +24,8 @@ pub data Advice {
 
 pub data NotNew { value: Int }
 
-pub fn advise(supply: Supply, candidates: Supply, amounts: Range, cap: Quantity?) -> Advice {
+pub fn advise(supply: Supply, candidates: Supply, amounts: Amounts, cap: Quantity?) -> Advice {
+  spec asked = amounts.listed()
   spec options = candidates.denominations
   spec values = supply.denominations.map(denomination => denomination.value)
   claim fails == options.any(option => values.has(option.value))
@@ -33,28 +34,27 @@ pub fn advise(supply: Supply, candidates: Supply, amounts: Range, cap: Quantity?
   }
 
   claim if succeeds {
-    result.gaps == range_list(amounts.first, amounts.last + 1)
-      .count(amount => is_gap(supply.denominations, amount, cap))
+    result.gaps == asked.count(amount => is_gap(supply.denominations, amount, cap))
   }
 
   claim if succeeds {
     result.closed.size == options.size and every at, option in options {
-      result.closed[at] == gaps_closed(supply.denominations, option, amounts, cap)
+      result.closed[at] == gaps_closed(supply.denominations, option, asked, cap)
     }
   }
 
   // No other candidate closes more gaps, and none that comes earlier closes as many.
   claim if succeeds and result.best is some(best) {
     best < options.size and every at, option in options {
-      gaps_closed(supply.denominations, option, amounts, cap) + Int(at < best)
-        <= gaps_closed(supply.denominations, options[best], amounts, cap)
+      gaps_closed(supply.denominations, option, asked, cap) + Int(at < best)
+        <= gaps_closed(supply.denominations, options[best], asked, cap)
     }
   }
 
   // Something is recommended if any candidate would help, and never one that wouldn't.
   claim if succeeds {
     (result.best is none)
-      == every option in options { gaps_closed(supply.denominations, option, amounts, cap) == 0 }
+      == every option in options { gaps_closed(supply.denominations, option, asked, cap) == 0 }
   }
 
   claim terminates
@@ -63,26 +63,19 @@ pub fn advise(supply: Supply, candidates: Supply, amounts: Range, cap: Quantity?
     if supply.has_value(candidate.value) { fail NotNew { value: candidate.value } }
   }
 
-  reach = Reach.of(supply.denominations, amounts.last)
-  gaps = reach.gaps(amounts.first, cap).size
+  reach = Reach.of(supply.denominations, amounts.highest())
+  gaps = reach.gaps(amounts, cap)
   var closed = List<Int>()
   for at, candidate in candidates.denominations {
     invariant closed.size == at and every done, count in closed {
-      count >= 0 and count == gaps_closed(supply.denominations, options[done], amounts, cap)
+      count >= 0 and count == gaps_closed(supply.denominations, options[done], asked, cap)
     }
 
-    proof opens_no_gap(
-      supply.denominations,
-      candidate,
-      range_list(amounts.first, amounts.last + 1),
-      cap,
-    )
-    left = (copy reach).adding(candidate).gaps(amounts.first, cap).size
-    closed.push(gaps - left)
+    closed.push((copy reach).adding(candidate).count_made(gaps, cap))
   }
 
   best = first_highest(closed)
-  Advice { gaps, closed, best }
+  Advice { gaps: gaps.size, closed, best }
 }
 
 // Returns the position of the first of the highest scores, unless they're all 0.

@@ -1,20 +1,14 @@
-import ./model { Picks, Small }
+import ./model { Parts, Picks, Small }
 
-test "advice matches the model" (
-  picks: Picks,
-  new_picks: Picks,
-  first: Small,
-  more: Small,
-  cap: Small?,
-) {
+test "advice matches the model" (picks: Picks, new_picks: Picks, parts: Parts, cap: Small?) {
   current = model.denominations_of(picks)
   candidates = model.denominations_of(new_picks)
     .filter(candidate => current.all(have => have.value != candidate.value))
-  amounts = Range { first, last: first + 2 * more }
-  gaps = model.gaps(current, amounts.first, amounts.last, cap)
+  amounts = model.amounts_of(parts)
+  gaps = model.gaps(current, model.named(parts), cap)
   closed = candidates
     .map(candidate => {
-      left = model.gaps(current + [candidate], amounts.first, amounts.last, cap)
+      left = model.gaps(current + [candidate], model.named(parts), cap)
       gaps.count(gap => not left.has(gap))
     })
     .map(count => Int(count))

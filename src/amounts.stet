@@ -28,6 +28,17 @@ pub spec fn Amounts.listed(self) -> [Int] {
   @below(@highest() + 1)
 }
 
+pub fn Amounts.lowest(self) -> Size {
+  claim @has(result)
+  claim every amount: Int {
+    if @has(amount) { result <= amount }
+  }
+
+  var lowest = @parts[0].range.first
+  for part in @parts { lowest = min(lowest, part.range.first) }
+  lowest
+}
+
 pub fn Amounts.highest(self) -> Size {
   claim @has(result)
   claim every amount: Int {
@@ -53,6 +64,12 @@ pub fn Amounts.marks(self) -> List<Bool> {
   }
 
   marks
+}
+
+pub fn Amounts.size(self) -> Int {
+  claim result == @listed().size
+
+  @marks().count(is_asked => is_asked)
 }
 
 pub fn Amounts.list(self) -> List<Size> {

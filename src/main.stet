@@ -3,7 +3,7 @@ import big { Nat }
 import cli
 import io
 import ./advice
-import ./ranges { Range }
+import ./amounts { Amounts }
 import ./layout { Layout }
 import ./paging { PageNumber, PageSize }
 import ./report { Question, is_next, say }
@@ -14,8 +14,10 @@ import ./transcript
 //
 // Write each denomination as VALUE, or as VALUE:STOCK if you have only so many.
 // Write the denominations together, with no option between them.
+//
+// Write amounts as AMOUNT, FIRST..LAST or FIRST..LAST/STEP, with commas between them and no spaces.
 data Options {
-  amounts: Range,         // one amount, or a range such as 1..100
+  amounts: Amounts,       // the amounts to ask about, such as 87,1..20,100..500/50
   max_pieces: Quantity?,  // use at most this many pieces for an amount
   command: Command,
 }
@@ -40,7 +42,7 @@ type Denominations = List<Denomination> where it.size > 0
 
 // layout.stet lists these names too.
 Options is cli.Cli {
-  amounts as "-a --amounts RANGE", max_pieces as "-m --max-pieces N", command as "COMMAND"
+  amounts as "-a --amounts LIST", max_pieces as "-m --max-pieces N", command as "COMMAND"
 }
 
 Paging is cli.Cli { page as "-p --page N", page_size as "-n --page-size N" }
@@ -52,19 +54,19 @@ fn Options.question(self, denominations: [Denomination]) -> Question {
 
 // The lines that answer a command line.
 spec fn Options.answer(self) -> [[u8]] {
+  amounts = @amounts.listed()
   match @command {
-    :count(listed) => transcript.counts(by_value(listed), @amounts, @max_pieces)
-    :pieces(listed) =>
-      transcript.breakdowns(by_value(listed), @amounts.first, @amounts.last + 1, @max_pieces)
+    :count(listed) => transcript.counts(by_value(listed), amounts, @max_pieces)
+    :pieces(listed) => transcript.breakdowns(by_value(listed), amounts, @max_pieces)
     :list(listed, Paging { page, page_size }) => {
       number = if page is some(given) { given.number.value() } else { 1 }
-      transcript.page(by_value(listed), @amounts, @max_pieces, number, page_size)
+      transcript.page(by_value(listed), amounts, @max_pieces, number, page_size)
     }
-    :gaps(listed) => transcript.gaps(by_value(listed), @amounts, @max_pieces)
+    :gaps(listed) => transcript.gaps(by_value(listed), amounts, @max_pieces)
     :suggest(listed, Suggest { candidates }) => transcript.suggestion(
       by_value(listed),
       by_value(candidates.denominations),
-      @amounts,
+      amounts,
       @max_pieces,
     )
   }
@@ -139,7 +141,7 @@ fn print_help(help: [LogLine]) -> u8 {
 
 fn report_split(apart: Str) -> u8 {
   advice: LogLine =
-    "write the denominations together (candidates take commas, and a range takes ..)"
+    "write the denominations together (amounts and candidates take commas, and a range takes ..)"
   io.report(2, "ways: an option separates {apart} from the denominations before it: {advice}")
 }
 

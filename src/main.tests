@@ -126,6 +126,55 @@ test "a candidate has to be new" with scenarios {
   })
 }
 
+test "count, pieces and list go through just the amounts that are named" with scenarios {
+  with_tool(() => {
+    expect run_command("count 5 2 -a 10,1,10") == prints(["1: 0 ways", "10: 2 ways"])
+    expect run_command("pieces 1:2 2 5 -a 9,1..10/4,5 -m 4") == prints([
+      "1: 1 way",
+      "  1 piece: 1 way",
+      "5: 2 ways",
+      "  1 piece: 1 way",
+      "  3 pieces: 1 way",
+      "9: 2 ways",
+      "  3 pieces: 1 way",
+      "  4 pieces: 1 way",
+    ])
+    expect run_command("list 1:2 2 5 -a 10,3..7/4 -n 3 -p 2") == prints([
+      "4. 7 = 3x2 + 1x1",
+      "5. 10 = 2x5",
+      "6. 10 = 1x5 + 2x2 + 1x1",
+      "page 2 of 3, 8 ways in all",
+    ])
+  })
+}
+
+test "gaps are joined across parts, and never across an amount that isn't named" with scenarios {
+  with_tool(() => {
+    expect run_command("gaps 5 11 -a 8..9,1..3,12..18/2,7,13")
+      == prints(["1..3", "7..9", "12..14", "18", "10 gaps in 11 amounts"])
+  })
+}
+
+test "a summary gives a range just when the amounts come to one" with scenarios {
+  with_tool(() => {
+    expect run_command("gaps 3 5 -a 2..10/2,1..9/2")
+      == prints(["1..2", "4", "7", "4 gaps in 1..10"])
+    expect run_command("gaps 3 5 -a 7,7..9/3") == prints(["7", "1 gap in 7"])
+    expect run_command("gaps 3 5 -a 7..{1 << 56}/{1 << 56}") == prints(["7", "1 gap in 7"])
+    expect run_command("gaps 3 5 -a 7..9/2") == prints(["7", "1 gap in 2 amounts"])
+  })
+}
+
+test "two ways of writing the same amounts get the same answer" (asked: Asked) with scenarios {
+  command = each("count", "pieces", "list", "gaps", "suggest -c 10,11:1")
+  start = "{command} {asked.denominations().map(word_for).join(" ")} -a"
+  one_by_one = asked.amounts().reversed().map(amount => "{amount}").join(",")
+  with_tool(() => {
+    answer = run_command("{start} {model.written(asked.parts)}")
+    expect answer.exit_code == 0 and run_command("{start} {one_by_one}") == answer
+  })
+}
+
 test "count, pieces and gaps print what the model does" (asked: Asked) with scenarios {
   with_tool(() => {
     expect run_command("count {asked.arguments()}") == prints(asked.count_lines())
@@ -221,7 +270,8 @@ test "a mistake on the command line is refused" with scenarios {
 }
 
 fn refuses_apart(denomination: Str) -> CommandResult {
-  advice = "write the denominations together (candidates take commas, and a range takes ..)"
+  advice =
+    "write the denominations together (amounts and candidates take commas, and a range takes ..)"
   refuses("an option separates {denomination} from the denominations before it: {advice}")
 }
 
@@ -315,8 +365,7 @@ test "wherever the options go, the answer is the model's unless one splits the d
   size: SmallValue,
 ) with scenarios {
   command = each("count", "pieces", "list", "gaps", "suggest")
-  range = "{asked.first}..{asked.first + asked.more}"
-  var given: List<(Char, Text, Text)> = [('a', "amounts", range)]
+  var given: List<(Char, Text, Text)> = [('a', "amounts", model.written(asked.parts))]
   if asked.cap is some(most) { given.push(('m', "max-pieces", "{most}")) }
 
   answer = match command {

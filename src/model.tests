@@ -7,29 +7,31 @@ pub type SmallValue = Int where 1 <= it <= 9
 pub type SmallAmount = Int where 0 <= it <= 20
 pub type Picks = List<(SmallValue, Small?)> where it.size <= 5
 
-// One part of a list of amounts, as it's typed.
-pub type Part =
-  | single(SmallAmount)
-  | range(first: SmallAmount, more: Small)
-  | stepped(first: SmallAmount, more: Small, step: SmallValue)
+pub type End = Int where 0 <= it <= 26
+
+// One part of a list of amounts. A range is typed with its lower end first.
+pub type Part = single(End) | range(End, End) | stepped(End, End, step: SmallValue)
 
 pub type Parts = List<Part> where 1 <= it.size <= 4
 
 pub fn Part.word(self) -> Text {
   match self {
     :single(number) => "{number}"
-    :range(first, more) => "{first}..{first + more}"
-    :stepped(first, more, step) => "{first}..{first + more}/{step}"
+    :range(a, b) => "{min(a, b)}..{max(a, b)}"
+    :stepped(a, b, step) => "{min(a, b)}..{max(a, b)}/{step}"
   }
 }
 
 pub fn Part.numbers(self) -> List<Int> {
   match self {
     :single(number) => [number]
-    :range(first, more) => List.filled_by(more + 1, at => first + at)
-    :stepped(first, more, step) =>
-      List.filled_by(more + 1, at => first + at * step).filter(number => number <= first + more)
+    :range(a, b) => counting_up(min(a, b), max(a, b), 1)
+    :stepped(a, b, step) => counting_up(min(a, b), max(a, b), step)
   }
+}
+
+fn counting_up(first: Int, last: Int, step: Int) -> List<Int> {
+  List.filled_by(last + 1, at => first + at * step).filter(number => number <= last)
 }
 
 pub fn written(parts: Parts) -> Text { parts.map(part => part.word()).join(",") }
@@ -82,8 +84,6 @@ pub fn handful_of(denominations: [Denomination], counts: [Int]) -> List<Int> {
   handful
 }
 
-pub fn gaps(denominations: [Denomination], first: Int, last: Int, cap: Quantity?) -> List<Int> {
-  List
-    .filled_by(last - first + 1, at => first + at)
-    .filter(amount => handfuls(denominations, amount, cap).is_empty())
+pub fn gaps(denominations: [Denomination], amounts: [Int], cap: Quantity?) -> List<Int> {
+  amounts.filter(amount => handfuls(denominations, amount, cap).is_empty())
 }

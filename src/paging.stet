@@ -1,7 +1,7 @@
-// Reads the combinations for a range of amounts one at a time, from any position in their list.
+// Reads the combinations for some amounts one at a time, from any position in their list.
 import big { Nat }
 import system
-import ./ranges { Range }
+import ./amounts { Amounts }
 import ./caps
 import ./combinations { comes_before, is_combination, listing, worth }
 import ./ranking { Index }
@@ -26,35 +26,35 @@ pub PageNumber is FromText {
 
 pub data Row { amount: Size, counts: List<Int> }
 
-// The listings for the amounts from `first` up to but not including `end`, one after another.
-pub spec fn listings(denominations: [Denomination], first: Int, end: Int, cap: Int?) -> [[Int]] {
-  decreases max(0, end - first)
+// The listings for the amounts, one after another.
+pub spec fn listings(denominations: [Denomination], amounts: [Int], cap: Int?) -> [[Int]] {
+  decreases amounts.size
 
-  // Each one is a combination for an amount in the range.
+  // Each one is a combination for one of the amounts.
   claim every counts in result {
-    counts.size == denominations.size and first <= worth(denominations, counts) < end
+    counts.size == denominations.size and amounts.has(worth(denominations, counts))
   } by {
-    combinations.listing_has(denominations, end - 1, cap, counts)
+    if amounts.last() is some(last) { combinations.listing_has(denominations, last, cap, counts) }
   }
 
-  if end <= first { return [] }
-  listings(denominations, first, end - 1, cap) + listing(denominations, end - 1, cap)
+  amount = amounts.last() else return []
+  listings(denominations, amounts[..amounts.size - 1], cap) + listing(denominations, amount, cap)
 }
 
 pub proof fn listings_are_exact(
   denominations: [Denomination],
-  first: Int,
-  end: Int,
+  amounts: [Int],
   cap: Int?,
   counts: [Int],
 ) {
-  decreases max(0, end - first)
+  require amounts.strictly_sorted((a, b) => a < b)
+  decreases amounts.size
 
-  spec all = listings(denominations, first, end, cap)
+  spec all = listings(denominations, amounts, cap)
 
-  // They have every combination for an amount in the range, and nothing else.
+  // They have every combination for one of the amounts, and nothing else.
   claim all.has(counts)
-    == any amount in first..end { is_combination(denominations, amount, cap, counts) }
+    == any amount in amounts { is_combination(denominations, amount, cap, counts) }
 
   // Lower amounts come first, each amount's are in order, and none appears twice.
   claim every j in 0..all.size {
@@ -63,13 +63,13 @@ pub proof fn listings_are_exact(
     }
   }
 
-  if first < end {
-    listings_are_exact(denominations, first, end - 1, cap, counts)
-    combinations.listing_is_exact(denominations, end - 1, cap, counts)
-    prove every other in listing(denominations, end - 1, cap) {
-      is_combination(denominations, end - 1, cap, other)
+  if amounts.last() is some(last) {
+    listings_are_exact(denominations, amounts[..amounts.size - 1], cap, counts)
+    combinations.listing_is_exact(denominations, last, cap, counts)
+    prove every other in listing(denominations, last, cap) {
+      is_combination(denominations, last, cap, other)
     } by {
-      combinations.listing_has(denominations, end - 1, cap, other)
+      combinations.listing_has(denominations, last, cap, other)
     }
   }
 }
@@ -83,39 +83,41 @@ pub spec fn is_listed_before(denominations: [Denomination], a: [Int], b: [Int]) 
 
 // A place in the list. It holds no rows, so a page of any size takes the same memory.
 pub type Cursor {
-  pub readonly amounts: Range,
+  pub readonly amounts: Amounts,
   pub readonly cap: Quantity?,
   pub readonly position: Nat,  // how many combinations come before the next one
   index: Index,
+  marks: List<Bool>,
   // The next one has `rank` others before it, counting from the first combination for `amount`.
   amount: Int,
   rank: Nat,
 }
-  claim @index.highest == @amounts.last
-    and caps.allow_the_same(@index.denominations, @amounts.last, @index.cap, @cap)
-  claim @amounts.first <= @amount <= @amounts.last + 1
+  claim @index.highest == @amounts.highest()
+    and caps.allow_the_same(@index.denominations, @index.highest, @index.cap, @cap)
+  claim @marks.size == @index.highest + 1
+    and every amount, is_asked in @marks { is_asked == @amounts.has(amount) }
+  claim 0 <= @amount <= @marks.size
   claim @position.value()
-    == listings(@index.denominations, @amounts.first, @amount, @cap).size + @rank.value()
+    == listings(@index.denominations, @amounts.below(@amount), @cap).size + @rank.value()
 
 pub spec fn Cursor.denominations(self) -> [Denomination] { @index.denominations }
 
-pub spec fn Cursor.all(self) -> [[Int]] {
-  listings(@denominations(), @amounts.first, @amounts.last + 1, @cap)
-}
+pub spec fn Cursor.all(self) -> [[Int]] { listings(@denominations(), @amounts.listed(), @cap) }
 
 // The position may be past the end.
 pub fn Cursor.at(
   position: Nat,
   denominations: [Denomination],
-  amounts: Range,
+  amounts: Amounts,
   cap: Quantity?,
 ) -> Cursor {
   claim result.denominations() == denominations and result.amounts == amounts and result.cap == cap
   claim result.position == position
   claim terminates
 
-  index = Index.of(denominations, amounts.last, caps.binding(denominations, amounts.last, cap))
-  Cursor { amounts, cap, position, index, amount: amounts.first, rank: position }
+  highest = amounts.highest()
+  index = Index.of(denominations, highest, caps.binding(denominations, highest, cap))
+  Cursor { amounts, cap, position, index, marks: amounts.marks(), amount: 0, rank: position }
 }
 
 // Counts the whole list, wherever the cursor is.
@@ -124,10 +126,10 @@ pub fn Cursor.total(self) -> Nat {
   claim terminates
 
   var total = Nat.zero()
-  for amount in @amounts.first..@amounts.last + 1 {
-    invariant total.value() == listings(@denominations(), @amounts.first, amount, @cap).size
+  for amount, is_asked in @marks {
+    invariant total.value() == listings(@denominations(), @amounts.below(amount), @cap).size
 
-    total = total.add(@index.ways(amount))
+    if is_asked { total = total.add(@index.ways(amount)) }
   }
 
   total
@@ -148,22 +150,23 @@ pub fn Cursor.next(edit self) -> Row? {
 
   // Nobody is shown a combination that they can't use.
   claim if result is some(row) {
-    @amounts.first <= row.amount <= @amounts.last
-      and is_combination(@denominations(), row.amount, @cap, row.counts)
+    @amounts.has(row.amount) and is_combination(@denominations(), row.amount, @cap, row.counts)
   }
 
   claim terminates
 
-  while @amount <= @amounts.last {
-    invariant @amounts.first <= @amount <= @amounts.last + 1
-    invariant at == listings(@denominations(), @amounts.first, @amount, @cap).size + @rank.value()
+  while @amount < @marks.size {
+    invariant 0 <= @amount <= @marks.size
+    invariant at == listings(@denominations(), @amounts.below(@amount), @cap).size + @rank.value()
 
-    if @rank.checked_sub(@index.ways(@amount)) is some(beyond) {
+    if not @marks[@amount] {
+      @amount += 1
+    } else if @rank.checked_sub(@index.ways(@amount)) is some(beyond) {
       @amount += 1
       @rank = beyond
     } else {
       row = Row { amount: @amount, counts: @index.combination(@amount, @rank) }
-      proof listings_grow(@denominations(), @amounts.first, @amount + 1, @amounts.last + 1, @cap)
+      proof listings_grow(@denominations(), @amounts, @amount + 1, @marks.size, @cap)
       proof combinations.listing_has(@denominations(), @amount, @cap, row.counts)
       one = Nat.from_u64(1)
       @rank = @rank.add(one)
@@ -177,15 +180,15 @@ pub fn Cursor.next(edit self) -> Row? {
 
 proof fn listings_grow(
   denominations: [Denomination],
-  first: Int,
+  amounts: Amounts,
   middle: Int,
   end: Int,
   cap: Int?,
 ) {
   require middle <= end
   decreases end - middle
-  claim listings(denominations, first, middle, cap)
-    .is_prefix_of(listings(denominations, first, end, cap))
+  claim listings(denominations, amounts.below(middle), cap)
+    .is_prefix_of(listings(denominations, amounts.below(end), cap))
 
-  if middle < end { listings_grow(denominations, first, middle, end - 1, cap) }
+  if middle < end { listings_grow(denominations, amounts, middle, end - 1, cap) }
 }

@@ -1,16 +1,15 @@
-import ./model { Picks, Small, SmallAmount, SmallValue }
+import ./model { Parts, Picks, Small, SmallValue }
 
 test "the pages together are the model's list" (
   picks: Picks,
-  first: SmallAmount,
-  more: Small,
+  parts: Parts,
   cap: Small?,
   size: SmallValue,
 ) {
   denominations = model.denominations_of(picks)
-  amounts = Range { first, last: first + more }
+  amounts = model.amounts_of(parts)
   var expected = List<(Int, List<Int>)>()
-  for amount in amounts.first..=amounts.last {
+  for amount in model.named(parts) {
     for handful in model.handfuls(denominations, amount, cap) { expected.push((amount, handful)) }
   }
 

@@ -3,12 +3,6 @@
 // Both ends are included.
 pub data Range { first: Size, last: Size } where first <= last
 
-pub fn Range.size(self) -> Int {
-  claim result == range_list(@first, @last + 1).size
-
-  @last - @first + 1
-}
-
 // The first and the last of each run of consecutive amounts.
 pub spec fn ends_of_runs(listed: [Int]) -> [(Int, Int)] {
   amount = listed.last() else return []

@@ -2,6 +2,7 @@
 // it's much cheaper than counting, and its cost doesn't depend on the cap.
 part proofs/reach
 
+import ./amounts { Amounts }
 import ./caps
 import ./combinations { is_within, listing_from, ways }
 import ./supply { Denomination, Quantity }
@@ -66,18 +67,30 @@ fn add_bundle(edit fewest: [Int], pieces: Size, worth: Size) {
   }
 }
 
-// Returns the amounts in the range that can't be made, from the lowest up.
-pub fn Reach.gaps(self, first: Size, cap: Quantity?) -> List<Size> {
-  claim result
-    == range_list(first, @highest + 1).filter(amount => is_gap(@denominations, amount, cap))
+// Returns those of the amounts that can't be made, from the lowest up.
+pub fn Reach.gaps(self, amounts: Amounts, cap: Quantity?) -> List<Size> {
+  proved require amounts.highest() <= @highest
+  claim result == amounts.listed().filter(amount => is_gap(@denominations, amount, cap))
   claim terminates
 
   most = caps.tightened(@denominations, @highest, cap)
   var gaps = List<Size>()
-  for amount in first..@highest + 1 {
+  for amount, is_asked in amounts.marks() {
+    invariant gaps == amounts.below(amount).filter(other => is_gap(@denominations, other, cap))
+
     prove (@fewest[amount] > most) == is_gap(@denominations, amount, most)
-    if @fewest[amount] > most { gaps.push(amount) }
+    if is_asked and @fewest[amount] > most { gaps.push(amount) }
   }
 
   gaps
+}
+
+// Counts those of the amounts that can be made.
+pub fn Reach.count_made(self, amounts: [Size], cap: Quantity?) -> Int {
+  proved require every amount in amounts { amount <= @highest }
+  claim result == amounts.count(amount => not is_gap(@denominations, amount, cap))
+  claim terminates
+
+  most = caps.tightened(@denominations, @highest, cap)
+  amounts.count(amount => @fewest[amount] <= most)
 }

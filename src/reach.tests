@@ -1,23 +1,27 @@
-import ./model { Picks, Small, SmallAmount }
+import ./model { Parts, Picks, Small }
 
-test "gaps match the model" (picks: Picks, first: SmallAmount, more: Small, cap: Small?) {
+fn gaps_of(denominations: [Denomination], written: Str, cap: Quantity? = none) -> List<Int> {
+  amounts = Amounts.read(written) else panic("they're well formed")
+  Reach.of(denominations, amounts.highest()).gaps(amounts, cap).map(gap => Int(gap))
+}
+
+test "gaps match the model" (picks: Picks, parts: Parts, cap: Small?) {
   denominations = model.denominations_of(picks)
-  expect Reach.of(denominations, first + more).gaps(first, cap).map(gap => Int(gap))
-    == model.gaps(denominations, first, first + more, cap)
+  expect gaps_of(denominations, model.written(parts), cap)
+    == model.gaps(denominations, model.named(parts), cap)
 }
 
 test "every count up to the stock can be used, and no more" {
   stock = each(0..40)
-  reach = Reach.of([Denomination { value: 1, stock }], 40)
-  expect reach.gaps(0, none).first() == stock + 1
+  expect gaps_of([Denomination { value: 1, stock }], "0..40").first() == stock + 1
 }
 
 test "the highest gap of 6, 9 and 20 is 43" {
-  expect Reach.of([6, 9, 20].map(value => Denomination { value }), 1000).gaps(0, none).last() == 43
+  expect gaps_of([6, 9, 20].map(value => Denomination { value }), "0..1000").last() == 43
 }
 
 test "the largest value, stock and cap don't overflow" {
   most = Int.max_value()
-  reach = Reach.of([Denomination { value: 2, stock: most }, Denomination { value: most }], 4)
-  expect reach.gaps(0, most) == [1, 3]
+  denominations = [Denomination { value: 2, stock: most }, Denomination { value: most }]
+  expect gaps_of(denominations, "0..4", most) == [1, 3]
 }

@@ -2,6 +2,7 @@
 import big { Nat }
 import ./advice
 import ./ranges { Range, runs }
+import ./amounts { Amounts }
 import ./caps
 import ./combinations { listing }
 import ./paging { Cursor, PageSize, listings }
@@ -11,7 +12,7 @@ import ./tally
 import ./transcript
 
 // What every command is asked about.
-pub data Question { supply: Supply, amounts: Range, cap: Quantity? }
+pub data Question { supply: Supply, amounts: Amounts, cap: Quantity? }
 
 // A claim can't name the calls of a closure, so every line has to go through here.
 pub fn say<E>(line: Str, print: fn(Str) fails E) { print(line) }
@@ -30,46 +31,37 @@ fn counted<T: Shown>(number: T, noun: Str) -> Text {
 }
 
 pub fn counts<E>(question: Question, print: fn(Str) fails E) {
-  spec lines = transcript.counts(question.supply.denominations, question.amounts, question.cap)
+  spec lines =
+    transcript.counts(question.supply.denominations, question.amounts.listed(), question.cap)
   claim before say(line, _) { is_next(line, lines) }
   claim if succeeds { say.calls.size == lines.size }
   claim succeeds or say failed _
 
   Question { supply, amounts, cap } = question
-  for at, count in tally.counts(supply.denominations, amounts, cap) {
-    say("{amounts.first + at}: {counted(count, "way")}", print)
-  }
+  found = tally.counts(supply.denominations, amounts, cap)
+  for at, amount in amounts.list() { say("{amount}: {counted(found[at], "way")}", print) }
 }
 
 pub fn breakdowns<E>(question: Question, print: fn(Str) fails E) {
-  spec lines = transcript.breakdowns(
-    question.supply.denominations,
-    question.amounts.first,
-    question.amounts.last + 1,
-    question.cap,
-  )
+  spec lines =
+    transcript.breakdowns(question.supply.denominations, question.amounts.listed(), question.cap)
   claim before say(line, _) { is_next(line, lines) }
   claim if succeeds { say.calls.size == lines.size }
   claim succeeds or say failed _
 
   Question { supply, amounts, cap } = question
-  for at, breakdown in tally.breakdowns(supply.denominations, amounts, cap) {
-    spec amount = amounts.first + at
-    spec earlier = transcript.breakdowns(supply.denominations, amounts.first, amount, cap)
+  found = tally.breakdowns(supply.denominations, amounts, cap)
+  for at, amount in amounts.list() {
+    spec earlier = transcript.breakdowns(supply.denominations, amounts.listed()[..at], cap)
 
     invariant say.calls.size == earlier.size
 
+    breakdown = found[at]
     spec listed = listing(supply.denominations, amount, cap)
-    proof transcript.breakdowns_grow(
-      supply.denominations,
-      amounts.first,
-      amount + 1,
-      amounts.last + 1,
-      cap,
-    )
+    proof transcript.breakdowns_grow(supply.denominations, amounts.listed(), at + 1, cap)
     proof caps.no_more_pieces_than_amount(supply.denominations, amount, cap)
     proof transcript.no_more_pieces(listed, breakdown.by_pieces.size, amount + 1)
-    say("{amounts.first + at}: {counted(breakdown.total, "way")}", print)
+    say("{amount}: {counted(breakdown.total, "way")}", print)
     for pieces, count in breakdown.by_pieces {
       invariant say.calls.size == earlier.size + 1 + transcript.pieces_lines(listed, pieces).size
 
@@ -87,7 +79,7 @@ pub fn page<E>(question: Question, number: Nat, size: PageSize, print: fn(Str) f
   require not number.is_zero()
   spec lines = transcript.page(
     question.supply.denominations,
-    question.amounts,
+    question.amounts.listed(),
     question.cap,
     number.value(),
     size,
@@ -97,12 +89,8 @@ pub fn page<E>(question: Question, number: Nat, size: PageSize, print: fn(Str) f
   claim if lines.is_empty() { fails and say never called } else { succeeds or say failed _ }
 
   // A page is refused just when it isn't the first and would have no combination.
-  spec in_all = listings(
-    question.supply.denominations,
-    question.amounts.first,
-    question.amounts.last + 1,
-    question.cap,
-  ).size
+  spec in_all =
+    listings(question.supply.denominations, question.amounts.listed(), question.cap).size
   claim (fails NoSuchPage) == (number.value() > 1 and (number.value() - 1) * size >= in_all)
   claim if fails NoSuchPage { last } { last.value() == transcript.page_count(in_all, size) }
 
@@ -168,21 +156,34 @@ fn pieces_text(supply: Supply, counts: [Int]) -> Text {
   if terms.is_empty() { "no pieces" } else { terms.join(" + ") }
 }
 
+// Says which amounts a summary is about, as in "1..10" or "39 amounts".
+fn extent(amounts: Amounts) -> Text {
+  claim result == transcript.extent(amounts.listed())
+
+  range = Range { first: amounts.lowest(), last: amounts.highest() }
+  size = amounts.size()
+  if size == range.last - range.first + 1 { "{range}" } else { counted(size, "amount") }
+}
+
 pub fn gaps<E>(question: Question, print: fn(Str) fails E) {
-  spec lines = transcript.gaps(question.supply.denominations, question.amounts, question.cap)
+  spec lines =
+    transcript.gaps(question.supply.denominations, question.amounts.listed(), question.cap)
   claim before say(line, _) { is_next(line, lines) }
   claim if succeeds { say.calls.size == lines.size }
   claim succeeds or say failed _
 
   Question { supply, amounts, cap } = question
-  found = Reach.of(supply.denominations, amounts.last).gaps(amounts.first, cap)
+  found = Reach.of(supply.denominations, amounts.highest()).gaps(amounts, cap)
   for run in runs(found) { say("{run}", print) }
-  say("{counted(found.size, "gap")} in {amounts}", print)
+  say("{counted(found.size, "gap")} in {extent(amounts)}", print)
 }
 
 pub fn suggestion<E>(question: Question, candidates: Supply, print: fn(Str) fails E) {
   spec lines = transcript.suggestion(
-    question.supply.denominations, candidates.denominations, question.amounts, question.cap,
+    question.supply.denominations,
+    candidates.denominations,
+    question.amounts.listed(),
+    question.cap,
   )
   claim before say(line, _) { is_next(line, lines) }
   claim if succeeds { say.calls.size == lines.size }
@@ -194,7 +195,7 @@ pub fn suggestion<E>(question: Question, candidates: Supply, print: fn(Str) fail
 
   Question { supply, amounts, cap } = question
   found = advice.advise(supply, candidates, amounts, cap)
-  say("{counted(found.gaps, "gap")} in {amounts}", print)
+  say("{counted(found.gaps, "gap")} in {extent(amounts)}", print)
   for at, candidate in candidates.denominations {
     say("  {candidate} closes {found.closed[at]}", print)
   }
@@ -202,7 +203,11 @@ pub fn suggestion<E>(question: Question, candidates: Supply, print: fn(Str) fail
   if found.best is some(best) {
     candidate = candidates.denominations[best]
     proof transcript.verdict_names(
-      supply.denominations, candidates.denominations, amounts, cap, best,
+      supply.denominations,
+      candidates.denominations,
+      amounts.listed(),
+      cap,
+      best,
     )
     say("add {candidate}, which leaves {counted(found.gaps - found.closed[best], "gap")}", print)
   } else {

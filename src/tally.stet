@@ -1,21 +1,22 @@
-// Answers how many ways there are to make each amount in a range.
+// Answers how many ways there are to make each amount that's asked about.
 import big { Nat }
-import ./ranges { Range }
+import ./amounts { Amounts }
 import ./caps
 import ./combinations { listing, ways }
 import ./counting { Table }
 import ./supply { Denomination, Quantity }
 
-pub fn counts(denominations: [Denomination], amounts: Range, cap: Quantity?) -> List<Nat> {
-  claim result.size == amounts.size()
+pub fn counts(denominations: [Denomination], amounts: Amounts, cap: Quantity?) -> List<Nat> {
+  claim result.size == amounts.listed().size
   claim every at, count in result {
-    count.value() == ways(denominations, amounts.first + at, cap)
+    count.value() == ways(denominations, amounts.listed()[at], cap)
   }
 
   claim terminates
 
-  table = Table.of(denominations, amounts.last, caps.binding(denominations, amounts.last, cap))
-  List.filled_by(amounts.size(), at => table.ways(amounts.first + at, table.cap))
+  highest = amounts.highest()
+  table = Table.of(denominations, highest, caps.binding(denominations, highest, cap))
+  amounts.list().map(amount => table.ways(amount, table.cap))
 }
 
 // `by_pieces[n]` counts the combinations of exactly n pieces. It ends where the rest would be 0.
@@ -32,19 +33,20 @@ pub spec fn Breakdown.describes(self, listed: [[Int]]) -> Bool {
 
 pub fn breakdowns(
   denominations: [Denomination],
-  amounts: Range,
+  amounts: Amounts,
   cap: Quantity?,
 ) -> List<Breakdown> {
-  claim result.size == amounts.size()
+  claim result.size == amounts.listed().size
   claim every at, found in result {
-    found.describes(listing(denominations, amounts.first + at, cap))
+    found.describes(listing(denominations, amounts.listed()[at], cap))
   }
 
   claim terminates
 
-  most = caps.tightened(denominations, amounts.last, cap)
-  table = Table.of(denominations, amounts.last, most)
-  List.filled_by(amounts.size(), at => breakdown(table, amounts.first + at, most))
+  highest = amounts.highest()
+  most = caps.tightened(denominations, highest, cap)
+  table = Table.of(denominations, highest, most)
+  amounts.list().map(amount => breakdown(table, amount, most))
 }
 
 fn breakdown(table: Table, amount: Size, cap: Size) -> Breakdown {

@@ -3,7 +3,7 @@
 part proofs/transcript
 
 import ./advice { gaps_closed }
-import ./ranges { Range, ends_of_runs }
+import ./ranges { ends_of_runs }
 import ./combinations { listing, ways, worth }
 import ./paging { PageSize, listings }
 import ./reach { is_gap }
@@ -19,8 +19,8 @@ pub spec fn count_line(denominations: [Denomination], amount: Int, cap: Int?) ->
   signed_decimal(amount) + ": " + so_many(ways(denominations, amount, cap), "way")
 }
 
-pub spec fn counts(denominations: [Denomination], amounts: Range, cap: Int?) -> [[u8]] {
-  range_list(amounts.first, amounts.last + 1).map(amount => count_line(denominations, amount, cap))
+pub spec fn counts(denominations: [Denomination], amounts: [Int], cap: Int?) -> [[u8]] {
+  amounts.map(amount => count_line(denominations, amount, cap))
 }
 
 // A line for each number of pieces below `end` that some combination has.
@@ -44,11 +44,12 @@ pub spec fn breakdown(denominations: [Denomination], amount: Int, cap: Int?) -> 
     + pieces_lines(listing(denominations, amount, cap), amount + 1)
 }
 
-pub spec fn breakdowns(denominations: [Denomination], first: Int, end: Int, cap: Int?) -> [[u8]] {
-  decreases max(0, end - first)
+pub spec fn breakdowns(denominations: [Denomination], amounts: [Int], cap: Int?) -> [[u8]] {
+  decreases amounts.size
 
-  if end <= first { return [] }
-  breakdowns(denominations, first, end - 1, cap) + breakdown(denominations, end - 1, cap)
+  amount = amounts.last() else return []
+  breakdowns(denominations, amounts[..amounts.size - 1], cap)
+    + breakdown(denominations, amount, cap)
 }
 
 // A term such as 2x5 for each value that's used, from the last denomination down to `first`.
@@ -84,12 +85,12 @@ pub spec fn page_count(total: Int, size: PageSize) -> Int { max(1, total.ceil_di
 // A page past the end has no lines.
 pub spec fn page(
   denominations: [Denomination],
-  amounts: Range,
+  amounts: [Int],
   cap: Int?,
   number: Int,
   size: PageSize,
 ) -> [[u8]] {
-  all = listings(denominations, amounts.first, amounts.last + 1, cap)
+  all = listings(denominations, amounts, cap)
   last = page_count(all.size, size)
   if not 1 <= number <= last { return [] }
 
@@ -110,17 +111,26 @@ pub spec fn span(first: Int, last: Int) -> [u8] {
   signed_decimal(first) + if first == last { "" } else { ".." + signed_decimal(last) }
 }
 
-spec fn gaps_in(denominations: [Denomination], amounts: Range, cap: Int?) -> [Int] {
-  range_list(amounts.first, amounts.last + 1).filter(amount => is_gap(denominations, amount, cap))
+spec fn gaps_in(denominations: [Denomination], amounts: [Int], cap: Int?) -> [Int] {
+  amounts.filter(amount => is_gap(denominations, amount, cap))
 }
 
-spec fn gap_total(denominations: [Denomination], amounts: Range, cap: Int?) -> [u8] {
-  so_many(gaps_in(denominations, amounts, cap).size, "gap")
-    + " in "
-    + span(amounts.first, amounts.last)
+// One unbroken range or a single amount is written out. Any other amounts are counted.
+pub spec fn extent(amounts: [Int]) -> [u8] {
+  if amounts.first() is some(first)
+      and amounts.last() is some(last)
+      and amounts == range_list(first, last + 1) {
+    span(first, last)
+  } else {
+    so_many(amounts.size, "amount")
+  }
 }
 
-pub spec fn gaps(denominations: [Denomination], amounts: Range, cap: Int?) -> [[u8]] {
+spec fn gap_total(denominations: [Denomination], amounts: [Int], cap: Int?) -> [u8] {
+  so_many(gaps_in(denominations, amounts, cap).size, "gap") + " in " + extent(amounts)
+}
+
+pub spec fn gaps(denominations: [Denomination], amounts: [Int], cap: Int?) -> [[u8]] {
   ends_of_runs(gaps_in(denominations, amounts, cap)).map(((first, last)) => span(first, last))
     + [gap_total(denominations, amounts, cap)]
 }
@@ -134,7 +144,7 @@ pub spec fn written(denomination: Denomination) -> [u8] {
 pub spec fn verdict(
   denominations: [Denomination],
   candidates: [Denomination],
-  amounts: Range,
+  amounts: [Int],
   cap: Int?,
 ) -> [u8] {
   closed = candidates.map(candidate => gaps_closed(denominations, candidate, amounts, cap))
@@ -147,7 +157,7 @@ pub spec fn verdict(
 pub spec fn suggestion(
   denominations: [Denomination],
   candidates: [Denomination],
-  amounts: Range,
+  amounts: [Int],
   cap: Int?,
 ) -> [[u8]] {
   scores = candidates.map(candidate => {

@@ -1,12 +1,12 @@
 // What each command should print, worked out from the model and README.md. It shares no logic with
 // the program.
-import ./model { Picks, Small, SmallAmount }
+import ./model { Parts, Picks, Small }
 import ./supply { Denomination }
 
 type SomePicks = Picks where it.size > 0
 
 // The part of a command line that every command has.
-pub data Asked { picks: SomePicks, first: SmallAmount, more: Small, cap: Small? }
+pub data Asked { picks: SomePicks, parts: Parts, cap: Small? }
 
 // Leaves out each repeat of a value, and keeps the rest in the order that they were drawn.
 pub fn as_typed(picks: Picks) -> List<Denomination> {
@@ -25,11 +25,11 @@ pub fn word_for(denomination: Denomination) -> Text {
 
 pub fn Asked.denominations(self) -> List<Denomination> { as_typed(@picks) }
 
-fn Asked.last(self) -> Int { @first + @more }
+pub fn Asked.amounts(self) -> List<Int> { model.named(@parts) }
 
 pub fn Asked.arguments(self) -> Text {
   cap = if @cap is some(most) { " -m {most}" } else { "" }
-  "{@denominations().map(word_for).join(" ")} -a {@first}..{@last()}{cap}"
+  "{@denominations().map(word_for).join(" ")} -a {model.written(@parts)}{cap}"
 }
 
 fn Asked.handfuls(self, amount: Int) -> List<List<Int>> {
@@ -37,7 +37,7 @@ fn Asked.handfuls(self, amount: Int) -> List<List<Int>> {
 }
 
 fn Asked.gaps(self, added: [Denomination] = []) -> List<Int> {
-  model.gaps(@denominations() + added, @first, @last(), @cap)
+  model.gaps(@denominations() + added, @amounts(), @cap)
 }
 
 fn so_many(number: Int, noun: Str) -> Text { "{number} {noun}{if number == 1 { "" } else { "s" }}" }
@@ -48,7 +48,7 @@ fn span(first: Int, last: Int) -> Text {
 
 pub fn Asked.count_lines(self) -> List<Text> {
   var lines = List<Text>()
-  for amount in @first..=@last() {
+  for amount in @amounts() {
     lines.push("{amount}: {so_many(@handfuls(amount).size, "way")}")
   }
 
@@ -57,7 +57,7 @@ pub fn Asked.count_lines(self) -> List<Text> {
 
 pub fn Asked.pieces_lines(self) -> List<Text> {
   var lines = List<Text>()
-  for amount in @first..=@last() {
+  for amount in @amounts() {
     sizes = @handfuls(amount).map(handful => handful.size).sorted()
     lines.push("{amount}: {so_many(sizes.size, "way")}")
     for same in sizes.chunks_by(size => size) {
@@ -71,7 +71,7 @@ pub fn Asked.pieces_lines(self) -> List<Text> {
 // The lines of each page in turn.
 pub fn Asked.pages(self, size: Int) -> List<List<Text>> {
   var pages: List<List<Text>> = [[]], total = 0
-  for amount in @first..=@last() {
+  for amount in @amounts() {
     for handful in @handfuls(amount) {
       var terms = List<Text>()
       for same in handful.chunks_by(piece => piece) { terms.push("{same.size}x{same[0]}") }
@@ -91,7 +91,12 @@ pub fn Asked.pages(self, size: Int) -> List<List<Text>> {
   pages
 }
 
-fn Asked.gap_total(self) -> Text { "{so_many(@gaps().size, "gap")} in {span(@first, @last())}" }
+fn Asked.gap_total(self) -> Text {
+  amounts = @amounts()
+  ends = amounts.filter(amount => not amounts.has(amount + 1))
+  extent = if ends.size == 1 { span(amounts[0], ends[0]) } else { "{amounts.size} amounts" }
+  "{so_many(@gaps().size, "gap")} in {extent}"
+}
 
 pub fn Asked.gaps_lines(self) -> List<Text> {
   gaps = @gaps()

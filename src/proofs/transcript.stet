@@ -1,19 +1,13 @@
 // Lemmas about the lines that are printed.
 part of transcript
 
-pub proof fn breakdowns_grow(
-  denominations: [Denomination],
-  first: Int,
-  middle: Int,
-  end: Int,
-  cap: Int?,
-) {
-  require middle <= end
-  decreases end - middle
-  claim breakdowns(denominations, first, middle, cap)
-    .is_prefix_of(breakdowns(denominations, first, end, cap))
+pub proof fn breakdowns_grow(denominations: [Denomination], amounts: [Int], size: Int, cap: Int?) {
+  require 0 <= size <= amounts.size
+  decreases amounts.size - size
+  claim breakdowns(denominations, amounts[..size], cap)
+    .is_prefix_of(breakdowns(denominations, amounts, cap))
 
-  if middle < end { breakdowns_grow(denominations, first, middle, end - 1, cap) }
+  if size < amounts.size { breakdowns_grow(denominations, amounts, size + 1, cap) }
 }
 
 pub proof fn pieces_lines_grow(listed: [[Int]], middle: Int, end: Int) {
@@ -38,7 +32,7 @@ pub proof fn no_more_pieces(listed: [[Int]], a: Int, b: Int) {
 pub proof fn verdict_names(
   denominations: [Denomination],
   candidates: [Denomination],
-  amounts: Range,
+  amounts: [Int],
   cap: Int?,
   best: Int,
 ) {
@@ -55,12 +49,7 @@ pub proof fn verdict_names(
   claim verdict(denominations, candidates, amounts, cap)
     == "add " + written(candidates[best]) + ", which leaves " + so_many(left, "gap")
 
-  advice.opens_no_gap(
-    denominations,
-    candidates[best],
-    range_list(amounts.first, amounts.last + 1),
-    cap,
-  )
+  advice.opens_no_gap(denominations, candidates[best], amounts, cap)
   spec closed = candidates.map(candidate => gaps_closed(denominations, candidate, amounts, cap))
   prove closed.find_where(score => score > 0 and closed.all(other => other <= score)) == best
 }
