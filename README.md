@@ -61,6 +61,18 @@ about, and the summary counts the amounts unless they come to one unbroken range
     400
     3 gaps in 7 amounts
 
+A part of the **candidates** may be a range too, from 1 up, and a stock after it goes to each of its
+values, as in `5..500/5:2`. A value from a range is left out if it's already a denomination. One
+that's written by itself is refused then, and so is any value that two parts both give.
+
+    $ ways suggest 1000 2500 5000 --amounts 1000..20000/500 --max-pieces 4 --candidates 500..3000/500
+    15 gaps in 39 amounts
+      500 closes 7
+      1500 closes 8
+      2000 closes 8
+      3000 closes 8
+    add 1500, which leaves 7 gaps
+
 It exits with 0 for any answer, 2 for a mistake on the command line, 3 if its output couldn't be
 written, and 102 if the system refuses the memory that a question needs. If its reader stops early,
 as `| head` does, it ends quietly with 141.

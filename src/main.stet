@@ -4,10 +4,11 @@ import cli
 import io
 import ./advice
 import ./amounts { Amounts }
+import ./candidates { Candidates }
 import ./layout { Layout }
 import ./paging { PageNumber, PageSize }
 import ./report { Question, is_next, say }
-import ./supply { CommaList, Denomination, Quantity, Supply, by_value, has_repeat, share_a_value }
+import ./supply { Denomination, Quantity, Supply, by_value, has_repeat }
 import ./transcript
 
 // Finds which amounts can be made from a set of coins, stamps or vouchers, and how.
@@ -16,6 +17,7 @@ import ./transcript
 // Write the denominations together, with no option between them.
 //
 // Write amounts as AMOUNT, FIRST..LAST or FIRST..LAST/STEP, with commas between them and no spaces.
+// Write candidates in the same way, from 1 up. Each part of them may end in :STOCK.
 data Options {
   amounts: Amounts,       // the amounts to ask about, such as 87,1..20,100..500/50
   max_pieces: Quantity?,  // use at most this many pieces for an amount
@@ -35,7 +37,7 @@ data Paging {
 }
 
 data Suggest {
-  candidates: CommaList,  // the new denominations to choose from, such as 2,4,7:1
+  candidates: Candidates,  // the new denominations to choose from, such as 2,7:1,10..50/5:2
 }
 
 type Denominations = List<Denomination> where it.size > 0
@@ -63,12 +65,8 @@ spec fn Options.answer(self) -> [[u8]] {
       transcript.page(by_value(listed), amounts, @max_pieces, number, page_size)
     }
     :gaps(listed) => transcript.gaps(by_value(listed), amounts, @max_pieces)
-    :suggest(listed, Suggest { candidates }) => transcript.suggestion(
-      by_value(listed),
-      by_value(candidates.denominations),
-      amounts,
-      @max_pieces,
-    )
+    :suggest(listed, Suggest { candidates }) =>
+      transcript.suggestion(by_value(listed), candidates.new_to(listed), amounts, @max_pieces)
   }
 }
 
@@ -77,9 +75,8 @@ spec fn Options.is_mistaken(self) -> Bool {
   match @command {
     :count(listed) | :pieces(listed) | :gaps(listed) => has_repeat(listed)
     :list(listed, _) => has_repeat(listed) or @answer().is_empty()
-    :suggest(listed, Suggest { candidates }) => has_repeat(listed)
-      or has_repeat(candidates.denominations)
-      or share_a_value(listed, candidates.denominations)
+    :suggest(listed, Suggest { candidates }) =>
+      has_repeat(listed) or has_repeat(candidates.given()) or candidates.names_one_of(listed)
   }
 }
 
@@ -103,8 +100,10 @@ fn run<E>(options: Options, print: fn(Str) fails E) {
       print,
     )
     :gaps(denominations) => report.gaps(options.question(denominations), print)
-    :suggest(denominations, Suggest { candidates }) =>
-      report.suggestion(options.question(denominations), Supply.of(candidates.denominations), print)
+    :suggest(denominations, Suggest { candidates }) => {
+      question = options.question(denominations)
+      report.suggestion(question, candidates.offered(question.supply), print)
+    }
   }
 }
 

@@ -1,7 +1,7 @@
 // These tests run the real main on a simulated machine.
 import tasks
 import server/scenarios { CommandResult, run_command, start_command }
-import ./model { Picks, Small, SmallValue }
+import ./model { Part, Picks, Small, SmallValue }
 import ./wording { Asked, as_typed, word_for }
 
 fn with_tool(scene: fn()) { scenarios.run(main, autostart: false, scene) }
@@ -126,6 +126,39 @@ test "a candidate has to be new" with scenarios {
   })
 }
 
+test "each value of a range is a candidate, unless it's already a denomination" with scenarios {
+  with_tool(() => {
+    expect run_command("suggest 1000 2500 5000 -a 1000..20000/500 -m 4 -c 500..3000/500,1")
+      == prints([
+        "15 gaps in 39 amounts",
+        "  1 closes 0",
+        "  500 closes 7",
+        "  1500 closes 8",
+        "  2000 closes 8",
+        "  3000 closes 8",
+        "add 1500, which leaves 7 gaps",
+      ])
+    expect run_command("suggest 3 5 -a 1,2,4,7,8 -c 1..5:1,7") == prints([
+      "4 gaps in 5 amounts",
+      "  1:1 closes 3",
+      "  2:1 closes 2",
+      "  4:1 closes 2",
+      "  7 closes 1",
+      "add 1:1, which leaves 1 gap",
+    ])
+    expect run_command("suggest 3 5 -a 1..10 -c 3..5/2")
+      == prints(["4 gaps in 1..10", "no candidate closes a gap"])
+  })
+}
+
+test "a value that two parts of the candidates give is refused" with scenarios {
+  with_tool(() => {
+    expect run_command("suggest 3 5 -a 1..10 -c 10..70/20,60..90/10")
+      == refuses("70 is listed twice")
+    expect run_command("suggest 3 5 -a 1..10 -c 1..3,3..4") == refuses("3 is listed twice")
+  })
+}
+
 test "count, pieces and list go through just the amounts that are named" with scenarios {
   with_tool(() => {
     expect run_command("count 5 2 -a 10,1,10") == prints(["1: 0 ways", "10: 2 ways"])
@@ -201,6 +234,41 @@ test "suggest prints what the model does" (asked: Asked, new_picks: Picks) with 
   with_tool(() => {
     expect run_command("suggest {asked.arguments()} -c {candidates.map(word_for).join(",")}")
       == prints(asked.suggest_lines(candidates))
+  })
+}
+
+type Offers = List<(Part, Small?)> where 1 <= it.size <= 3
+
+test "suggest answers or refuses ranges of candidates as the model does" (
+  asked: Asked,
+  offers: Offers,
+) with scenarios {
+  words = offers.map(((part, stock)) => {
+    if stock is some(most) { "{part.word()}:{most}" } else { part.word() }
+  })
+
+  values = offers.flat_map(((part, _)) => part.numbers()).sorted()
+  owned = asked.denominations().map(denomination => Int(denomination.value))
+  var fresh = List<Denomination>(), stale = List<Int>()
+  for (part, stock) in offers {
+    if part is :single(value) and owned.has(value) { stale.push(value) }
+    for value in part.numbers() {
+      if value > 0 and not owned.has(value) { fresh.push(Denomination { value, stock }) }
+    }
+  }
+
+  with_tool(() => {
+    outcome = run_command("suggest {asked.arguments()} -c {words.join(",")}")
+    if values.has(0) {
+      expect outcome.exit_code == 2 and outcome.stdout == ""
+    } else if values.first_where(value => values.count(other => other == value) > 1)
+        is some(twice) {
+      expect outcome == refuses("{twice} is listed twice")
+    } else if stale.min() is some(value) {
+      expect outcome == refuses("the candidate {value} is already a denomination")
+    } else {
+      expect outcome == prints(asked.suggest_lines(fresh))
+    }
   })
 }
 

@@ -35,35 +35,6 @@ pub proof fn reads_back(value: Value, stock: Quantity, value_width: u32, stock_w
   number_reads_back(stock, stock_width)
 }
 
-// Several denominations in one argument, such as 2,4,7:1.
-pub data CommaList { denominations: List<Denomination> } where denominations.size > 0
-
-CommaList is Shown {
-  fn text(self) -> Text {
-    @denominations.map(denomination => "{denomination}").join(",")
-  }
-}
-
-pub CommaList is FromText {
-  misfit = "must be denominations with commas between them, such as 2,4,7:1"
-
-  fn read(text: Str) -> CommaList? {
-    spec items = text.split(',').remaining()
-
-    // No candidate is dropped or added, and a list is refused only if one of its items is.
-    claim if result is some(list) {
-      list.denominations.size == items.size
-        and every at, item in items { Denomination.read(item) == list.denominations[at] }
-    } else {
-      any item in items { Denomination.read(item) is none }
-    }
-
-    var denominations = List<Denomination>()
-    for item in text.split(',') { denominations.push(try Denomination.read(item)) }
-    CommaList { denominations }
-  }
-}
-
 // A set of denominations, from the smallest up.
 pub type Supply { pub readonly denominations: List<Denomination> }
   // No value appears twice. If one did, the same pieces could be counted as two combinations.

@@ -13,16 +13,6 @@ test "a denomination reads back as it's printed" (denomination: Denomination) {
   expect Denomination.read("{denomination}") == denomination
 }
 
-test "a list has commas between its denominations" {
-  expect CommaList.read("7:1,2")?.denominations
-    == [Denomination { value: 7, stock: 1 }, Denomination { value: 2 }]
-  expect CommaList.read(each("", ",", "2,", "2,,3", "2,0", "2 3")) is none
-}
-
-test "a list reads back as it's printed" (list: CommaList) {
-  expect CommaList.read("{list}") == list
-}
-
 test "a supply is sorted, and refuses a value that's listed twice" {
   two = Denomination { value: 2, stock: 1 }
   five = Denomination { value: 5 }

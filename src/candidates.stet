@@ -1,0 +1,129 @@
+// The new denominations that `suggest` is asked to choose from.
+import ./series { Series }
+import ./supply {
+  Denomination, Quantity, RepeatedValue, Supply, by_value, has_repeat, is_repeated, share_a_value,
+}
+
+type Values = Series where it.range.first >= 1
+
+// A range's stock goes to each of its values.
+pub type Part = single(Denomination) | range(Values, stock: Quantity?)
+
+// The candidates that a part gives, from the lowest up.
+pub spec fn Part.given(self) -> [Denomination] {
+  match self {
+    :single(candidate) => [candidate]
+    :range(values, stock) => range_list(0, values.size()).map(at => {
+      Denomination { value: values.range.first + at * values.step, stock }
+    })
+  }
+}
+
+fn Part.size(self) -> Int {
+  if self is :range(values, _) { values.size() } else { 1 }
+}
+
+fn Part.add_to(self, edit found: List<Denomination>) {
+  claim found == old found + @given()
+
+  match self {
+    :single(candidate) => found.push(candidate)
+    :range(values, stock) => for at in 0..values.size() {
+      found.push(Denomination { value: values.range.first + at * values.step, stock })
+    }
+  }
+}
+
+pub Part is Shown {
+  fn text(self) -> Text {
+    match self {
+      :single(candidate) => "{candidate}"
+      :range(Series { range, step }, stock) => {
+        suffix = if stock is some(most) { ":{most}" } else { "" }
+        "{range.first}..{range.last}/{step}{suffix}"
+      }
+    }
+  }
+}
+
+pub Part is FromText {
+  fn read(text: Str) -> Part? {
+    if not text.has('.') { return :single(try Denomination.read(text)) }
+
+    (before, after) = text.cut(':')
+    values = try Values.of(try Series.read(before))
+    stock = after else return :range(values, none)
+    :range(values, try Quantity.of(try stock.parse_digits(10)))
+  }
+}
+
+pub data Candidates { parts: List<Part> } where parts.size > 0
+
+pub Candidates is Shown {
+  fn text(self) -> Text { @parts.map(part => "{part}").join(",") }
+}
+
+pub Candidates is FromText {
+  misfit = "must be denominations or ranges with commas between them, such as 2,7:1,10..50/5"
+
+  fn read(text: Str) -> Candidates? {
+    spec items = text.split(',').remaining()
+
+    // No part is dropped or added, and a list is refused only if one of its parts is.
+    claim if result is some(list) {
+      list.parts.size == items.size
+        and every at, item in items { Part.read(item) == list.parts[at] }
+    } else {
+      any item in items { Part.read(item) is none }
+    }
+
+    var parts = List<Part>()
+    for item in text.split(',') { parts.push(try Part.read(item)) }
+    Candidates { parts }
+  }
+}
+
+// What all the parts give, with any repeats, and with any that are already denominations.
+pub spec fn Candidates.given(self) -> [Denomination] { @parts.flat_map(part => part.given()) }
+
+// One that's written by itself is already a denomination.
+pub spec fn Candidates.names_one_of(self, denominations: [Denomination]) -> Bool {
+  any part in @parts {
+    part is :single(candidate) and share_a_value(denominations, [candidate])
+  }
+}
+
+// Those that aren't denominations yet, from the lowest up.
+pub spec fn Candidates.new_to(self, denominations: [Denomination]) -> [Denomination] {
+  by_value(@given()).filter(candidate => not share_a_value(denominations, [candidate]))
+}
+
+// Leaves out each value from a range that's already in the supply. One that's written by itself is
+// kept, for `advise` to refuse.
+pub fn Candidates.offered(self, supply: Supply) -> Supply {
+  claim fails == has_repeat(@given())
+  claim if fails RepeatedValue { value } { is_repeated(@given(), value) }
+  claim if succeeds {
+    share_a_value(supply.denominations, result.denominations) == @names_one_of(supply.denominations)
+  }
+
+  claim if succeeds and not @names_one_of(supply.denominations) {
+    result.denominations == @new_to(supply.denominations)
+  }
+
+  // Repeats are looked for first, since even a value that would be left out can't be given twice.
+  all = Supply.of(@list())
+  Supply.of(all.denominations.filter(candidate => {
+    not supply.has_value(candidate.value) or @parts.has(:single(candidate))
+  }))
+}
+
+fn Candidates.list(self) -> List<Denomination> {
+  claim result == @given()
+
+  // They share one block of memory, so that far too many are refused at once.
+  var found = List<Denomination>()
+  found.reserve(Int.of(@parts.sum(part => i128(part.size()))) else out_of_memory())
+  for part in @parts { part.add_to(edit found) }
+  found
+}
