@@ -47,6 +47,8 @@ pub Part is Shown {
 }
 
 pub Part is FromText {
+  misfit = "must be VALUE (below 2^63), FIRST..LAST or FIRST..LAST/STEP (up to 2^56, with the lower end first) in whole numbers from 1, and may end in :STOCK (from 0, below 2^63)"
+
   fn read(text: Str) -> Part? {
     if not text.has('.') { return :single(try Denomination.read(text)) }
 

@@ -1,23 +1,26 @@
 // Where the denominations stand among the options on a command line.
 import cli
 
-// The options that main reads don't keep their order, so it reads the same line again as this.
+// The options that main reads don't keep their order or their text, so it reads the same line again
+// as this.
 pub data Layout { command: Text, words: List<Word> }
 
-pub type Word = denomination(Text) | option(Text)
+pub type Word = denomination(Text) | amounts(Text) | candidates(Text) | other_option(Text)
 
 pub Layout is cli.Cli { command as "NAME" }
 
 // This has to name every option that main.stet declares, or a line that uses it is refused.
 pub Word is cli.Cli {
   denomination as "WORD",
-  option as "-a --amounts -m --max-pieces -p --page -n --page-size -c --candidates"
+  amounts as "-a --amounts",
+  candidates as "-c --candidates",
+  other_option as "-m --max-pieces -p --page -n --page-size"
 }
 
 // Before this word, an option has followed a denomination.
 spec fn Layout.run_ends_before(self, at: Int) -> Bool {
   any between in 0..min(at, @words.size) {
-    @words[between] is :option(_)
+    @words[between] is not :denomination(_)
       and any earlier in 0..between { @words[earlier] is :denomination(_) }
   }
 }
@@ -52,7 +55,7 @@ pub fn Layout.first_apart(self) -> Text? {
     match word {
       :denomination(typed) if run_has_ended => return typed
       :denomination(_) => run_has_begun = true
-      :option(_) => run_has_ended = run_has_begun
+      :amounts(_) | :candidates(_) | :other_option(_) => run_has_ended = run_has_begun
     }
   }
 

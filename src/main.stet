@@ -6,6 +6,7 @@ import ./advice
 import ./amounts { Amounts }
 import ./candidates { Candidates }
 import ./layout { Layout }
+import ./mistakes
 import ./paging { PageNumber, PageSize }
 import ./report { Question, is_next, say }
 import ./supply { Denomination, Quantity, Supply, by_value, has_repeat }
@@ -138,6 +139,14 @@ fn print_help(help: [LogLine]) -> u8 {
   0
 }
 
+fn report_mistake(mistake: cli.Error) -> u8 {
+  if mistake.reason is not :invalid { return cli.report(mistake) }
+
+  layout = cli.given<Layout>() catch _ { return cli.report(mistake) }
+  message = mistakes.bad_part(layout, mistake.name) else return cli.report(mistake)
+  io.report(2, "ways: {message} (see --help)")
+}
+
 fn report_split(apart: Str) -> u8 {
   advice: LogLine =
     "write the denominations together (amounts and candidates take commas, and a range takes ..)"
@@ -161,7 +170,7 @@ fn main() -> u8 {
   }
 
   options = cli.read<Options>("ways", reject_repeats: true, prints_help: false) catch e {
-    return if e.reason is :help { print_help(e.help) } else { cli.report(e) }
+    return if e.reason is :help { print_help(e.help) } else { report_mistake(e) }
   }
 
   layout = cli.given<Layout>() catch _ {

@@ -323,6 +323,7 @@ test "a mistake on the command line is refused" with scenarios {
       "count -a 10",
       "count 5",
       "count 0 -a 10",
+      "count 1..5 -a 10",
       "count 5 -a 10..9",
       "count 5 -a 1 -a 2",
       "count 5 -a 10 -m -1",
@@ -334,6 +335,57 @@ test "a mistake on the command line is refused" with scenarios {
       outcome = run_command(arguments)
       expect outcome.exit_code == 2 and outcome.stdout == ""
     }
+  })
+}
+
+fn refuses_part(number: Int, option: Str, part: Str) -> CommandResult {
+  rule = if option == "--amounts" {
+    "must be AMOUNT, FIRST..LAST or FIRST..LAST/STEP in whole numbers up to 2^56, "
+      + "with the lower end first and a step of 1 or more"
+  } else {
+    "must be VALUE (below 2^63), FIRST..LAST or FIRST..LAST/STEP (up to 2^56, with the lower end "
+      + "first) in whole numbers from 1, and may end in :STOCK (from 0, below 2^63)"
+  }
+
+  refuses("part {number} of {option}, \"{part}\", {rule} (see --help)")
+}
+
+test "the first bad part is quoted, however its option is spelled" (spelling: Spelling)
+    with scenarios {
+  too_high = (1 << 56) + 1
+  bad = each("", "1.70", "x", "-3", "9..4", "1..{too_high}", "1..9/0", "1..9/{too_high}", "10/5")
+  placing = Placing { spelling, place: :last }
+  value = "87,10..20/5,{bad},7..6,190"
+  amounts = TypedOption { letter: 'a', name: "amounts", value, placing }
+  candidates = TypedOption { letter: 'c', name: "candidates", value, placing }
+  with_tool(() => {
+    expect run_command("count 3 5 {amounts.text()}") == refuses_part(3, "--amounts", bad)
+    expect run_command("{amounts.text()} gaps 3 5") == refuses_part(3, "--amounts", bad)
+    expect run_command("suggest 3 5 -a 9 {candidates.text()}")
+      == refuses_part(3, "--candidates", bad)
+  })
+}
+
+test "each list has its own rule for a part" with scenarios {
+  with_tool(() => {
+    expect run_command("count 10 20 50 -a 87,155,1.70,190") == refuses_part(3, "--amounts", "1.70")
+    expect run_command("count 3 -a 0..5,1..5:2") == refuses_part(2, "--amounts", "1..5:2")
+    expect run_command("count 3 --amounts=") == refuses_part(1, "--amounts", "")
+    expect run_command("suggest 3 -a 9 -c 4..5:2,0..2") == refuses_part(2, "--candidates", "0..2")
+  })
+}
+
+test "a bad amount is reported before a bad candidate, or split denominations" with scenarios {
+  with_tool(() => {
+    expect run_command("suggest 3 -c x -a y") == refuses_part(1, "--amounts", "y")
+    expect run_command("count 3 -a 87, 155") == refuses_part(2, "--amounts", "")
+  })
+}
+
+test "the help gives the forms of amounts and candidates" with scenarios {
+  with_tool(() => {
+    expect run_command("--help").stdout.contains("AMOUNT, FIRST..LAST or FIRST..LAST/STEP")
+    expect run_command("suggest --help").stdout.contains("10..50/5:2")
   })
 }
 

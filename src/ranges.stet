@@ -44,8 +44,6 @@ pub Range is Shown {
 }
 
 pub Range is FromText {
-  misfit = "must be AMOUNT or FIRST..LAST in whole numbers from 0 to 2^56, with the lower one first"
-
   fn read(text: Str) -> Range? {
     (before, after) = text.cut_text("..")
     first = try Size.of(try before.parse_digits(10))

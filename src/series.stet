@@ -29,6 +29,8 @@ pub Series is Shown {
 }
 
 pub Series is FromText {
+  misfit = "must be AMOUNT, FIRST..LAST or FIRST..LAST/STEP in whole numbers up to 2^56, with the lower end first and a step of 1 or more"
+
   fn read(text: Str) -> Series? {
     (ends, after) = text.cut('/')
     range = try Range.read(ends)

@@ -24,6 +24,11 @@ expect_text out '100: 292 ways'
 expect_exit 2 "$PROGRAM" count 5 5 --amounts 10
 expect_text err 'listed twice'
 
+# A list that's pasted with a line break in it is still refused in one line.
+expect_exit 2 "$PROGRAM" count 5 --amounts "$(printf '87,155\n170')"
+expect_text err 'part 2 of --amounts, "155\x0a170"'
+[ "$(wc -l < err)" = 1 ]
+
 expect_exit 0 "$PROGRAM" --help
 expect_text out usage
 
