@@ -58,28 +58,48 @@ pub fn Amounts.marks(self) -> List<Bool> {
   claim result.size == @highest() + 1
   claim every amount, is_asked in result { is_asked == @has(amount) }
 
-  var marks = List.filled(@highest() + 1, false)
-  for part in @parts {
-    for amount in part.range.first..=part.range.last by part.step { marks[amount] = true }
+  // Parts that keep in step go together, so that an overlap isn't marked again for each of them.
+  parts = @parts.sorted_by(part => (part.step, part.range.first % part.step, part.range.first))
+  var marks = List.filled(@highest() + 1, false), previous: Series? = none
+  for part in parts {
+    rest = (if previous is some(earlier) { part.beyond(earlier) } else { part }) else continue
+    mark(edit marks, rest)
+    previous = part
   }
 
   marks
 }
 
+fn mark(edit marks: [Bool], part: Series) {
+  proved require part.highest() < marks.size
+  claim every amount, is_asked in marks { is_asked == ((old marks)[amount] or part.has(amount)) }
+
+  // Filling is several times as fast as the loop.
+  if part.step == 1 {
+    return marks[part.range.first..part.range.last + 1].fill(true)
+  }
+
+  for amount in part.range.first..=part.range.last by part.step { marks[amount] = true }
+}
+
 pub fn Amounts.size(self) -> Int {
   claim result == @listed().size
 
-  @marks().count(is_asked => is_asked)
+  // One plain range needs no marks, and `gaps` is faster without them.
+  if @parts is [part] and part.step == 1 { return part.size() }
+
+  @marks()[@lowest()..].count(is_asked => is_asked)
 }
 
 pub fn Amounts.list(self) -> List<Size> {
   claim result == @listed()
 
+  marks = @marks()
   var found = List<Size>()
-  for amount, is_asked in @marks() {
+  for amount in @lowest()..marks.size {
     invariant found == @below(amount)
 
-    if is_asked { found.push(amount) }
+    if marks[amount] { found.push(amount) }
   }
 
   found

@@ -117,7 +117,8 @@ pub fn Cursor.at(
 
   highest = amounts.highest()
   index = Index.of(denominations, highest, caps.binding(denominations, highest, cap))
-  Cursor { amounts, cap, position, index, marks: amounts.marks(), amount: 0, rank: position }
+  marks = amounts.marks()
+  Cursor { amounts, cap, position, index, marks, amount: amounts.lowest(), rank: position }
 }
 
 // Counts the whole list, wherever the cursor is.
@@ -126,10 +127,10 @@ pub fn Cursor.total(self) -> Nat {
   claim terminates
 
   var total = Nat.zero()
-  for amount, is_asked in @marks {
+  for amount in @amounts.lowest()..@marks.size {
     invariant total.value() == listings(@denominations(), @amounts.below(amount), @cap).size
 
-    if is_asked { total = total.add(@index.ways(amount)) }
+    if @marks[amount] { total = total.add(@index.ways(amount)) }
   }
 
   total

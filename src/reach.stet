@@ -74,12 +74,13 @@ pub fn Reach.gaps(self, amounts: Amounts, cap: Quantity?) -> List<Size> {
   claim terminates
 
   most = caps.tightened(@denominations, @highest, cap)
+  marks = amounts.marks()
   var gaps = List<Size>()
-  for amount, is_asked in amounts.marks() {
+  for amount in amounts.lowest()..marks.size {
     invariant gaps == amounts.below(amount).filter(other => is_gap(@denominations, other, cap))
 
     prove (@fewest[amount] > most) == is_gap(@denominations, amount, most)
-    if is_asked and @fewest[amount] > most { gaps.push(amount) }
+    if marks[amount] and @fewest[amount] > most { gaps.push(amount) }
   }
 
   gaps

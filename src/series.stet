@@ -22,6 +22,21 @@ pub fn Series.highest(self) -> Size {
   @range.last - (@range.last - @range.first) % @step
 }
 
+// Leaves out the numbers that `earlier` has, if the two keep in step. It's none if that's all of
+// them.
+pub fn Series.beyond(self, earlier: Series) -> Series? {
+  claim every number: Int {
+    (@has(number) or earlier.has(number))
+      == (earlier.has(number) or (result is some(rest) and rest.has(number)))
+  }
+
+  offset = @range.first - earlier.range.first
+  if @step != earlier.step or offset < 0 or offset % @step != 0 { return self }
+  first = max(@range.first, earlier.highest() + @step)
+  if first > @range.last { return none }
+  Series { range: Range { first, last: @range.last }, step: @step }
+}
+
 pub Series is Shown {
   fn text(self) -> Text {
     if @step == 1 { "{@range}" } else { "{@range.first}..{@range.last}/{@step}" }

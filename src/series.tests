@@ -21,6 +21,15 @@ test "a series never passes its last number" {
   expect series_of("0..{1 << 56}").size() == (1 << 56) + 1
 }
 
+test "an overlap is left out only if the two keep in step" {
+  earlier = series_of("1..10/4")
+  expect series_of("5..20/4").beyond(earlier) == series_of("13..20/4")
+  expect series_of("5..12/4").beyond(earlier) is none
+
+  apart = series_of(each("6..20/4", "5..20/2", "17..30/4"))
+  expect apart.beyond(earlier) == apart
+}
+
 test "a series reads back as it's printed" (series: Series) {
   expect Series.read("{series}") == series
 }

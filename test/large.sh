@@ -44,13 +44,40 @@ expect_last "$((2999 * 3000 / 2)) gaps in 1..10000000" gaps 3000 3001 --amounts 
 # With 2, an odd value b leaves (b - 1) / 2 gaps.
 expect_last "add 101, which leaves 50 gaps" suggest 2 -a 1..1000000 -c "$(seq -s, 100 199)"
 
+# A tariff takes about as long as one range up to its highest rate, which is under a second. So do
+# parts that overlap.
+expect_quick() {
+  expected=$1
+  shift
+  timeout 20 "$PROGRAM" "$@" > out || { echo "$1, for '$expected': got $?"; exit 1; }
+  grep -qx -- "$expected" out || { echo "$1: expected '$expected': $(tail -n 1 out)"; exit 1; }
+}
+
+rates=$(seq -s, 1 2000 9998001)
+expect_quick "9998001: 4999001 ways" count 1 2 -a "$rates"
+expect_quick "9998001: 0 ways" pieces 1 2 -m 1 -a "$rates"
+expect_quick "page 1 of 250, 5000 ways in all" list 1 -a "$rates"
+expect_quick "5000 gaps in 5000 amounts" gaps 2 4 -a "$rates"
+expect_quick "add 3, which leaves 1 gap" suggest 2 -a "$rates" -c 2..5
+expect_quick "4 gaps in 1..10000000" gaps 3 5 -a "$(seq -s, -f %g..10000000/2 1 5000)"
+
+# A million candidates each get a line, but for the one that's a denomination.
+expect_last "add 1, which leaves 0 gaps" suggest 2 -a 1..100/3 -c 1..1000000
+[ "$(grep -c ' closes ' out)" = 999999 ]
+
 # A table that no machine could hold is refused at once.
-for question in "pieces 1 -a 10000000" "pieces 1 -a 72057594037927936" "gaps 1 -a 72057594037927936"
+for question in "pieces 1 -a 10000000" "pieces 1 -a 72057594037927936" "gaps 1 -a 72057594037927936" \
+  "list 1 -a 0..72057594037927936/2,5" "suggest 2 -a 1 -c 1..72057594037927936"
 do
   code=0
   "$PROGRAM" $question > out 2> err || code=$?
   [ "$code" = 102 ] && grep -q memory err || { echo "$question: got $code: $(cat err)"; exit 1; }
 done
+
+# A value that's listed twice is refused before the amounts are gone through.
+code=0
+"$PROGRAM" count 5 5 -a 0..72057594037927936 > out 2> err || code=$?
+[ "$code" = 2 ] && grep -q twice err || { echo "a repeat: got $code: $(cat err)"; exit 1; }
 
 # Split denominations are refused before any work, which here would run out of memory.
 for command in count pieces list gaps "suggest -c 100002"; do
