@@ -71,6 +71,7 @@ pub fn advise(supply: Supply, candidates: Supply, amounts: Amounts, cap: Quantit
       count >= 0 and count == gaps_closed(supply.denominations, options[done], asked, cap)
     }
 
+    proof closes_only_gaps(supply.denominations, candidate, asked, cap)
     closed.push((copy reach).adding(candidate).count_made(gaps, cap))
   }
 
@@ -90,6 +91,23 @@ fn first_highest(scores: [Int]) -> Size? {
 
   best = try scores.find_max_by(score => score)
   if scores[best] > 0 { best } else { none }
+}
+
+proof fn closes_only_gaps(
+  before: [Denomination],
+  candidate: Denomination,
+  amounts: [Int],
+  cap: Int?,
+) {
+  decreases amounts.size
+  claim gaps_closed(before, candidate, amounts, cap)
+    == amounts
+      .filter(amount => is_gap(before, amount, cap))
+      .count(amount => not is_gap(before + [candidate], amount, cap))
+
+  if amounts.size > 0 {
+    closes_only_gaps(before, candidate, amounts[..amounts.size - 1], cap)
+  }
 }
 
 // A new denomination opens no gap, so the gaps that it closes are the fall in their number.

@@ -1,4 +1,6 @@
 // The amounts that a command is asked about.
+part proofs/amounts
+
 import ./series { Series }
 
 // The parts are kept as they were written, so they may be in any order, and may overlap.
@@ -28,11 +30,21 @@ pub spec fn Amounts.listed(self) -> [Int] {
   @below(@highest() + 1)
 }
 
+// Two ways of writing the same amounts give the same list, and so the same answers.
+pub proof fn spelling_is_ignored(a: Amounts, b: Amounts) {
+  require every amount: Int { a.has(amount) == b.has(amount) }
+  claim a.listed() == b.listed()
+
+  same_members_sorted(a.listed(), b.listed(), (x, y) => x < y)
+}
+
 pub fn Amounts.lowest(self) -> Size {
   claim @has(result)
   claim every amount: Int {
     if @has(amount) { result <= amount }
   }
+
+  claim @below(result).is_empty() by { none_below(self, result) }
 
   var lowest = @parts[0].range.first
   for part in @parts { lowest = min(lowest, part.range.first) }
@@ -61,7 +73,16 @@ pub fn Amounts.marks(self) -> List<Bool> {
   // Parts that keep in step go together, so that an overlap isn't marked again for each of them.
   parts = @parts.sorted_by(part => (part.step, part.range.first % part.step, part.range.first))
   var marks = List.filled(@highest() + 1, false), previous: Series? = none
-  for part in parts {
+  for at, part in parts {
+    invariant marks.size == @highest() + 1
+    invariant every amount, is_asked in marks {
+      is_asked == any done in 0..at { parts[done].has(amount) }
+    }
+
+    invariant if previous is some(earlier) {
+      any done in 0..at { parts[done] == earlier }
+    }
+
     rest = (if previous is some(earlier) { part.beyond(earlier) } else { part }) else continue
     mark(edit marks, rest)
     previous = part
@@ -79,16 +100,37 @@ fn mark(edit marks: [Bool], part: Series) {
     return marks[part.range.first..part.range.last + 1].fill(true)
   }
 
-  for amount in part.range.first..=part.range.last by part.step { marks[amount] = true }
+  var next: Int = part.range.first
+  while next <= part.range.last {
+    invariant next >= part.range.first and (next - part.range.first) % part.step == 0
+    invariant every amount, is_asked in marks {
+      is_asked == ((old marks)[amount] or (amount < next and part.has(amount)))
+    }
+
+    proof series.skips_a_step(part, next)
+    marks[next] = true
+    next += part.step
+  }
 }
 
 pub fn Amounts.size(self) -> Int {
   claim result == @listed().size
 
-  // One plain range needs no marks, and `gaps` is faster without them.
-  if @parts is [part] and part.step == 1 { return part.size() }
+  proof fills_range(self, @lowest(), @highest() + 1)
 
-  @marks()[@lowest()..].count(is_asked => is_asked)
+  // One plain range needs no marks, and `gaps` is faster without them.
+  if @parts is [part] and part.step == 1 {
+    prove every amount: Int {
+      @has(amount) == (part.range.first <= amount <= part.range.last)
+    }
+
+    prove @lowest() == part.range.first and @highest() == part.range.last
+    return part.size()
+  }
+
+  marks = @marks()
+  proof marks_are_counted(self, marks, @lowest(), marks.size)
+  marks[@lowest()..].count(is_asked => is_asked)
 }
 
 pub fn Amounts.list(self) -> List<Size> {

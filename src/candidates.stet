@@ -4,7 +4,7 @@ import ./supply {
   Denomination, Quantity, RepeatedValue, Supply, by_value, has_repeat, is_repeated, share_a_value,
 }
 
-type Values = Series where it.range.first >= 1
+pub type Values = Series where it.range.first >= 1
 
 // A range's stock goes to each of its values.
 pub type Part = single(Denomination) | range(Values, stock: Quantity?)
@@ -16,6 +16,16 @@ pub spec fn Part.given(self) -> [Denomination] {
     :range(values, stock) => range_list(0, values.size()).map(at => {
       Denomination { value: values.range.first + at * values.step, stock }
     })
+  }
+}
+
+// A range gives each of its values with its stock, and nothing else.
+pub proof fn range_gives_its_values(values: Values, stock: Quantity?, candidate: Denomination) {
+  spec given = Part.range(values, stock).given()
+  claim given.has(candidate) == (values.has(candidate.value) and candidate.stock == stock)
+
+  if values.has(candidate.value) {
+    prove given[(candidate.value - values.range.first) / values.step].value == candidate.value
   }
 }
 
@@ -50,7 +60,9 @@ pub Part is FromText {
   misfit = "must be VALUE (below 2^63), FIRST..LAST or FIRST..LAST/STEP (up to 2^56, with the lower end first) in whole numbers from 1, and may end in :STOCK (from 0, below 2^63)"
 
   fn read(text: Str) -> Part? {
-    if not text.has('.') { return :single(try Denomination.read(text)) }
+    claim if Denomination.read(text) is some(candidate) { result == :single(candidate) }
+
+    if Denomination.read(text) is some(candidate) { return :single(candidate) }
 
     (before, after) = text.cut(':')
     values = try Values.of(try Series.read(before))
@@ -115,9 +127,21 @@ pub fn Candidates.offered(self, supply: Supply) -> Supply {
 
   // Repeats are looked for first, since even a value that would be left out can't be given twice.
   all = Supply.of(@list())
-  Supply.of(all.denominations.filter(candidate => {
-    not supply.has_value(candidate.value) or @parts.has(:single(candidate))
-  }))
+  prove every part in @parts {
+    if part is :single(candidate) { all.denominations.has(candidate) }
+  } by {
+    gives_singles(@parts, part)
+  }
+
+  all.filter(candidate => not supply.has_value(candidate.value) or @parts.has(:single(candidate)))
+}
+
+proof fn gives_singles(parts: [Part], part: Part) {
+  require parts.has(part)
+  decreases parts.size
+  claim if part is :single(candidate) { parts.flat_map(other => other.given()).has(candidate) }
+
+  if parts[parts.size - 1] != part { gives_singles(parts[..parts.size - 1], part) }
 }
 
 fn Candidates.list(self) -> List<Denomination> {

@@ -66,8 +66,12 @@ spec fn Options.answer(self) -> [[u8]] {
       transcript.page(by_value(listed), amounts, @max_pieces, number, page_size)
     }
     :gaps(listed) => transcript.gaps(by_value(listed), amounts, @max_pieces)
-    :suggest(listed, Suggest { candidates }) =>
-      transcript.suggestion(by_value(listed), candidates.new_to(listed), amounts, @max_pieces)
+    :suggest(listed, Suggest { candidates }) => transcript.suggestion(
+      by_value(listed),
+      candidates.new_to(by_value(listed)),
+      amounts,
+      @max_pieces,
+    )
   }
 }
 
@@ -76,8 +80,9 @@ spec fn Options.is_mistaken(self) -> Bool {
   match @command {
     :count(listed) | :pieces(listed) | :gaps(listed) => has_repeat(listed)
     :list(listed, _) => has_repeat(listed) or @answer().is_empty()
-    :suggest(listed, Suggest { candidates }) =>
-      has_repeat(listed) or has_repeat(candidates.given()) or candidates.names_one_of(listed)
+    :suggest(listed, Suggest { candidates }) => has_repeat(listed)
+      or has_repeat(candidates.given())
+      or candidates.names_one_of(by_value(listed))
   }
 }
 
@@ -103,7 +108,17 @@ fn run<E>(options: Options, print: fn(Str) fails E) {
     :gaps(denominations) => report.gaps(options.question(denominations), print)
     :suggest(denominations, Suggest { candidates }) => {
       question = options.question(denominations)
-      report.suggestion(question, candidates.offered(question.supply), print)
+      offered = candidates.offered(question.supply)
+      prove if not supply.share_a_value(question.supply.denominations, offered.denominations) {
+        options.answer() == transcript.suggestion(
+          question.supply.denominations,
+          offered.denominations,
+          question.amounts.listed(),
+          question.cap,
+        )
+      }
+
+      report.suggestion(question, offered, print)
     }
   }
 }

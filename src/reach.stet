@@ -79,7 +79,7 @@ pub fn Reach.gaps(self, amounts: Amounts, cap: Quantity?) -> List<Size> {
   for amount in amounts.lowest()..marks.size {
     invariant gaps == amounts.below(amount).filter(other => is_gap(@denominations, other, cap))
 
-    prove (@fewest[amount] > most) == is_gap(@denominations, amount, most)
+    proof fewest_tells_gaps(self, most, cap)
     if marks[amount] and @fewest[amount] > most { gaps.push(amount) }
   }
 
@@ -93,5 +93,6 @@ pub fn Reach.count_made(self, amounts: [Size], cap: Quantity?) -> Int {
   claim terminates
 
   most = caps.tightened(@denominations, @highest, cap)
+  proof fewest_tells_gaps(self, most, cap)
   amounts.count(amount => @fewest[amount] <= most)
 }

@@ -90,3 +90,9 @@ pub proof fn order_is_ignored(a: [Denomination], b: [Denomination]) {
 pub fn Supply.has_value(self, value: Int) -> Bool {
   @denominations.any(denomination => denomination.value == value)
 }
+
+pub fn Supply.filter(self, keep: pure fn(Denomination) -> Bool) -> Supply {
+  claim result.denominations == @denominations.filter(keep)
+
+  Supply { denominations: @denominations.filter(keep) }
+}

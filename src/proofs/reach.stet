@@ -140,3 +140,12 @@ proof fn made_below_or_above(
 
   if most >= 0 { made_below_or_above(others, last, most - 1, amount, cap) }
 }
+
+proof fn fewest_tells_gaps(reach: Reach, most: Size, cap: Int?) {
+  require most <= reach.highest, caps.allow_the_same(reach.denominations, reach.highest, most, cap)
+  claim every amount, pieces in reach.fewest {
+    (pieces > most) == is_gap(reach.denominations, amount, cap)
+  } by {
+    prove (pieces > most) == is_gap(reach.denominations, amount, most)
+  }
+}
