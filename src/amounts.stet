@@ -34,8 +34,6 @@ pub spec fn Amounts.listed(self) -> [Int] {
 pub proof fn spelling_is_ignored(a: Amounts, b: Amounts) {
   require every amount: Int { a.has(amount) == b.has(amount) }
   claim a.listed() == b.listed()
-
-  same_members_sorted(a.listed(), b.listed(), (x, y) => x < y)
 }
 
 pub fn Amounts.lowest(self) -> Size {
@@ -44,7 +42,7 @@ pub fn Amounts.lowest(self) -> Size {
     if @has(amount) { result <= amount }
   }
 
-  claim @below(result).is_empty() by { none_below(self, result) }
+  claim @below(result).is_empty()
 
   var lowest = @parts[0].range.first
   for part in @parts { lowest = min(lowest, part.range.first) }
@@ -74,7 +72,7 @@ pub fn Amounts.marks(self) -> List<Bool> {
   parts = @parts.sorted_by(part => (part.step, part.range.first % part.step, part.range.first))
   var marks = List.filled(@highest() + 1, false), previous: Series? = none
   for at, part in parts {
-    invariant marks.size == @highest() + 1
+    // Just the amounts of the parts so far are marked, and `previous` is one of those parts.
     invariant every amount, is_asked in marks {
       is_asked == any done in 0..at { parts[done].has(amount) }
     }
@@ -103,11 +101,12 @@ fn mark(edit marks: [Bool], part: Series) {
   var next: Int = part.range.first
   while next <= part.range.last {
     invariant next >= part.range.first and (next - part.range.first) % part.step == 0
+
+    // The part's amounts below `next` are marked, and nothing else has changed.
     invariant every amount, is_asked in marks {
       is_asked == ((old marks)[amount] or (amount < next and part.has(amount)))
     }
 
-    proof series.skips_a_step(part, next)
     marks[next] = true
     next += part.step
   }

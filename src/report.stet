@@ -2,7 +2,7 @@
 import big { Nat }
 import ./advice
 import ./ranges { Range, runs }
-import ./amounts { Amounts, begins_and_ends, fills_range }
+import ./amounts { Amounts, fills_range }
 import ./caps
 import ./combinations { listing }
 import ./paging { Cursor, PageSize, listings }
@@ -162,7 +162,6 @@ fn extent(amounts: Amounts) -> Text {
 
   range = Range { first: amounts.lowest(), last: amounts.highest() }
   size = amounts.size()
-  proof begins_and_ends(amounts)
   proof fills_range(amounts, range.first, range.last + 1)
   if size == range.last - range.first + 1 { "{range}" } else { counted(size, "amount") }
 }

@@ -37,12 +37,6 @@ pub fn Series.beyond(self, earlier: Series) -> Series? {
   Series { range: Range { first, last: @range.last }, step: @step }
 }
 
-pub proof fn skips_a_step(series: Series, number: Int) {
-  require series.has(number)
-  claim (number + series.step - series.range.first) % series.step == 0
-  claim every between in number + 1..number + series.step { not series.has(between) }
-}
-
 pub Series is Shown {
   fn text(self) -> Text {
     if @step == 1 { "{@range}" } else { "{@range.first}..{@range.last}/{@step}" }

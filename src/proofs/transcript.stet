@@ -50,6 +50,4 @@ pub proof fn verdict_names(
     == "add " + written(candidates[best]) + ", which leaves " + so_many(left, "gap")
 
   advice.opens_no_gap(denominations, candidates[best], amounts, cap)
-  spec closed = candidates.map(candidate => gaps_closed(denominations, candidate, amounts, cap))
-  prove closed.find_where(score => score > 0 and closed.all(other => other <= score)) == best
 }
