@@ -28,11 +28,12 @@ None.
 - The stock and the cap apply to each combination by itself. Making one amount uses nothing up.
 - There's no limit on a question's size, so a large one can fill the machine's memory.
 - A value that's listed twice is refused, and so is one that two parts of the candidates both give.
-  The lowest such value is named.
+  The lowest such value is named. But if the candidates are too many to hold, the command runs out
+  of memory (exit code 102) before it looks for one.
 - A candidate that's already a denomination is refused if it's written by itself, and left out if it
   comes from a range. `5..5` is a range.
-- A bad part is quoted, with its option and its place in the list. If both options have one, it's the
-  one in `--amounts`. It's reported ahead of split denominations.
+- A bad part is quoted, with its option and its place in the list. If both options have one, it's
+  the one in `--amounts`. It's reported ahead of split denominations.
 - Nothing is recommended when no candidate closes a gap. The command says so instead.
 - The order that denominations or candidates are given in makes no difference.
 - A page has 20 combinations unless `--page-size` says otherwise. A page past the end is refused,

@@ -65,7 +65,7 @@ A part of the **candidates** may be a range too, from 1 up, and a stock after it
 values, as in `5..500/5:2`. A value from a range is left out if it's already a denomination. One
 that's written by itself is refused then, and so is any value that two parts both give.
 
-    $ ways suggest 1000 2500 5000 --amounts 1000..20000/500 --max-pieces 4 --candidates 500..3000/500
+    $ ways suggest 1000 2500 5000 -a 1000..20000/500 -m 4 --candidates 500..3000/500
     15 gaps in 39 amounts
       500 closes 7
       1500 closes 8
@@ -83,39 +83,47 @@ highest amount, so use the largest unit that you can. With six coins, counting e
 a million takes under a second. For `count`, `pieces` and `list`, they also grow with the cap.
 `pieces` with no cap is the most costly: 10000 with six coins from 1 takes about 15 s and 1.6 GB.
 `list` keeps a table for each denomination, but a longer page takes no more memory.
+A list of amounts takes about as long as one range up to the highest of them. `suggest` takes time
+for each candidate, so a range of them costs as much as typing each one.
 
 The command sets no limit of its own. A question that's far too large is refused at once, but one
 whose tables each fit can fill the machine's memory, and the system may then kill it.
 
 ## What's proved
-src/combinations.stet defines a combination. For any denominations, stock, cap and range:
+src/combinations.stet defines a combination. For any denominations, stock, cap and amounts:
+- An answer covers each amount that a part names exactly once, and no other amount. Two ways of
+  writing the same amounts come to the same list, and an answer is defined by that list.
 - Every listed combination hits its amount exactly, and respects the stock and the cap.
 - A count is the exact number of combinations. The same pieces in a different order count once.
 - A breakdown has the exact number for each number of pieces, and adds up to the count.
 - Each page is its own stretch of one fixed list, which has every combination once.
-- The gaps are just the amounts in the range that have no combination.
-- Each candidate's score is the number of gaps that it closes. None closes more than the one that's
-  recommended, and one is recommended whenever any would close a gap.
+- The gaps are just those of the amounts that have no combination.
+- A range of candidates gives just its values, each with its stock. All are scored, but for those
+  that are already denominations.
+- Each candidate's score is the number of gaps that it closes among the amounts. None closes more
+  than the one that's recommended, and one is recommended whenever any would close a gap.
 
 The proofs go on to the text of the answer, which src/transcript.stet defines:
 - Each command makes just the lines that it should, in order, with every number in its place.
 - Every page up to the last can be read, and no combination falls after it.
 - Once a command line has been read as options and denominations, it's refused with exit code 2,
   and isn't answered, if an option stands between two denominations.
-- If it's been read and they're together, a question is refused only if it gives a value twice or
-  asks for a page past the end. Then nothing is printed.
+- If it's been read and they're together, a question is refused just when it gives a value twice
+  among the denominations or among the candidates, has a candidate written by itself that's already
+  a denomination, or asks for a page past the end. Then nothing is printed.
 - The options that were read are the ones that are answered, and the exit code is then 0 only if
   every line of the answer was made.
 - The order that denominations or candidates are given in makes no difference.
-- A valid denomination or range is read as what it says, with or without leading zeros. A list of
-  candidates is read as just the denominations between its commas.
+- A valid denomination, single candidate or part of the amounts is read as what it says, with or
+  without leading zeros. A list of amounts or candidates is read as just the parts between
+  its commas.
 - Working out an answer comes to an end, and neither that nor wording it panics. Running out of
   memory isn't ruled out, and nor is running out of stack in the library for big numbers.
 
 ## What's only tested
 - **The way in:** splitting the command line into options and denominations, however an option is
-  spelled and wherever it's put, reading the cap and the page's number and size, the default page
-  size, and refusing what's malformed.
+  spelled and wherever it's put, reading a range of candidates, the cap and the page's number and
+  size, the default page size, and refusing what's malformed, with its first bad part.
 - **The way out:** adding a newline to each line and writing it, the help, the error messages,
   and which exit code each other failure gets. It's proved only that there's one write for each line.
 
