@@ -1,7 +1,13 @@
 # Notes
 
 ## Open questions
-None.
+- **Should key amounts outweigh closing more gaps?** The ticket for `--key` favors the candidate
+  that closes the most key amounts. But SPEC.md and rule 6 say that no candidate closes more gaps
+  than the one that's recommended, and the ticket doesn't withdraw that. So rule 6 is kept, and key
+  amounts choose among the candidates that close the most gaps. All of the ticket's cases agree.
+  The two clash in `ways suggest 5 10 -a 1..12 -m 2 -c 1,7:1 -k 7,12`. It recommends 1, which closes
+  4 gaps and no key amount, and not 7:1, which closes 2 gaps, both key. If you want 7:1 there,
+  rule 6 and the sentence in SPEC.md need an exception for `--key`.
 
 ## Rules that must always hold
 1. Every combination that I'm shown makes its amount exactly, from pieces that I have in stock, and
@@ -12,11 +18,14 @@ None.
 4. If I read all the pages, I see every combination once, in the same order whatever the page size.
 5. An amount is called a gap if I can't make it, and only then.
 6. No candidate, from a range or not, closes more gaps among my amounts than the one that's
-   recommended.
+   recommended, with or without `--key`.
 7. If an option stands between two of my denominations, I get a refusal and no answer.
 8. If my denominations are together, I get the same answer wherever I put the options.
 9. An answer covers each amount that I asked about exactly once, and no other amount.
 10. Two ways of writing the same amounts get the same answer.
+11. A candidate gets credit for a key amount once, and just when I can't make that amount now and
+    can with the candidate.
+12. Without `--key`, every answer is as it was before there were key amounts, and as quick.
 
 ## Other rules
 - The amount 0 can be made in one way, with no pieces, so it's never a gap.
@@ -32,8 +41,11 @@ None.
   of memory (exit code 102) before it looks for one.
 - A candidate that's already a denomination is refused if it's written by itself, and left out if it
   comes from a range. `5..5` is a range.
-- A bad part is quoted, with its option and its place in the list. If both options have one, it's
-  the one in `--amounts`. It's reported ahead of split denominations.
+- A bad part is quoted, with its option and its place in the list. If several options have one,
+  `--amounts` comes first, then `--candidates`, then `--key`. It's reported ahead of split
+  denominations.
+- A key amount that isn't among the amounts is refused, however high it is, and the lowest is named.
+  But if the amounts are too high to hold, the command runs out of memory (exit code 102) first.
 - Nothing is recommended when no candidate closes a gap. The command says so instead.
 - The order that denominations or candidates are given in makes no difference.
 - A page has 20 combinations unless `--page-size` says otherwise. A page past the end is refused,
