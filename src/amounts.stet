@@ -146,6 +146,35 @@ pub fn Amounts.list(self) -> List<Size> {
   found
 }
 
+// Returns the lowest of the amounts that isn't among `others`. It takes memory only up to the
+// highest of `others`, however high these go.
+pub fn Amounts.lowest_outside(self, others: Amounts) -> Size? {
+  claim if result is some(lowest) { @has(lowest) and not others.has(lowest) }
+  claim every amount: Int {
+    if @has(amount) and not others.has(amount) { result is some(lowest) and lowest <= amount }
+  }
+
+  limit = others.highest()
+  if @up_to(limit) is some(within) {
+    is_among_others = others.marks()
+    for amount, is_named in within.marks() {
+      if is_named and not is_among_others[amount] { return amount }
+    }
+  }
+
+  @parts.filter_map(part => part.first_above(limit)).min()
+}
+
+// Leaves out the amounts above `limit`. It's none if that's all of them.
+fn Amounts.up_to(self, limit: Size) -> Amounts? {
+  claim every amount: Int {
+    (result is some(kept) and kept.has(amount)) == (@has(amount) and amount <= limit)
+  }
+
+  parts = @parts.filter_map(part => part.up_to(limit))
+  if parts.is_empty() { none } else { Amounts { parts } }
+}
+
 pub Amounts is Shown {
   fn text(self) -> Text { @parts.map(part => "{part}").join(",") }
 }

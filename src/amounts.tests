@@ -19,6 +19,25 @@ test "the amounts are the model's" (parts: Parts) {
   expect model.named(parts).last() == amounts.highest()
 }
 
+test "the lowest amount outside another list is the model's" (parts: Parts, others: Parts) {
+  lowest = model.amounts_of(parts).lowest_outside(model.amounts_of(others))
+  expect lowest.map(amount => Int(amount))
+    == model.named(parts).filter(amount => not model.named(others).has(amount)).min()
+}
+
+fn lowest_outside(list: Str, others: Str) -> Size? {
+  (try Amounts.read(list)).lowest_outside(try Amounts.read(others))
+}
+
+test "an amount outside another list is found without going through all that are higher" {
+  top = 1 << 56
+  expect lowest_outside("1..{top}", "1..10") == 11
+  expect lowest_outside("{top},2..{top}/4", "1..10") == 14
+  expect lowest_outside("{top},2..{top}/4", "1..5,7..10") == 6
+  expect lowest_outside("0..{top}/{top}", "0..10") == top
+  expect lowest_outside("7..{top}/{top},1..12/3", "1..10") is none
+}
+
 test "a list reads back as it's printed" (amounts: Amounts) {
   expect Amounts.read("{amounts}") == amounts
 }

@@ -22,6 +22,28 @@ pub fn Series.highest(self) -> Size {
   @range.last - (@range.last - @range.first) % @step
 }
 
+// Leaves out the numbers above `limit`. It's none if that's all of them.
+pub fn Series.up_to(self, limit: Size) -> Series? {
+  claim every number: Int {
+    (result is some(kept) and kept.has(number)) == (@has(number) and number <= limit)
+  }
+
+  if @range.first > limit { return none }
+  Series { range: Range { first: @range.first, last: min(@range.last, limit) }, step: @step }
+}
+
+// Returns the lowest of its numbers that's above `limit`.
+pub fn Series.first_above(self, limit: Size) -> Size? {
+  claim if result is some(first) { @has(first) and first > limit }
+  claim every number: Int {
+    if @has(number) and number > limit { result is some(first) and first <= number }
+  }
+
+  kept = @up_to(limit) else return @range.first
+  next = kept.highest() + @step
+  if next <= @range.last { next } else { none }
+}
+
 // Leaves out the numbers that `earlier` has, if the two keep in step. It's none if that's all of
 // them.
 pub fn Series.beyond(self, earlier: Series) -> Series? {
