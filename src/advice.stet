@@ -16,21 +16,50 @@ pub spec fn gaps_closed(
   })
 }
 
+// This is empty just when no key amounts were given.
+pub spec fn key_amounts(key: Amounts?) -> [Int] {
+  claim result.is_empty() == (key is none)
+
+  if key is some(given) { given.listed() } else { [] }
+}
+
+// One of the key amounts isn't among those that were asked about.
+pub spec fn has_stray_key(key: Amounts?, amounts: Amounts) -> Bool {
+  any amount in key_amounts(key) { not amounts.has(amount) }
+}
+
+// How many gaps a candidate closes, and how many of those are key amounts.
+pub data Score { gaps: Int, keys: Int }
+
 pub data Advice {
-  gaps: Int,          // how many there are now
-  closed: List<Int>,  // how many each candidate closes
-  best: Size?,        // the position of the one to add
+  gaps: Int,            // how many there are now
+  closed: List<Score>,  // what each candidate closes
+  best: Size?,          // the position of the one to add
 }
 
 pub data NotNew { value: Int }
+pub data StrayKey { amount: Int }
 
-pub fn advise(supply: Supply, candidates: Supply, amounts: Amounts, cap: Quantity?) -> Advice {
+pub fn advise(
+  supply: Supply,
+  candidates: Supply,
+  amounts: Amounts,
+  key: Amounts?,
+  cap: Quantity?,
+) -> Advice {
   spec asked = amounts.listed()
+  spec keys = key_amounts(key)
   spec options = candidates.denominations
   spec values = supply.denominations.map(denomination => denomination.value)
-  claim fails == options.any(option => values.has(option.value))
+  claim fails == (options.any(option => values.has(option.value)) or has_stray_key(key, amounts))
   claim if fails NotNew { value } {
     values.has(value) and options.any(option => option.value == value)
+  }
+
+  claim if fails StrayKey { amount } {
+    keys.has(amount)
+      and not asked.has(amount)
+      and every other in keys { other >= amount or asked.has(other) }
   }
 
   claim if succeeds {
@@ -39,15 +68,25 @@ pub fn advise(supply: Supply, candidates: Supply, amounts: Amounts, cap: Quantit
 
   claim if succeeds {
     result.closed.size == options.size and every at, option in options {
-      result.closed[at] == gaps_closed(supply.denominations, option, asked, cap)
+      result.closed[at].gaps == gaps_closed(supply.denominations, option, asked, cap)
+        and result.closed[at].keys == gaps_closed(supply.denominations, option, keys, cap)
     }
   }
 
-  // No other candidate closes more gaps, and none that comes earlier closes as many.
+  // No other candidate closes more gaps, whatever the key amounts are.
   claim if succeeds and result.best is some(best) {
-    best < options.size and every at, option in options {
-      gaps_closed(supply.denominations, option, asked, cap) + Int(at < best)
+    best < options.size and every option in options {
+      gaps_closed(supply.denominations, option, asked, cap)
         <= gaps_closed(supply.denominations, options[best], asked, cap)
+    }
+  }
+
+  // Of those that close as many gaps, none closes more key amounts, and no earlier one as many.
+  claim if succeeds and result.best is some(best) {
+    best < options.size and every at, score in result.closed {
+      if score.gaps == result.closed[best].gaps {
+        score.keys + Int(at < best) <= result.closed[best].keys
+      }
     }
   }
 
@@ -65,32 +104,44 @@ pub fn advise(supply: Supply, candidates: Supply, amounts: Amounts, cap: Quantit
 
   reach = Reach.of(supply.denominations, amounts.highest())
   gaps = reach.gaps(amounts, cap)
-  var closed = List<Int>()
+  key_gaps = if key is some(given) {
+    if given.lowest_outside(amounts) is some(amount) { fail StrayKey { amount } }
+    reach.gaps(given, cap)
+  } else {
+    List<Size>()
+  }
+
+  var closed = List<Score>()
   for at, candidate in candidates.denominations {
-    invariant closed.size == at and every done, count in closed {
-      count >= 0 and count == gaps_closed(supply.denominations, options[done], asked, cap)
+    invariant closed.size == at and every done, score in closed {
+      score.gaps >= 0
+        and score.gaps == gaps_closed(supply.denominations, options[done], asked, cap)
+        and score.keys == gaps_closed(supply.denominations, options[done], keys, cap)
     }
 
     proof closes_only_gaps(supply.denominations, candidate, asked, cap)
-    closed.push((copy reach).adding(candidate).count_made(gaps, cap))
+    proof closes_only_gaps(supply.denominations, candidate, keys, cap)
+    after = (copy reach).adding(candidate)
+    closed.push(Score { gaps: after.count_made(gaps, cap), keys: after.count_made(key_gaps, cap) })
   }
 
   best = first_highest(closed)
   Advice { gaps: gaps.size, closed, best }
 }
 
-// Returns the position of the first of the highest scores, unless they're all 0.
-fn first_highest(scores: [Int]) -> Size? {
+// Returns the position of the first of the highest scores, unless none closes a gap. Key amounts
+// only break a tie, since SPEC.md says that no candidate closes more gaps than the recommended one.
+fn first_highest(scores: [Score]) -> Size? {
   claim if result is some(best) {
-    best < scores.size
-      and scores[best] > 0
-      and every at, score in scores { score + Int(at < best) <= scores[best] }
+    best < scores.size and scores[best].gaps > 0 and every at, score in scores {
+      (score.gaps, score.keys + Int(at < best)) <= (scores[best].gaps, scores[best].keys)
+    }
   } else {
-    every score in scores { score <= 0 }
+    every score in scores { score.gaps <= 0 }
   }
 
-  best = try scores.find_max_by(score => score)
-  if scores[best] > 0 { best } else { none }
+  best = try scores.find_max_by(score => (score.gaps, score.keys))
+  if scores[best].gaps > 0 { best } else { none }
 }
 
 proof fn closes_only_gaps(

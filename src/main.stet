@@ -199,6 +199,8 @@ fn main() -> u8 {
       supply.RepeatedValue(repeated) => io.report(2, "ways: {repeated.value} is listed twice")
       advice.NotNew(candidate) =>
         io.report(2, "ways: the candidate {candidate.value} is already a denomination")
+      advice.StrayKey(stray) =>
+        io.report(2, "ways: --key has {stray.amount}, which isn't among the amounts")
       report.NoSuchPage(missing) => io.report(2, "ways: the last page is {missing.last}")
       io.Error(reason) => report_lost_output(reason)
     }

@@ -195,10 +195,10 @@ pub fn suggestion<E>(question: Question, candidates: Supply, print: fn(Str) fail
   }
 
   Question { supply, amounts, cap } = question
-  found = advice.advise(supply, candidates, amounts, cap)
+  found = advice.advise(supply, candidates, amounts, none, cap)
   say("{counted(found.gaps, "gap")} in {extent(amounts)}", print)
   for at, candidate in candidates.denominations {
-    say("  {candidate} closes {found.closed[at]}", print)
+    say("  {candidate} closes {found.closed[at].gaps}", print)
   }
 
   if found.best is some(best) {
@@ -210,7 +210,8 @@ pub fn suggestion<E>(question: Question, candidates: Supply, print: fn(Str) fail
       cap,
       best,
     )
-    say("add {candidate}, which leaves {counted(found.gaps - found.closed[best], "gap")}", print)
+    left = found.gaps - found.closed[best].gaps
+    say("add {candidate}, which leaves {counted(left, "gap")}", print)
   } else {
     say("no candidate closes a gap", print)
   }
