@@ -5,7 +5,12 @@ import cli
 // as this.
 pub data Layout { command: Text, words: List<Word> }
 
-pub type Word = denomination(Text) | amounts(Text) | candidates(Text) | other_option(Text)
+pub type Word =
+  | denomination(Text)
+  | amounts(Text)
+  | candidates(Text)
+  | key(Text)
+  | other_option(Text)
 
 pub Layout is cli.Cli { command as "NAME" }
 
@@ -14,6 +19,7 @@ pub Word is cli.Cli {
   denomination as "WORD",
   amounts as "-a --amounts",
   candidates as "-c --candidates",
+  key as "-k --key",
   other_option as "-m --max-pieces -p --page -n --page-size"
 }
 
@@ -55,7 +61,7 @@ pub fn Layout.first_apart(self) -> Text? {
     match word {
       :denomination(typed) if run_has_ended => return typed
       :denomination(_) => run_has_begun = true
-      :amounts(_) | :candidates(_) | :other_option(_) => run_has_ended = run_has_begun
+      :amounts(_) | :candidates(_) | :key(_) | :other_option(_) => run_has_ended = run_has_begun
     }
   }
 

@@ -19,6 +19,7 @@ import ./transcript
 //
 // Write amounts as AMOUNT, FIRST..LAST or FIRST..LAST/STEP, with commas between them and no spaces.
 // Write candidates in the same way, from 1 up. Each part of them may end in :STOCK.
+// Write the key amounts for suggest's --key as amounts. Each has to be among --amounts.
 data Options {
   amounts: Amounts,       // the amounts to ask about, such as 87,1..20,100..500/50
   max_pieces: Quantity?,  // use at most this many pieces for an amount
@@ -39,6 +40,7 @@ data Paging {
 
 data Suggest {
   candidates: Candidates,  // the new denominations to choose from, such as 2,7:1,10..50/5:2
+  key: Amounts?,  // the amounts that matter most, which break a tie for the most gaps closed
 }
 
 type Denominations = List<Denomination> where it.size > 0
@@ -49,7 +51,7 @@ Options is cli.Cli {
 }
 
 Paging is cli.Cli { page as "-p --page N", page_size as "-n --page-size N" }
-Suggest is cli.Cli { candidates as "-c --candidates LIST" }
+Suggest is cli.Cli { candidates as "-c --candidates LIST", key as "-k --key LIST" }
 
 fn Options.question(self, denominations: [Denomination]) -> Question {
   Question { supply: Supply.of(denominations), amounts: @amounts, cap: @max_pieces }
@@ -66,23 +68,25 @@ spec fn Options.answer(self) -> [[u8]] {
       transcript.page(by_value(listed), amounts, @max_pieces, number, page_size)
     }
     :gaps(listed) => transcript.gaps(by_value(listed), amounts, @max_pieces)
-    :suggest(listed, Suggest { candidates }) => transcript.suggestion(
+    :suggest(listed, Suggest { candidates, key }) => transcript.suggestion(
       by_value(listed),
       candidates.new_to(by_value(listed)),
       amounts,
+      advice.key_amounts(key),
       @max_pieces,
     )
   }
 }
 
-// A value is given twice, or the page that's asked for is past the end.
+// A value is given twice, the page is past the end, or a key amount isn't among the amounts.
 spec fn Options.is_mistaken(self) -> Bool {
   match @command {
     :count(listed) | :pieces(listed) | :gaps(listed) => has_repeat(listed)
     :list(listed, _) => has_repeat(listed) or @answer().is_empty()
-    :suggest(listed, Suggest { candidates }) => has_repeat(listed)
+    :suggest(listed, Suggest { candidates, key }) => has_repeat(listed)
       or has_repeat(candidates.given())
       or candidates.names_one_of(by_value(listed))
+      or advice.has_stray_key(key, @amounts)
   }
 }
 
@@ -106,7 +110,7 @@ fn run<E>(options: Options, print: fn(Str) fails E) {
       print,
     )
     :gaps(denominations) => report.gaps(options.question(denominations), print)
-    :suggest(denominations, Suggest { candidates }) => {
+    :suggest(denominations, Suggest { candidates, key }) => {
       question = options.question(denominations)
       offered = candidates.offered(question.supply)
       prove if not supply.share_a_value(question.supply.denominations, offered.denominations) {
@@ -114,11 +118,12 @@ fn run<E>(options: Options, print: fn(Str) fails E) {
           question.supply.denominations,
           offered.denominations,
           question.amounts.listed(),
+          advice.key_amounts(key),
           question.cap,
         )
       }
 
-      report.suggestion(question, offered, print)
+      report.suggestion(question, offered, key, print)
     }
   }
 }

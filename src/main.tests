@@ -1,7 +1,7 @@
 // These tests run the real main on a simulated machine.
 import tasks
 import server/scenarios { CommandResult, run_command, start_command }
-import ./model { Part, Picks, Small, SmallValue }
+import ./model { Part, Parts, Picks, Small, SmallValue }
 import ./wording { Asked, as_typed, word_for }
 
 fn with_tool(scene: fn()) { scenarios.run(main, autostart: false, scene) }
@@ -272,6 +272,126 @@ test "suggest answers or refuses ranges of candidates as the model does" (
   })
 }
 
+test "key amounts choose among the candidates that close the most gaps" with scenarios {
+  with_tool(() => {
+    expect run_command(
+      "suggest 1000 2500 5000 -a 1000..20000/500 -m 4 -c 500..3000/500 --key 18000"
+    )
+      == prints([
+        "15 gaps in 39 amounts",
+        "  500 closes 7, 0 of them key",
+        "  1500 closes 8, 0 of them key",
+        "  2000 closes 8, 0 of them key",
+        "  3000 closes 8, 1 of them key",
+        "add 3000, which leaves 7 gaps",
+      ])
+    expect run_command("suggest 10 20 50 100 -a 85,95,110,155,180,275 -m 3 -c 35..75/10 -k 180,275")
+      == prints([
+        "5 gaps in 6 amounts",
+        "  35 closes 3, 0 of them key",
+        "  45 closes 3, 0 of them key",
+        "  55 closes 3, 0 of them key",
+        "  65 closes 3, 1 of them key",
+        "  75 closes 3, 1 of them key",
+        "add 65, which leaves 2 gaps",
+      ])
+    expect run_command("suggest 5 10 -a 1..12 -m 2 -c 1,2,7:1 --key=4,7,12") == prints([
+      "10 gaps in 1..12",
+      "  1 closes 4, 0 of them key",
+      "  2 closes 4, 3 of them key",
+      "  7:1 closes 2, 2 of them key",
+      "add 2, which leaves 6 gaps",
+    ])
+  })
+}
+
+test "a key amount counts once, and not at all if it can already be made" with scenarios {
+  with_tool(() => {
+    key = "18000,14500,17000,18000,5000..10000/5000"
+    expect run_command("suggest -k {key} 1000 2500 5000 -a 1000..20000/500 -m 4 -c 500..3000/500")
+      == prints([
+        "15 gaps in 39 amounts",
+        "  500 closes 7, 0 of them key",
+        "  1500 closes 8, 0 of them key",
+        "  2000 closes 8, 2 of them key",
+        "  3000 closes 8, 1 of them key",
+        "add 2000, which leaves 7 gaps",
+      ])
+  })
+}
+
+test "if no key amount is closed, the choice is made as it is without them" with scenarios {
+  with_tool(() => {
+    expect run_command("suggest 10 20 50 100 -a 85,95,110,155,180,275 -m 3 -c 25..45/10 -k 110")
+      == prints([
+        "5 gaps in 6 amounts",
+        "  25 closes 2, 0 of them key",
+        "  35 closes 3, 0 of them key",
+        "  45 closes 3, 0 of them key",
+        "add 35, which leaves 2 gaps",
+      ])
+    expect run_command("suggest 3 5 -a 1..10 -c 8,9 -k 1..2") == prints([
+      "4 gaps in 1..10",
+      "  8 closes 0, 0 of them key",
+      "  9 closes 0, 0 of them key",
+      "no candidate closes a gap",
+    ])
+  })
+}
+
+// This is rule 6 in NOTES.md, and its open question.
+test "key amounts never get a candidate recommended over one that closes more gaps" with scenarios {
+  with_tool(() => {
+    expect run_command("suggest 5 10 -a 1..12 -m 2 -c 1,7:1 -k 7,12") == prints([
+      "10 gaps in 1..12",
+      "  1 closes 4, 0 of them key",
+      "  7:1 closes 2, 2 of them key",
+      "add 1, which leaves 6 gaps",
+    ])
+  })
+}
+
+fn refuses_key(amount: Int) -> CommandResult {
+  refuses("--key has {amount}, which isn't among the amounts")
+}
+
+test "the lowest key amount that isn't among the amounts is refused" with scenarios {
+  with_tool(() => {
+    expect run_command("suggest 10 20 50 100 -a 85,95,110,155,180,275 -m 3 -c 35 -k 300,85,156")
+      == refuses_key(156)
+    expect run_command("suggest 3 5 -a 1..10 -c 2 -k 0..3") == refuses_key(0)
+    expect run_command("suggest 3 5 -a 1..10 -c 2 -k 1..{1 << 56}") == refuses_key(11)
+
+    // It's refused even if no candidate is left to score.
+    expect run_command("suggest 3 5 -a 1..10 -c 3..5/2 -k {1 << 56}") == refuses_key(1 << 56)
+  })
+}
+
+test "suggest answers or refuses key amounts as the model does" (asked: Asked, key: Parts)
+    with scenarios {
+  candidates = List
+    .filled_by(12, at => Denomination { value: at + 1, stock: 2 })
+    .filter(candidate => asked.denominations().all(have => have.value != candidate.value))
+  keys = model.named(key)
+  strays = keys.filter(amount => not asked.amounts().has(amount))
+  kept = keys.filter(amount => asked.amounts().has(amount))
+  start = "suggest {asked.arguments()} -c 1..12:2 -k"
+  with_tool(() => {
+    outcome = run_command("{start} {model.written(key)}")
+    if strays.min() is some(lowest) {
+      expect outcome == refuses_key(lowest)
+    } else {
+      expect outcome == prints(asked.suggest_lines(candidates, keys))
+    }
+
+    // Most drawn lists have a stray, so try them without it too.
+    if not kept.is_empty() {
+      expect run_command("{start} {kept.map(amount => "{amount}").join(",")}")
+        == prints(asked.suggest_lines(candidates, kept))
+    }
+  })
+}
+
 test "a cap that's too high to matter costs nothing" with scenarios {
   with_tool(() => {
     expect run_command("count 1 2 5 -a 10 -m {Int.max_value()}") == prints(["10: 10 ways"])
@@ -331,6 +451,13 @@ test "a mistake on the command line is refused" with scenarios {
       "list 5 -a 10 -n 0",
       "suggest 5 -a 10",
       "suggest 5 -a 10 -c 2,",
+      "suggest 5 -a 10 -c 2 -k",
+      "suggest 5 -a 10 -c 2 -k 10 -k 10",
+      "-k 10 suggest 5 -a 10 -c 2",
+      "count 5 -a 10 -k 10",
+      "pieces 5 -a 10 -k 10",
+      "list 5 -a 10 --key 10",
+      "gaps 5 -a 10 --key 10",
     ] {
       outcome = run_command(arguments)
       expect outcome.exit_code == 2 and outcome.stdout == ""
@@ -339,7 +466,7 @@ test "a mistake on the command line is refused" with scenarios {
 }
 
 fn refuses_part(number: Int, option: Str, part: Str) -> CommandResult {
-  rule = if option == "--amounts" {
+  rule = if option is "--amounts" | "--key" {
     "must be AMOUNT, FIRST..LAST or FIRST..LAST/STEP in whole numbers up to 2^56, "
       + "with the lower end first and a step of 1 or more"
   } else {
@@ -358,11 +485,13 @@ test "the first bad part is quoted, however its option is spelled" (spelling: Sp
   value = "87,10..20/5,{bad},7..6,190"
   amounts = TypedOption { letter: 'a', name: "amounts", value, placing }
   candidates = TypedOption { letter: 'c', name: "candidates", value, placing }
+  key = TypedOption { letter: 'k', name: "key", value, placing }
   with_tool(() => {
     expect run_command("count 3 5 {amounts.text()}") == refuses_part(3, "--amounts", bad)
     expect run_command("{amounts.text()} gaps 3 5") == refuses_part(3, "--amounts", bad)
     expect run_command("suggest 3 5 -a 9 {candidates.text()}")
       == refuses_part(3, "--candidates", bad)
+    expect run_command("suggest 3 5 -a 9 -c 2 {key.text()}") == refuses_part(3, "--key", bad)
   })
 }
 
@@ -372,12 +501,15 @@ test "each list has its own rule for a part" with scenarios {
     expect run_command("count 3 -a 0..5,1..5:2") == refuses_part(2, "--amounts", "1..5:2")
     expect run_command("count 3 --amounts=") == refuses_part(1, "--amounts", "")
     expect run_command("suggest 3 -a 9 -c 4..5:2,0..2") == refuses_part(2, "--candidates", "0..2")
+    expect run_command("suggest 3 5 -a 1..10 -c 2,4 -k 4,9..7") == refuses_part(2, "--key", "9..7")
+    expect run_command("suggest 3 -a 0..9 -c 2 -k 0,4:1") == refuses_part(2, "--key", "4:1")
   })
 }
 
 test "a bad amount is reported before a bad candidate, or split denominations" with scenarios {
   with_tool(() => {
     expect run_command("suggest 3 -c x -a y") == refuses_part(1, "--amounts", "y")
+    expect run_command("suggest 3 -k z -c x -a 9") == refuses_part(1, "--candidates", "x")
     expect run_command("count 3 -a 87, 155") == refuses_part(2, "--amounts", "")
   })
 }
@@ -386,6 +518,7 @@ test "the help gives the forms of amounts and candidates" with scenarios {
   with_tool(() => {
     expect run_command("--help").stdout.contains("AMOUNT, FIRST..LAST or FIRST..LAST/STEP")
     expect run_command("suggest --help").stdout.contains("10..50/5:2")
+    expect run_command("suggest --help").stdout.contains("-k, --key LIST")
   })
 }
 
@@ -403,6 +536,7 @@ test "denominations that are split by an option are refused" with scenarios {
     expect run_command("list 1:2 2 --amounts=9..10 53:1") == refuses_apart("53:1")
     expect run_command("suggest -c 7 2 4 -a1..10 3 5") == refuses_apart("3")
     expect run_command("pieces 1 2 -m 3 5 -a 6") == refuses_apart("5")
+    expect run_command("suggest -a 1..10 -c 2 3 5 -k 4 7") == refuses_apart("7")
 
     // The first one that stands apart is named, just as it was typed.
     expect run_command("count 1 -a 9 05:01 -m 3 7") == refuses_apart("05:01")
@@ -483,6 +617,7 @@ test "wherever the options go, the answer is the model's unless one splits the d
   asked: Asked,
   placings: [Placing; 4],
   size: SmallValue,
+  has_key: Bool,
 ) with scenarios {
   command = each("count", "pieces", "list", "gaps", "suggest")
   var given: List<(Char, Text, Text)> = [('a', "amounts", model.written(asked.parts))]
@@ -499,7 +634,9 @@ test "wherever the options go, the answer is the model's unless one splits the d
     }
     else => {
       given.push(('c', "candidates", "10,11:1"))
-      asked.suggest_lines([Denomination { value: 10 }, Denomination { value: 11, stock: 1 }])
+      keys = if has_key { asked.parts[0].numbers() } else { List<Int>() }
+      if has_key { given.push(('k', "key", asked.parts[0].word())) }
+      asked.suggest_lines([Denomination { value: 10 }, Denomination { value: 11, stock: 1 }], keys)
     }
   }
 

@@ -10,6 +10,7 @@ pub fn bad_part(layout: Layout, option: LogLine) -> LogLine? {
     match word {
       :amounts(list) if option == "--amounts" => return describe<Series>(option, list)
       :candidates(list) if option == "--candidates" => return describe<Part>(option, list)
+      :key(list) if option == "--key" => return describe<Series>(option, list)
       else => {}
     }
   }

@@ -179,26 +179,38 @@ pub fn gaps<E>(question: Question, print: fn(Str) fails E) {
   say("{counted(found.size, "gap")} in {extent(amounts)}", print)
 }
 
-pub fn suggestion<E>(question: Question, candidates: Supply, print: fn(Str) fails E) {
+pub fn suggestion<E>(
+  question: Question,
+  candidates: Supply,
+  key: Amounts?,
+  print: fn(Str) fails E,
+) {
   spec lines = transcript.suggestion(
     question.supply.denominations,
     candidates.denominations,
     question.amounts.listed(),
+    advice.key_amounts(key),
     question.cap,
   )
   claim before say(line, _) { is_next(line, lines) }
   claim if succeeds { say.calls.size == lines.size }
-  claim if share_a_value(question.supply.denominations, candidates.denominations) {
+  claim if share_a_value(question.supply.denominations, candidates.denominations)
+      or advice.has_stray_key(key, question.amounts) {
     fails and say never called
   } else {
     succeeds or say failed _
   }
 
   Question { supply, amounts, cap } = question
-  found = advice.advise(supply, candidates, amounts, none, cap)
+  found = advice.advise(supply, candidates, amounts, key, cap)
   say("{counted(found.gaps, "gap")} in {extent(amounts)}", print)
   for at, candidate in candidates.denominations {
-    say("  {candidate} closes {found.closed[at].gaps}", print)
+    score = found.closed[at]
+    if key is none {
+      say("  {candidate} closes {score.gaps}", print)
+    } else {
+      say("  {candidate} closes {score.gaps}, {score.keys} of them key", print)
+    }
   }
 
   if found.best is some(best) {
@@ -207,6 +219,7 @@ pub fn suggestion<E>(question: Question, candidates: Supply, print: fn(Str) fail
       supply.denominations,
       candidates.denominations,
       amounts.listed(),
+      advice.key_amounts(key),
       cap,
       best,
     )

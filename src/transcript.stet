@@ -140,34 +140,50 @@ pub spec fn written(denomination: Denomination) -> [u8] {
     + if denomination.stock is some(stock) { ":" + signed_decimal(stock) } else { "" }
 }
 
+// The gaps and then the key amounts that a candidate closes. Pairs compare in that order.
+spec fn merit(
+  denominations: [Denomination],
+  candidate: Denomination,
+  amounts: [Int],
+  keys: [Int],
+  cap: Int?,
+) -> (Int, Int) {
+  (
+    gaps_closed(denominations, candidate, amounts, cap),
+    gaps_closed(denominations, candidate, keys, cap),
+  )
+}
+
 // The gaps that are left are counted afresh, with the candidate added.
 pub spec fn verdict(
   denominations: [Denomination],
   candidates: [Denomination],
   amounts: [Int],
+  keys: [Int],
   cap: Int?,
 ) -> [u8] {
-  closed = candidates.map(candidate => gaps_closed(denominations, candidate, amounts, cap))
-  best = closed.find_where(score => score > 0 and closed.all(other => other <= score))
+  merits = candidates.map(candidate => merit(denominations, candidate, amounts, keys, cap))
+  best = merits.find_where(score => score.0 > 0 and merits.all(other => other <= score))
     else return "no candidate closes a gap"
   left = gaps_in(denominations + [candidates[best]], amounts, cap)
   "add " + written(candidates[best]) + ", which leaves " + so_many(left.size, "gap")
 }
 
+// `keys` is empty if there's no --key.
 pub spec fn suggestion(
   denominations: [Denomination],
   candidates: [Denomination],
   amounts: [Int],
+  keys: [Int],
   cap: Int?,
 ) -> [[u8]] {
   scores = candidates.map(candidate => {
-    "  "
-      + written(candidate)
-      + " closes "
-      + signed_decimal(gaps_closed(denominations, candidate, amounts, cap))
+    (closed, closed_keys) = merit(denominations, candidate, amounts, keys, cap)
+    line = "  " + written(candidate) + " closes " + signed_decimal(closed)
+    if keys.is_empty() { line } else { line + ", " + signed_decimal(closed_keys) + " of them key" }
   })
 
   [gap_total(denominations, amounts, cap)]
     + scores
-    + [verdict(denominations, candidates, amounts, cap)]
+    + [verdict(denominations, candidates, amounts, keys, cap)]
 }

@@ -106,14 +106,18 @@ pub fn Asked.gaps_lines(self) -> List<Text> {
   lines + [@gap_total()]
 }
 
-pub fn Asked.suggest_lines(self, candidates: [Denomination]) -> List<Text> {
-  var lines: List<Text> = [@gap_total()], most = 0, verdict: Text = "no candidate closes a gap"
+pub fn Asked.suggest_lines(self, candidates: [Denomination], keys: [Int] = []) -> List<Text> {
+  var lines: List<Text> = [@gap_total()], verdict: Text = "no candidate closes a gap"
+  var most = 0, most_keys = 0
   for candidate in candidates.sorted_by(candidate => candidate.value) {
     left = @gaps([candidate])
     closed = @gaps().count(gap => not left.has(gap))
-    lines.push("  {word_for(candidate)} closes {closed}")
-    if closed > most {
+    closed_keys = @gaps().count(gap => not left.has(gap) and keys.has(gap))
+    credit = if keys.is_empty() { "" } else { ", {closed_keys} of them key" }
+    lines.push("  {word_for(candidate)} closes {closed}{credit}")
+    if closed > most or (closed == most and closed_keys > most_keys) {
       most = closed
+      most_keys = closed_keys
       verdict = "add {word_for(candidate)}, which leaves {so_many(left.size, "gap")}"
     }
   }

@@ -33,20 +33,22 @@ pub proof fn verdict_names(
   denominations: [Denomination],
   candidates: [Denomination],
   amounts: [Int],
+  keys: [Int],
   cap: Int?,
   best: Int,
 ) {
   require 0 <= best < candidates.size
 
   spec most = gaps_closed(denominations, candidates[best], amounts, cap)
+  spec most_keys = gaps_closed(denominations, candidates[best], keys, cap)
 
   require most > 0,
     every at, candidate in candidates {
-      gaps_closed(denominations, candidate, amounts, cap) + Int(at < best) <= most
+      merit(denominations, candidate, amounts, keys, cap) <= (most, most_keys - Int(at < best))
     }
 
   spec left = gaps_in(denominations, amounts, cap).size - most
-  claim verdict(denominations, candidates, amounts, cap)
+  claim verdict(denominations, candidates, amounts, keys, cap)
     == "add " + written(candidates[best]) + ", which leaves " + so_many(left, "gap")
 
   advice.opens_no_gap(denominations, candidates[best], amounts, cap)
