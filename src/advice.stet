@@ -122,7 +122,10 @@ pub fn advise(
     proof closes_only_gaps(supply.denominations, candidate, asked, cap)
     proof closes_only_gaps(supply.denominations, candidate, keys, cap)
     after = (copy reach).adding(candidate)
-    closed.push(Score { gaps: after.count_made(gaps, cap), keys: after.count_made(key_gaps, cap) })
+
+    // Even counting an empty list goes through the denominations.
+    keys_closed = if key_gaps.is_empty() { 0 } else { after.count_made(key_gaps, cap) }
+    closed.push(Score { gaps: after.count_made(gaps, cap), keys: keys_closed })
   }
 
   best = first_highest(closed)
