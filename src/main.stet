@@ -113,6 +113,11 @@ fn run<E>(options: Options, print: fn(Str) fails E) {
     :suggest(denominations, Suggest { candidates, key }) => {
       question = options.question(denominations)
       offered = candidates.offered(question.supply)
+      prove question.supply.denominations == by_value(denominations)
+      prove if not supply.share_a_value(question.supply.denominations, offered.denominations) {
+        offered.denominations == candidates.new_to(by_value(denominations))
+      }
+
       prove if not supply.share_a_value(question.supply.denominations, offered.denominations) {
         options.answer() == transcript.suggestion(
           question.supply.denominations,
