@@ -61,13 +61,19 @@ expect_quick "5000 gaps in 5000 amounts" gaps 2 4 -a "$rates"
 expect_quick "add 3, which leaves 1 gap" suggest 2 -a "$rates" -c 2..5
 expect_quick "4 gaps in 1..10000000" gaps 3 5 -a "$(seq -s, -f %g..10000000/2 1 5000)"
 
+# So do key amounts. With 2, an odd candidate closes each odd amount from itself up.
+expect_quick "  3 closes 4999, 4999 of them key" suggest 2 -a "$rates" -c 2..5 -k "$rates"
+overlapping=$(seq -s, -f %g..10000000/2 1 5000)
+expect_quick "  5 closes 4999998, 4999998 of them key" suggest 2 -a 1..10000000 -c 5 -k "$overlapping"
+
 # A million candidates each get a line, but for the one that's a denomination.
 expect_last "add 1, which leaves 0 gaps" suggest 2 -a 1..100/3 -c 1..1000000
 [ "$(grep -c ' closes ' out)" = 999999 ]
 
 # A table that no machine could hold is refused at once.
 for question in "pieces 1 -a 10000000" "pieces 1 -a 72057594037927936" "gaps 1 -a 72057594037927936" \
-  "list 1 -a 0..72057594037927936/2,5" "suggest 2 -a 1 -c 1..72057594037927936"
+  "list 1 -a 0..72057594037927936/2,5" "suggest 2 -a 1 -c 1..72057594037927936" \
+  "suggest 2 -a 1..72057594037927936 -c 1 -k 1..72057594037927936"
 do
   code=0
   "$PROGRAM" $question > out 2> err || code=$?
@@ -78,6 +84,12 @@ done
 code=0
 "$PROGRAM" count 5 5 -a 0..72057594037927936 > out 2> err || code=$?
 [ "$code" = 2 ] && grep -q twice err || { echo "a repeat: got $code: $(cat err)"; exit 1; }
+
+# A key amount that's far above the amounts is a mistake, and takes no memory.
+code=0
+timeout 20 "$PROGRAM" suggest 2 -a 1..10000000 -c 3 -k 1..72057594037927936 > out 2> err || code=$?
+[ "$code" = 2 ] && [ ! -s out ] && grep -q -- '--key has 10000001,' err ||
+  { echo "a stray key amount: got $code: $(cat err)"; exit 1; }
 
 # Split denominations are refused before any work, which here would run out of memory.
 for command in count pieces list gaps "suggest -c 100002"; do
