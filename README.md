@@ -73,6 +73,21 @@ that's written by itself is refused then, and so is any value that two parts bot
       3000 closes 8
     add 1500, which leaves 7 gaps
 
+Give `suggest` your **key amounts**, those that matter most, with `-k` or `--key LIST`. Write them as
+you write `--amounts`. Each line then says how many of the gaps that the candidate closes are key.
+Of the candidates that close the most gaps, the one that closes the most key amounts is recommended,
+and then the smallest. One that closes fewer gaps is never recommended, however many are key, so
+read the lines if you'd make that trade. A key amount that you can already make earns no credit, and
+one that isn't among your `--amounts` is refused.
+
+    $ ways suggest 1000 2500 5000 -a 1000..20000/500 -m 4 -c 500..3000/500 --key 18000
+    15 gaps in 39 amounts
+      500 closes 7, 0 of them key
+      1500 closes 8, 0 of them key
+      2000 closes 8, 0 of them key
+      3000 closes 8, 1 of them key
+    add 3000, which leaves 7 gaps
+
 It exits with 0 for any answer, 2 for a mistake on the command line, 3 if its output couldn't be
 written, and 102 if the system refuses the memory that a question needs. If its reader stops early,
 as `| head` does, it ends quietly with 141.
@@ -102,6 +117,10 @@ src/combinations.stet defines a combination. For any denominations, stock, cap a
   that are already denominations.
 - Each candidate's score is the number of gaps that it closes among the amounts. None closes more
   than the one that's recommended, and one is recommended whenever any would close a gap.
+- A candidate gets credit for a key amount once, and just when that amount can't be made now and can
+  be with the candidate. Of those that close the most gaps, none closes more key amounts than the
+  one that's recommended.
+- When key amounts are refused, the one that's found is the lowest that isn't among the amounts.
 
 The proofs go on to the text of the answer, which src/transcript.stet defines:
 - Each command makes just the lines that it should, in order, with every number in its place.
@@ -110,13 +129,14 @@ The proofs go on to the text of the answer, which src/transcript.stet defines:
   and isn't answered, if an option stands between two denominations.
 - If it's been read and they're together, a question is refused just when it gives a value twice
   among the denominations or among the candidates, has a candidate written by itself that's already
-  a denomination, or asks for a page past the end. Then nothing is printed.
+  a denomination, has a key amount that isn't among the amounts, or asks for a page past the end.
+  Then nothing is printed.
 - The options that were read are the ones that are answered, and the exit code is then 0 only if
   every line of the answer was made.
 - The order that denominations or candidates are given in makes no difference.
 - A valid denomination, single candidate or part of the amounts is read as what it says, with or
-  without leading zeros. A list of amounts or candidates is read as just the parts between
-  its commas.
+  without leading zeros. A list of amounts, key amounts or candidates is read as just the parts
+  between its commas.
 - Working out an answer comes to an end, and neither that nor wording it panics. Running out of
   memory isn't ruled out, and nor is running out of stack in the library for big numbers.
 
