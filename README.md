@@ -105,40 +105,43 @@ The command sets no limit of its own. A question that's far too large is refused
 whose tables each fit can fill the machine's memory, and the system may then kill it.
 
 ## What's proved
-src/combinations.stet defines a combination. For any denominations, stock, cap and amounts:
-- An answer covers each amount that a part names exactly once, and no other amount. Two ways of
-  writing the same amounts come to the same list, and an answer is defined by that list.
+These hold for any denominations, stock, cap and amounts, unless the command runs out of memory, or
+out of stack in the library for big numbers. Sorting the command line into options and
+denominations is only tested, and so is writing the answer out (see the next section).
+
+The answers (src/combinations.stet defines a combination, and src/transcript.stet the lines):
+- An answer covers each amount that you asked about exactly once, and no other. Two ways of writing
+  the same amounts get the same answer.
 - Every listed combination hits its amount exactly, and respects the stock and the cap.
 - A count is the exact number of combinations. The same pieces in a different order count once.
-- A breakdown has the exact number for each number of pieces, and adds up to the count.
-- Each page is its own stretch of one fixed list, which has every combination once.
-- The gaps are just those of the amounts that have no combination.
-- A range of candidates gives just its values, each with its stock. All are scored, but for those
-  that are already denominations.
-- Each candidate's score is the number of gaps that it closes among the amounts. None closes more
-  than the one that's recommended, and one is recommended whenever any would close a gap.
-- A candidate gets credit for a key amount once, and just when that amount can't be made now and can
-  be with the candidate. Of those that close the most gaps, none closes more key amounts than the
-  one that's recommended.
-- When key amounts are refused, the one that's found is the lowest that isn't among the amounts.
-
-The proofs go on to the text of the answer, which src/transcript.stet defines:
-- Each command makes just the lines that it should, in order, with every number in its place.
-- Every page up to the last can be read, and no combination falls after it.
-- Once a command line has been read as options and denominations, it's refused with exit code 2,
-  and isn't answered, if an option stands between two denominations.
-- If it's been read and they're together, a question is refused just when it gives a value twice
-  among the denominations or among the candidates, has a candidate written by itself that's already
-  a denomination, has a key amount that isn't among the amounts, or asks for a page past the end.
-  Then nothing is printed.
-- The options that were read are the ones that are answered, and the exit code is then 0 only if
-  every line of the answer was made.
+- A breakdown has the exact count for each number of pieces, and adds up to the total.
+- The pages together show every combination once, in the same order whatever the page size.
+- An amount is called a gap if it can't be made, and only then.
+- Every value of a range of candidates is scored, with the range's stock, unless it's already a
+  denomination.
+- A candidate's score is the number of gaps that it closes among your amounts. None closes more than
+  the one that's recommended, and one is recommended whenever any would close a gap.
+- A candidate gets credit for a key amount once, and just when you can't make that amount now and
+  can with the candidate. Key amounts only break a tie for the most gaps closed: the most key
+  amounts win, and then the smallest value.
 - The order that denominations or candidates are given in makes no difference.
-- A valid denomination, single candidate or part of the amounts is read as what it says, with or
-  without leading zeros. A list of amounts, key amounts or candidates is read as just the parts
-  between its commas.
-- Working out an answer comes to an end, and neither that nor wording it panics. Running out of
-  memory isn't ruled out, and nor is running out of stack in the library for big numbers.
+- Each command makes just the lines that it should, in order, with every number in its place. It
+  exits with 0 only if it made them all.
+- Working out an answer and wording it never panics. Counting, finding a page's combinations, finding
+  gaps and scoring candidates always come to an end, though that may take long (see Size).
+
+Refusals:
+- If an option stands between two denominations, the command exits with 2 and gives no answer.
+- Otherwise a well-formed question is refused for just these reasons, with no part of an answer:
+  - A value is given twice among the denominations, or twice among the candidates.
+  - A candidate that's written by itself is already a denomination.
+  - A key amount isn't among the amounts. The lowest such amount is the one that's picked to report.
+  - The page is past the end.
+
+Reading numbers:
+- A valid denomination, single candidate, amount or range of amounts is read as what it says, with
+  or without leading zeros.
+- A list of amounts, key amounts or candidates is split at its commas, and no part is lost or added.
 
 ## What's only tested
 - **The way in:** splitting the command line into options and denominations, however an option is
