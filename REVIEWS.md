@@ -36,3 +36,47 @@ These follow README.md and NOTES.md, so I don't count them as bugs. But each cou
 5. **`pieces` with no cap can run out of memory for a short answer.** `ways pieces 1 -a 100000` has one
    combination, and exits with 102 at once on a machine with 24 GB. So does
    `ways pieces 1 5 10 25 100 -a 100000`, which is $1,000 in cents.
+
+## 2027-01-07, at 0cc8c1f
+**One bug was found, and it's one of speed.** No answer was wrong.
+
+### Bug: `suggest` takes minutes to search a range of candidates for a short tariff
+Six vouchers, six prices from $19.99 to $4,999.99, and every value in cents as a candidate:
+
+    ways suggest 100 500 1000 2500 10000 50000 -a 1999,4999,9999,24999,99999,499999 -m 4 -c 1..499999
+
+- **The right answer** ends with `add 2499, which leaves 3 gaps`, and should come in seconds. A
+  12-line Python script printed the very same lines in 3.5 s.
+- **The program** gave that answer after 281 s. It took 72 s with just `-c 1..50000`, and 8 s for the
+  prices and candidates up to 99999.
+- **It's slow even when there's no gap to close.** `ways suggest 1 5 10 25 -a 1..1000000 -c 1..10000`
+  took 44 s to say that each candidate closes 0. `gaps` finds that there are none in 0.03 s.
+
+README.md does warn that time grows with the highest amount and with each candidate. I still count
+it, since tariffs and ranges of candidates were added for just this question. Unlike item 2 above,
+these prices have no larger unit to use.
+
+### What else I tried
+- Rule 12, against a build from before `--key` (a75393c). Twelve large questions across the five
+  commands had the same output and memory, and times within 6%.
+- Inputs too large for a model that tries every handful, against a separate calculation. There were
+  198 sets of up to 125 denominations for `count`, `pieces` and a page of `list`, and 42 of them had
+  more than 2^63 ways. There were also 3,954 tariffs for `suggest --key`. All matched.
+- Running out of memory partway, under nine limits for each command. Each run gave the whole answer,
+  or exited with 102 and printed none of it. I didn't fill the machine's own memory.
+- A reader that stalls for 70 s, a pipe that doesn't block, a terminal, a limit on file size, a small
+  stack, and being stopped, resumed or interrupted. No output was lost without a failing exit code.
+- 100,000 denominations for `gaps` and `suggest`, 6,000 different steps, a page number of 130,000
+  digits, odd spellings of `-m`, `-p` and `-n`, an option both before and after the command, several
+  bad parts at once, and giving the gaps back as `--amounts` and `--key`.
+
+### For the owner to decide
+These follow README.md and NOTES.md, as the five above do.
+
+6. **A value that's out of stock is dropped from a range of candidates without a word.**
+   `ways suggest 10:0 20 50 -a 10..100/10 -c 10..40/10` recommends 30, which leaves a gap. More 10s
+   would close both gaps, and 10 is recommended if `10:0` is left off the line. With `-c 10..10` it
+   says "no candidate closes a gap". A low stock is treated in the same way.
+7. **A generous cap costs far more than none.** `ways list 1 5 10 25 50 100 -a 100000` takes 0.01 s
+   and 5 MB. With `-m 2000`, its first page took 19 s and 9.4 GB. `count` for the same coins and
+   amount with `-m 50000` exits with 102 on a machine with 24 GB.
