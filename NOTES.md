@@ -1,13 +1,7 @@
 # Notes
 
 ## Open questions
-- **Should key amounts outweigh closing more gaps?** The ticket for `--key` favors the candidate
-  that closes the most key amounts. But SPEC.md and rule 6 say that no candidate closes more gaps
-  than the one that's recommended, and the ticket doesn't withdraw that. So rule 6 is kept, and key
-  amounts choose among the candidates that close the most gaps. All of the ticket's cases agree.
-  The two clash in `ways suggest 5 10 -a 1..12 -m 2 -c 1,7:1 -k 7,12`. It recommends 1, which closes
-  4 gaps and no key amount, and not 7:1, which closes 2 gaps, both key. If you want 7:1 there,
-  rule 6 and the sentence in SPEC.md need an exception for `--key`.
+None.
 
 ## Rules that must always hold
 1. Every combination that I'm shown makes its amount exactly, from pieces that I have in stock, and
@@ -18,7 +12,7 @@
 4. If I read all the pages, I see every combination once, in the same order whatever the page size.
 5. An amount is called a gap if I can't make it, and only then.
 6. No candidate, from a range or not, closes more gaps among my amounts than the one that's
-   recommended, with or without `--key`.
+   recommended, with or without `--key`. Key amounts only break a tie for the most gaps closed.
 7. If an option stands between two of my denominations, I get a refusal and no answer.
 8. If my denominations are together, I get the same answer wherever I put the options.
 9. An answer covers each amount that I asked about exactly once, and no other amount.

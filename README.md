@@ -101,6 +101,9 @@ a million takes under a second. For `count`, `pieces` and `list`, they also grow
 A list of amounts takes about as long as one range up to the highest of them. `suggest` takes time
 for each candidate, so a range of them costs as much as typing each one.
 
+**A generous cap can cost far more than none.** `ways list 1 5 10 25 50 100 -a 100000` takes 0.01 s,
+but 22 s and 9 GB with `-m 2000`. So leave `--max-pieces` out unless you need it.
+
 The command sets no limit of its own. A question that's far too large is refused at once, but one
 whose tables each fit can fill the machine's memory, and the system may then kill it.
 

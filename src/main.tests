@@ -339,7 +339,7 @@ test "if no key amount is closed, the choice is made as it is without them" with
   })
 }
 
-// This is rule 6 in NOTES.md, and its open question.
+// This is rule 6 in NOTES.md.
 test "key amounts never get a candidate recommended over one that closes more gaps" with scenarios {
   with_tool(() => {
     expect run_command("suggest 5 10 -a 1..12 -m 2 -c 1,7:1 -k 7,12") == prints([
