@@ -506,6 +506,39 @@ test "each list has its own rule for a part" with scenarios {
   })
 }
 
+fn refuses_thousands(number: Int, option: Str, part: Str) -> CommandResult {
+  rule = "looks like the end of a longer number: write numbers without commas for thousands"
+  refuses("part {number} of {option}, \"{part}\", {rule} (see --help)")
+}
+
+test "a comma for thousands is refused" with scenarios {
+  with_tool(() => {
+    expect run_command("count 500 1000 -a 1,000..2,000")
+      == refuses_thousands(2, "--amounts", "000..2")
+    expect run_command("suggest 1000 2500 -a 1000..5000/50 -c 500,1,050")
+      == refuses_thousands(3, "--candidates", "050")
+    expect run_command("suggest 3 -a 0..9 -c 2 -k 1,005") == refuses_thousands(2, "--key", "005")
+
+    // The first bad part is quoted, whichever rule it breaks.
+    expect run_command("count 3 -a 1,000.50,x") == refuses_thousands(2, "--amounts", "000.50")
+    expect run_command("count 3 -a 1,x,000") == refuses_part(2, "--amounts", "x")
+  })
+}
+
+test "other leading zeros are allowed, and 1,500 is two amounts" with scenarios {
+  with_tool(() => {
+    expect run_command("list 500:3 1000 2500 -a 050,1,500,03000,4999..5001 -m 4 -n 4 -p 2")
+      == prints([
+        "5. 5000 = 2x2500",
+        "6. 5000 = 1x2500 + 2x1000 + 1x500",
+        "page 2 of 2, 6 ways in all",
+      ])
+    expect run_command("count 500 -a 1,500") == prints(["1: 0 ways", "500: 1 way"])
+    expect run_command("gaps 2 -a 1,00,05..009/002")
+      == prints(["1", "5", "7", "9", "4 gaps in 5 amounts"])
+  })
+}
+
 test "a bad amount is reported before a bad candidate, or split denominations" with scenarios {
   with_tool(() => {
     expect run_command("suggest 3 -c x -a y") == refuses_part(1, "--amounts", "y")
