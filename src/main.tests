@@ -539,6 +539,27 @@ test "other leading zeros are allowed, and 1,500 is two amounts" with scenarios 
   })
 }
 
+test "zeros in front are refused if they could follow a thousands comma, and else ignored"
+    with scenarios {
+  (start, option) = each(
+    ("gaps 2000", "--amounts"),
+    ("suggest 2000 -a 1..1300", "--candidates"),
+    ("suggest 2000 -a 1..1300 -c 2", "--key"),
+  )
+  number = each(7, 99, 100, 1000)
+  ending = each("", "..1200/50")
+  with_tool(() => {
+    answer = run_command("{start} {option} {number}{ending},1300")
+    expect answer.exit_code == 0
+    for width in 1..=5 {
+      part = "{number.zero_pad(u32(width))}{ending}"
+      expect run_command("{start} {option} {part},1300") == answer
+      expect run_command("{start} {option} 1300,{part}")
+        == if width == 3 and number < 100 { refuses_thousands(2, option, part) } else { answer }
+    }
+  })
+}
+
 test "a bad amount is reported before a bad candidate, or split denominations" with scenarios {
   with_tool(() => {
     expect run_command("suggest 3 -c x -a y") == refuses_part(1, "--amounts", "y")
