@@ -16,10 +16,12 @@ None.
 7. If an option stands between two of my denominations, I get a refusal and no answer.
 8. If my denominations are together, I get the same answer wherever I put the options.
 9. An answer covers each amount that I asked about exactly once, and no other amount.
-10. Two ways of writing the same amounts get the same answer.
+10. Two ways of writing the same amounts get the same answer, unless one is refused for what looks
+    like a comma for thousands.
 11. A candidate gets credit for a key amount once, and just when I can't make that amount now and
     can with the candidate.
-12. Without `--key`, every answer is as it was before there were key amounts, and as quick.
+12. Without `--key`, every answer is as it was before there were key amounts, and as quick, apart
+    from that refusal.
 
 ## Other rules
 - The amount 0 can be made in one way, with no pieces, so it's never a gap.
@@ -37,7 +39,8 @@ None.
   comes from a range. `5..5` is a range.
 - A bad part is quoted, with its option and its place in the list. If several options have one,
   `--amounts` comes first, then `--candidates`, then `--key`. It's reported ahead of split
-  denominations.
+  denominations. A part that's malformed and also looks split off by a comma for thousands, as in
+  `1,000.50`, gets the message about thousands.
 - A key amount that isn't among the amounts is refused, however high it is, and the lowest is named.
   But if the amounts are too high to hold, the command runs out of memory (exit code 102) first.
 - Nothing is recommended when no candidate closes a gap. The command says so instead.

@@ -11,6 +11,10 @@ which includes both ends, or a range with a step. That starts at its first numbe
 its last, so `1..10/4` is 1, 5 and 9. Parts may come in any order, and an amount that's named twice
 is asked about once. All of these are whole numbers, so use cents if you need them.
 
+Write numbers without commas for thousands. In any list, a part is refused if it follows a comma and
+begins with a number of exactly three digits, the first of them 0, as in `1,000` or `1,050`. That
+can't catch them all: `1,500` means 1 and 500. Other leading zeros are allowed.
+
 Write the denominations together. Options may come before them or after them, and `--amounts` and
 `--max-pieces` before the command too, but an option between two denominations is refused. That
 catches a space in place of a comma or `..`, as in `ways gaps 3 5 --amounts 1 10`. It can't catch
@@ -114,7 +118,7 @@ denominations is only tested, and so is writing the answer out (see the next sec
 
 The answers (src/combinations.stet defines a combination, and src/transcript.stet the lines):
 - An answer covers each amount that you asked about exactly once, and no other. Two ways of writing
-  the same amounts get the same answer.
+  the same amounts get the same answer, if both are well formed.
 - Every listed combination hits its amount exactly, and respects the stock and the cap.
 - A count is the exact number of combinations. The same pieces in a different order count once.
 - A breakdown has the exact count for each number of pieces, and adds up to the total.
@@ -142,9 +146,11 @@ Refusals:
   - The page is past the end.
 
 Reading numbers:
-- A valid denomination, single candidate, amount or range of amounts is read as what it says, with
-  or without leading zeros.
+- A valid denomination, single candidate, amount or range of amounts is read by itself as what it
+  says, with or without leading zeros.
 - A list of amounts, key amounts or candidates is split at its commas, and no part is lost or added.
+  It's refused just when a part can't be read, or is taken to follow a comma for thousands. Which
+  parts are taken that way is only tested.
 
 ## What's only tested
 - **The way in:** splitting the command line into options and denominations, however an option is

@@ -2,6 +2,7 @@
 part proofs/amounts
 
 import ./series { Series }
+import ./thousands
 
 // The parts are kept as they were written, so they may be in any order, and may overlap.
 pub data Amounts { parts: List<Series> } where parts.size > 0
@@ -187,14 +188,21 @@ pub Amounts is FromText {
 
     // No part is dropped or added, and a list is refused only if one of its parts is.
     claim if result is some(amounts) {
-      amounts.parts.size == items.size
-        and every at, item in items { Series.read(item) == amounts.parts[at] }
+      amounts.parts.size == items.size and every at, item in items {
+        Series.read(item) == amounts.parts[at] and not thousands.is_split_off(at, item)
+      }
     } else {
-      any item in items { Series.read(item) is none }
+      any at, item in items {
+        Series.read(item) is none or thousands.is_split_off(at, item)
+      }
     }
 
     var parts = List<Series>()
-    for item in text.split(',') { parts.push(try Series.read(item)) }
+    for item in text.split(',') {
+      if thousands.is_split_off(parts.size, item) { return none }
+      parts.push(try Series.read(item))
+    }
+
     Amounts { parts }
   }
 }

@@ -3,6 +3,7 @@ import ./series { Series }
 import ./supply {
   Denomination, Quantity, RepeatedValue, Supply, by_value, has_repeat, is_repeated, share_a_value,
 }
+import ./thousands
 
 pub type Values = Series where it.range.first >= 1
 
@@ -85,14 +86,19 @@ pub Candidates is FromText {
 
     // No part is dropped or added, and a list is refused only if one of its parts is.
     claim if result is some(list) {
-      list.parts.size == items.size
-        and every at, item in items { Part.read(item) == list.parts[at] }
+      list.parts.size == items.size and every at, item in items {
+        Part.read(item) == list.parts[at] and not thousands.is_split_off(at, item)
+      }
     } else {
-      any item in items { Part.read(item) is none }
+      any at, item in items { Part.read(item) is none or thousands.is_split_off(at, item) }
     }
 
     var parts = List<Part>()
-    for item in text.split(',') { parts.push(try Part.read(item)) }
+    for item in text.split(',') {
+      if thousands.is_split_off(parts.size, item) { return none }
+      parts.push(try Part.read(item))
+    }
+
     Candidates { parts }
   }
 }

@@ -3,6 +3,7 @@ import system
 import ./candidates { Part }
 import ./layout { Layout }
 import ./series { Series }
+import ./thousands
 
 // Returns none unless `option` takes a list, and was given one that has a bad part.
 pub fn bad_part(layout: Layout, option: LogLine) -> LogLine? {
@@ -19,7 +20,17 @@ pub fn bad_part(layout: Layout, option: LogLine) -> LogLine? {
 }
 
 fn describe<T: FromText>(option: LogLine, list: Str) -> LogLine? {
-  parts = list.split(',').list()
-  at = try parts.find_where(part => T.read(part) is none)
-  "part {at + 1} of {option}, {quoted_line(parts[at])}, {system.unquoted_line(T.misfit)}"
+  for at, part in list.split(',').list() {
+    rule = if thousands.is_split_off(at, part) {
+      thousands.rule
+    } else if T.read(part) is none {
+      T.misfit
+    } else {
+      continue
+    }
+
+    return "part {at + 1} of {option}, {quoted_line(part)}, {system.unquoted_line(rule)}"
+  }
+
+  none
 }
