@@ -151,6 +151,35 @@ test "each value of a range is a candidate, unless it's already a denomination" 
   })
 }
 
+test "a value from a range gets a line if it's left out for a denomination with a stock"
+    with scenarios {
+  with_tool(() => {
+    expect run_command("suggest 10:0 20 50 -a 10..100/10 -c 10..40/10") == prints([
+      "2 gaps in 10 amounts",
+      "  10 left out, already listed as 10:0",
+      "  30 closes 1",
+      "  40 closes 0",
+      "add 30, which leaves 1 gap",
+    ])
+    expect run_command("suggest 10:0 20 50:1 -a 10..100/10 -c 10..60/10 -k 10,30") == prints([
+      "2 gaps in 10 amounts",
+      "  10 left out, already listed as 10:0",
+      "  30 closes 1, 1 of them key",
+      "  40 closes 0, 0 of them key",
+      "  50 left out, already listed as 50:1",
+      "  60 closes 0, 0 of them key",
+      "add 30, which leaves 1 gap",
+    ])
+
+    // The line has the denomination's stock, and not the range's.
+    expect run_command("suggest 10:1 -a 20 -c 10..10:5") == prints([
+      "1 gap in 20",
+      "  10 left out, already listed as 10:1",
+      "no candidate closes a gap",
+    ])
+  })
+}
+
 test "a value that two parts of the candidates give is refused" with scenarios {
   with_tool(() => {
     expect run_command("suggest 3 5 -a 1..10 -c 10..70/20,60..90/10")
