@@ -180,6 +180,19 @@ test "a value from a range gets a line if it's left out for a denomination with 
   })
 }
 
+test "each value of a range gets one line, unless it's a denomination with no stock limit" (
+  asked: Asked,
+  step: SmallValue,
+) with scenarios {
+  values = Part.stepped(1, 12, step)
+    .numbers()
+    .filter(value => not asked.denominations().has(Denomination { value }))
+  with_tool(() => {
+    lines = run_command("suggest {asked.arguments()} -c 1..12/{step}").stdout.lines()
+    expect lines[1..lines.size - 1].filter_map(line => line.words().first()?.to_int()) == values
+  })
+}
+
 test "a value that two parts of the candidates give is refused" with scenarios {
   with_tool(() => {
     expect run_command("suggest 3 5 -a 1..10 -c 10..70/20,60..90/10")
@@ -278,11 +291,11 @@ test "suggest answers or refuses ranges of candidates as the model does" (
 
   values = offers.flat_map(((part, _)) => part.numbers()).sorted()
   owned = asked.denominations().map(denomination => Int(denomination.value))
-  var fresh = List<Denomination>(), stale = List<Int>()
+  var given = List<Denomination>(), stale = List<Int>()
   for (part, stock) in offers {
     if part is :single(value) and owned.has(value) { stale.push(value) }
     for value in part.numbers() {
-      if value > 0 and not owned.has(value) { fresh.push(Denomination { value, stock }) }
+      if value > 0 { given.push(Denomination { value, stock }) }
     }
   }
 
@@ -296,7 +309,7 @@ test "suggest answers or refuses ranges of candidates as the model does" (
     } else if stale.min() is some(value) {
       expect outcome == refuses("the candidate {value} is already a denomination")
     } else {
-      expect outcome == prints(asked.suggest_lines(fresh))
+      expect outcome == prints(asked.suggest_lines(given))
     }
   })
 }
@@ -398,9 +411,7 @@ test "the lowest key amount that isn't among the amounts is refused" with scenar
 
 test "suggest answers or refuses key amounts as the model does" (asked: Asked, key: Parts)
     with scenarios {
-  candidates = List
-    .filled_by(12, at => Denomination { value: at + 1, stock: 2 })
-    .filter(candidate => asked.denominations().all(have => have.value != candidate.value))
+  candidates = List.filled_by(12, at => Denomination { value: at + 1, stock: 2 })
   keys = model.named(key)
   strays = keys.filter(amount => not asked.amounts().has(amount))
   kept = keys.filter(amount => asked.amounts().has(amount))

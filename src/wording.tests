@@ -110,6 +110,14 @@ pub fn Asked.suggest_lines(self, candidates: [Denomination], keys: [Int] = []) -
   var lines: List<Text> = [@gap_total()], verdict: Text = "no candidate closes a gap"
   var most = 0, most_keys = 0
   for candidate in candidates.sorted_by(candidate => candidate.value) {
+    if @denominations().first_where(have => have.value == candidate.value) is some(have) {
+      if have.stock is not none {
+        lines.push("  {candidate.value} left out, already listed as {word_for(have)}")
+      }
+
+      continue
+    }
+
     left = @gaps([candidate])
     closed = @gaps().count(gap => not left.has(gap))
     closed_keys = @gaps().count(gap => not left.has(gap) and keys.has(gap))
