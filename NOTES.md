@@ -21,7 +21,9 @@ None.
 11. A candidate gets credit for a key amount once, and just when I can't make that amount now and
     can with the candidate.
 12. Without `--key`, every answer is as it was before there were key amounts, and as quick, apart
-    from that refusal.
+    from that refusal and the line for a value that's left out.
+13. Every value of a range of candidates gets exactly one line, unless it's a denomination with no
+    stock limit.
 
 ## Other rules
 - The amount 0 can be made in one way, with no pieces, so it's never a gap.
@@ -36,7 +38,8 @@ None.
   The lowest such value is named. But if the candidates are too many to hold, the command runs out
   of memory (exit code 102) before it looks for one.
 - A candidate that's already a denomination is refused if it's written by itself, and left out if it
-  comes from a range. `5..5` is a range.
+  comes from a range. `5..5` is a range. The line for a value that's left out never shows the range's
+  stock.
 - A bad part is quoted, with its option and its place in the list. If several options have one,
   `--amounts` comes first, then `--candidates`, then `--key`. It's reported ahead of split
   denominations. A part that's malformed and also looks split off by a comma for thousands, as in

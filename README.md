@@ -77,6 +77,16 @@ that's written by itself is refused then, and so is any value that two parts bot
       3000 closes 8
     add 1500, which leaves 7 gaps
 
+If the denomination has a stock, a line says that the value was left out, since more of it might
+help. To have it scored, leave it off the denominations.
+
+    $ ways suggest 10:0 20 50 --amounts 10..100/10 --candidates 10..40/10
+    2 gaps in 10 amounts
+      10 left out, already listed as 10:0
+      30 closes 1
+      40 closes 0
+    add 30, which leaves 1 gap
+
 Give `suggest` your **key amounts**, those that matter most, with `-k` or `--key LIST`. Write them as
 you write `--amounts`. Each line then says how many of the gaps that the candidate closes are key.
 Of the candidates that close the most gaps, the one that closes the most key amounts is recommended,
@@ -125,7 +135,7 @@ The answers (src/combinations.stet defines a combination, and src/transcript.ste
 - The pages together show every combination once, in the same order whatever the page size.
 - An amount is called a gap if it can't be made, and only then.
 - Every value of a range of candidates is scored, with the range's stock, unless it's already a
-  denomination.
+  denomination. Each gets exactly one line, unless it's a denomination with no stock limit.
 - A candidate's score is the number of gaps that it closes among your amounts. None closes more than
   the one that's recommended, and one is recommended whenever any would close a gap.
 - A candidate gets credit for a key amount once, and just when you can't make that amount now and

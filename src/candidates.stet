@@ -1,7 +1,8 @@
 // The new denominations that `suggest` is asked to choose from.
 import ./series { Series }
 import ./supply {
-  Denomination, Quantity, RepeatedValue, Supply, by_value, has_repeat, is_repeated, share_a_value,
+  Denomination, Quantity, RepeatedValue, Supply, by_value, has_repeat, is_repeated, new_ones,
+  share_a_value,
 }
 import ./thousands
 
@@ -113,33 +114,35 @@ pub spec fn Candidates.names_one_of(self, denominations: [Denomination]) -> Bool
   }
 }
 
-// Those that aren't denominations yet, from the lowest up.
-pub spec fn Candidates.new_to(self, denominations: [Denomination]) -> [Denomination] {
-  by_value(@given()).filter(candidate => not share_a_value(denominations, [candidate]))
-}
+// `scored` leaves out each value from a range that's already in the supply. One that's written by
+// itself is kept, for `advise` to refuse.
+pub data Offer { given: Supply, scored: Supply }
 
-// Leaves out each value from a range that's already in the supply. One that's written by itself is
-// kept, for `advise` to refuse.
-pub fn Candidates.offered(self, supply: Supply) -> Supply {
+pub fn Candidates.offered(self, supply: Supply) -> Offer {
   claim fails == has_repeat(@given())
   claim if fails RepeatedValue { value } { is_repeated(@given(), value) }
+  claim if succeeds { result.given.denominations == by_value(@given()) }
   claim if succeeds {
-    share_a_value(supply.denominations, result.denominations) == @names_one_of(supply.denominations)
+    share_a_value(supply.denominations, result.scored.denominations)
+      == @names_one_of(supply.denominations)
   }
 
   claim if succeeds and not @names_one_of(supply.denominations) {
-    result.denominations == @new_to(supply.denominations)
+    result.scored.denominations == new_ones(supply.denominations, result.given.denominations)
   }
 
   // Repeats are looked for first, since even a value that would be left out can't be given twice.
-  all = Supply.of(@list())
+  given = Supply.of(@list())
   prove every part in @parts {
-    if part is :single(candidate) { all.denominations.has(candidate) }
+    if part is :single(candidate) { given.denominations.has(candidate) }
   } by {
     gives_singles(@parts, part)
   }
 
-  all.filter(candidate => not supply.has_value(candidate.value) or @parts.has(:single(candidate)))
+  scored = given.filter(
+    candidate => not supply.has_value(candidate.value) or @parts.has(:single(candidate))
+  )
+  Offer { given, scored }
 }
 
 proof fn gives_singles(parts: [Part], part: Part) {

@@ -1,7 +1,7 @@
 fn offered(written: Str, values: [Int] = []) -> Text {
   candidates = Candidates.read(written) else panic("they're well formed")
   supply = Supply.of(values.map(value => Denomination { value }))
-  candidates.offered(supply).denominations.map(candidate => "{candidate}").join(" ")
+  candidates.offered(supply).scored.denominations.map(candidate => "{candidate}").join(" ")
 }
 
 test "a list has commas between its parts" {

@@ -70,7 +70,7 @@ spec fn Options.answer(self) -> [[u8]] {
     :gaps(listed) => transcript.gaps(by_value(listed), amounts, @max_pieces)
     :suggest(listed, Suggest { candidates, key }) => transcript.suggestion(
       by_value(listed),
-      candidates.new_to(by_value(listed)),
+      by_value(candidates.given()),
       amounts,
       advice.key_amounts(key),
       @max_pieces,
@@ -112,23 +112,17 @@ fn run<E>(options: Options, print: fn(Str) fails E) {
     :gaps(denominations) => report.gaps(options.question(denominations), print)
     :suggest(denominations, Suggest { candidates, key }) => {
       question = options.question(denominations)
-      offered = candidates.offered(question.supply)
+      offer = candidates.offered(question.supply)
       prove question.supply.denominations == by_value(denominations)
-      prove if not supply.share_a_value(question.supply.denominations, offered.denominations) {
-        offered.denominations == candidates.new_to(by_value(denominations))
-      }
+      prove options.answer() == transcript.suggestion(
+        question.supply.denominations,
+        offer.given.denominations,
+        question.amounts.listed(),
+        advice.key_amounts(key),
+        question.cap,
+      )
 
-      prove if not supply.share_a_value(question.supply.denominations, offered.denominations) {
-        options.answer() == transcript.suggestion(
-          question.supply.denominations,
-          offered.denominations,
-          question.amounts.listed(),
-          advice.key_amounts(key),
-          question.cap,
-        )
-      }
-
-      report.suggestion(question, offered, key, print)
+      report.suggestion(question, offer, key, print)
     }
   }
 }

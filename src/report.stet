@@ -4,10 +4,11 @@ import ./advice
 import ./ranges { Range, runs }
 import ./amounts { Amounts, fills_range }
 import ./caps
+import ./candidates { Offer }
 import ./combinations { listing }
 import ./paging { Cursor, PageSize, listings }
 import ./reach { Reach }
-import ./supply { Quantity, Supply, share_a_value }
+import ./supply { Quantity, Supply, new_ones, share_a_value }
 import ./tally
 import ./transcript
 
@@ -179,33 +180,44 @@ pub fn gaps<E>(question: Question, print: fn(Str) fails E) {
   say("{counted(found.size, "gap")} in {extent(amounts)}", print)
 }
 
-pub fn suggestion<E>(
-  question: Question,
-  candidates: Supply,
-  key: Amounts?,
-  print: fn(Str) fails E,
-) {
-  spec lines = transcript.suggestion(
-    question.supply.denominations,
-    candidates.denominations,
-    question.amounts.listed(),
-    advice.key_amounts(key),
-    question.cap,
-  )
+pub fn suggestion<E>(question: Question, offer: Offer, key: Amounts?, print: fn(Str) fails E) {
+  spec given = offer.given.denominations
+  spec is_refused = share_a_value(question.supply.denominations, offer.scored.denominations)
+  proved require is_refused
+    or offer.scored.denominations == new_ones(question.supply.denominations, given)
+  spec asked = question.amounts.listed()
+  spec keys = advice.key_amounts(key)
+  spec lines =
+    transcript.suggestion(question.supply.denominations, given, asked, keys, question.cap)
   claim before say(line, _) { is_next(line, lines) }
   claim if succeeds { say.calls.size == lines.size }
-  claim if share_a_value(question.supply.denominations, candidates.denominations)
-      or advice.has_stray_key(key, question.amounts) {
+  claim if is_refused or advice.has_stray_key(key, question.amounts) {
     fails and say never called
   } else {
     succeeds or say failed _
   }
 
   Question { supply, amounts, cap } = question
-  found = advice.advise(supply, candidates, amounts, key, cap)
+  found = advice.advise(supply, offer.scored, amounts, key, cap)
   say("{counted(found.gaps, "gap")} in {extent(amounts)}", print)
-  for at, candidate in candidates.denominations {
-    score = found.closed[at]
+
+  var scores_shown = 0
+  for at, candidate in offer.given.denominations {
+    invariant scores_shown == new_ones(supply.denominations, given[..at]).size
+    invariant say.calls.size
+      == 1 + transcript.candidate_lines(supply.denominations, given[..at], asked, keys, cap).size
+
+    proof transcript.candidate_lines_grow(supply.denominations, given, at + 1, asked, keys, cap)
+    if supply.with_value(candidate.value) is some(listed) {
+      if listed.stock is not none {
+        say("  {candidate.value} left out, already listed as {listed}", print)
+      }
+
+      continue
+    }
+
+    score = found.closed[scores_shown]
+    scores_shown += 1
     if key is none {
       say("  {candidate} closes {score.gaps}", print)
     } else {
@@ -214,14 +226,9 @@ pub fn suggestion<E>(
   }
 
   if found.best is some(best) {
-    candidate = candidates.denominations[best]
+    candidate = offer.scored.denominations[best]
     proof transcript.verdict_names(
-      supply.denominations,
-      candidates.denominations,
-      amounts.listed(),
-      advice.key_amounts(key),
-      cap,
-      best,
+      supply.denominations, offer.scored.denominations, asked, keys, cap, best,
     )
     left = found.gaps - found.closed[best].gaps
     say("add {candidate}, which leaves {counted(left, "gap")}", print)

@@ -56,6 +56,11 @@ pub spec fn share_a_value(a: [Denomination], b: [Denomination]) -> Bool {
   }
 }
 
+// The candidates that aren't denominations yet.
+pub spec fn new_ones(denominations: [Denomination], candidates: [Denomination]) -> [Denomination] {
+  candidates.filter(candidate => not share_a_value(denominations, [candidate]))
+}
+
 pub spec fn by_value(listed: [Denomination]) -> [Denomination] {
   listed.sorted_by(denomination => denomination.value)
 }
@@ -85,6 +90,10 @@ pub proof fn order_is_ignored(a: [Denomination], b: [Denomination]) {
   if Supply.of(a) returns first and Supply.of(b) returns second {
     permutation_sorted(first.denominations, second.denominations, (x, y) => x.value < y.value)
   }
+}
+
+pub fn Supply.with_value(self, value: Int) -> Denomination? {
+  @denominations.first_where(denomination => denomination.value == value)
 }
 
 pub fn Supply.has_value(self, value: Int) -> Bool {

@@ -7,7 +7,7 @@ import ./ranges { ends_of_runs }
 import ./combinations { listing, ways, worth }
 import ./paging { PageSize, listings }
 import ./reach { is_gap }
-import ./supply { Denomination }
+import ./supply { Denomination, new_ones }
 
 pub spec fn counted(digits: [u8], noun: [u8]) -> [u8] {
   digits + " " + noun + if digits == "1" { "" } else { "s" }
@@ -169,7 +169,42 @@ pub spec fn verdict(
   "add " + written(candidates[best]) + ", which leaves " + so_many(left.size, "gap")
 }
 
-// `keys` is empty if there's no --key.
+// A candidate has one line, unless it's a denomination with no stock limit. `keys` is empty if
+// there's no --key.
+pub spec fn candidate_line(
+  denominations: [Denomination],
+  candidate: Denomination,
+  amounts: [Int],
+  keys: [Int],
+  cap: Int?,
+) -> [[u8]] {
+  if denominations.first_where(other => other.value == candidate.value) is some(listed) {
+    if listed.stock is none { return [] }
+    return [
+      "  " + signed_decimal(candidate.value) + " left out, already listed as " + written(listed),
+    ]
+  }
+
+  (closed, closed_keys) = merit(denominations, candidate, amounts, keys, cap)
+  line = "  " + written(candidate) + " closes " + signed_decimal(closed)
+  [if keys.is_empty() { line } else { line + ", " + signed_decimal(closed_keys) + " of them key" }]
+}
+
+pub spec fn candidate_lines(
+  denominations: [Denomination],
+  candidates: [Denomination],
+  amounts: [Int],
+  keys: [Int],
+  cap: Int?,
+) -> [[u8]] {
+  decreases candidates.size
+
+  candidate = candidates.last() else return []
+  candidate_lines(denominations, candidates[..candidates.size - 1], amounts, keys, cap)
+    + candidate_line(denominations, candidate, amounts, keys, cap)
+}
+
+// The candidates include those that are already denominations.
 pub spec fn suggestion(
   denominations: [Denomination],
   candidates: [Denomination],
@@ -177,13 +212,7 @@ pub spec fn suggestion(
   keys: [Int],
   cap: Int?,
 ) -> [[u8]] {
-  scores = candidates.map(candidate => {
-    (closed, closed_keys) = merit(denominations, candidate, amounts, keys, cap)
-    line = "  " + written(candidate) + " closes " + signed_decimal(closed)
-    if keys.is_empty() { line } else { line + ", " + signed_decimal(closed_keys) + " of them key" }
-  })
-
   [gap_total(denominations, amounts, cap)]
-    + scores
-    + [verdict(denominations, candidates, amounts, keys, cap)]
+    + candidate_lines(denominations, candidates, amounts, keys, cap)
+    + [verdict(denominations, new_ones(denominations, candidates), amounts, keys, cap)]
 }

@@ -28,6 +28,26 @@ pub proof fn no_more_pieces(listed: [[Int]], a: Int, b: Int) {
   if b < a { no_more_pieces(listed, a - 1, b) }
 }
 
+pub proof fn candidate_lines_grow(
+  denominations: [Denomination],
+  candidates: [Denomination],
+  size: Int,
+  amounts: [Int],
+  keys: [Int],
+  cap: Int?,
+) {
+  require 0 <= size <= candidates.size
+  decreases candidates.size - size
+  claim candidate_lines(denominations, candidates[..size], amounts, keys, cap)
+    .is_prefix_of(candidate_lines(denominations, candidates, amounts, keys, cap))
+  claim new_ones(denominations, candidates[..size])
+    .is_prefix_of(new_ones(denominations, candidates))
+
+  if size < candidates.size {
+    candidate_lines_grow(denominations, candidates, size + 1, amounts, keys, cap)
+  }
+}
+
 // The verdict names the first of the best candidates, and what's left is what it doesn't close.
 pub proof fn verdict_names(
   denominations: [Denomination],
