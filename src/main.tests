@@ -347,6 +347,25 @@ test "key amounts choose among the candidates that close the most gaps" with sce
   })
 }
 
+test "a short tariff is scored with stocks, a cap and key amounts" with scenarios {
+  with_tool(() => {
+    tariff = "100 500 1000 2500 10000 50000 -a 1999,4999,9999,24999,99999,499999 -m 4"
+    candidates = "499..2499/1000,1,3333,8333:2,33333:3,499999:0"
+    expect run_command("suggest {tariff} -c {candidates} -k 9999,99999") == prints([
+      "6 gaps in 6 amounts",
+      "  1 closes 0, 0 of them key",
+      "  499 closes 2, 0 of them key",
+      "  1499 closes 2, 0 of them key",
+      "  2499 closes 3, 1 of them key",
+      "  3333 closes 1, 1 of them key",
+      "  8333:2 closes 0, 0 of them key",
+      "  33333:3 closes 1, 1 of them key",
+      "  499999:0 closes 0, 0 of them key",
+      "add 2499, which leaves 3 gaps",
+    ])
+  })
+}
+
 test "a key amount counts once, and not at all if it can already be made" with scenarios {
   with_tool(() => {
     key = "18000,14500,17000,18000,5000..10000/5000"
@@ -390,6 +409,13 @@ test "key amounts never get a candidate recommended over one that closes more ga
       "  7:1 closes 2, 2 of them key",
       "add 1, which leaves 6 gaps",
     ])
+    expect run_command("suggest 10 20 50 100 -a 85,95,110,155,180,275 -m 3 -c 75,85 -k 275")
+      == prints([
+        "5 gaps in 6 amounts",
+        "  75 closes 3, 1 of them key",
+        "  85 closes 4, 0 of them key",
+        "add 85, which leaves 1 gap",
+      ])
   })
 }
 

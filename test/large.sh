@@ -70,6 +70,21 @@ expect_quick "  5 closes 4999998, 4999998 of them key" suggest 2 -a 1..10000000 
 expect_last "add 1, which leaves 0 gaps" suggest 2 -a 1..100/3 -c 1..1000000
 [ "$(grep -c ' closes ' out)" = 999999 ]
 
+# A few gaps take little time for each candidate, however high the amounts are.
+expect_within() {
+  seconds=$1 expected=$2
+  shift 2
+  timeout "$seconds" "$PROGRAM" "$@" > out || { echo "$1, for '$expected': got $?"; exit 1; }
+  grep -qx -- "$expected" out || { echo "$1: expected '$expected': $(tail -n 1 out)"; exit 1; }
+}
+
+vouchers="100 500 1000 2500 10000 50000"
+prices=1999,4999,9999,24999,99999,499999
+expect_within 5 "add 2499, which leaves 3 gaps" suggest $vouchers -a $prices -m 4 -c 1..499999
+expect_within 5 "no candidate closes a gap" suggest 1 5 10 25 -a 1..1000000 -c 1..10000
+expect_within 5 "add 1, which leaves 0 gaps" suggest $vouchers -a $prices -c 1..499999 -k $prices
+expect_within 5 "add 99:1, which leaves 0 gaps" suggest $vouchers -a $prices -c 1..499999:1
+
 # A table that no machine could hold is refused at once.
 for question in "pieces 1 -a 10000000" "pieces 1 -a 72057594037927936" "gaps 1 -a 72057594037927936" \
   "list 1 -a 0..72057594037927936/2,5" "suggest 2 -a 1 -c 1..72057594037927936" \
