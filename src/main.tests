@@ -467,13 +467,14 @@ test "a cap that's too high to matter costs nothing" with scenarios {
 }
 
 const little_memory = tasks.Limits { memory: 8 << 20 }
+const little_time = tasks.Limits { cpu: :total(1s) }
 
 data ReaderLeft { line: Text }
 
-// Answers a command line in little memory, for a reader that leaves after one line.
-fn first_line(arguments: Str) -> Text {
+// Answers a command line within the limits, for a reader that leaves after one line.
+fn first_line(arguments: Str, limits: tasks.Limits = little_memory) -> Text {
   options = cli.parse<Options>("ways", arguments.words().list())
-  tasks.isolated(limits: little_memory, () => {
+  tasks.isolated(limits: limits, () => {
     run(options, line => { fail ReaderLeft { line } })
     panic("every answer has a line")
   }) catch ReaderLeft(left) {
@@ -494,6 +495,31 @@ test "every command takes little memory for each denomination" (highest: Many, c
   command = each("count", "pieces", "list", "gaps", "suggest -c 3001")
   limit = if cap is some(most) { " -m {most}" } else { "" }
   expect not first_line("{command} {values_up_to(highest)} -a 3{limit}").is_empty()
+}
+
+type Price = Int where 200_000 <= it <= 300_000
+
+// At this size, going through every amount for each candidate is far over the limit.
+test "a few gaps take little time for each candidate" (
+  asked: Asked,
+  prices: [Price; 3],
+  stock: Small?,
+  has_key: Bool,
+) {
+  set_time_limit(120s)
+  tariff = Asked { ..asked, parts: [:single(0)] }.arguments()
+    .replace("-a 0", "-a {prices.map(price => "{price}").join(",")}")
+  suffix = if stock is some(most) { ":{most}" } else { "" }
+  key = if has_key { " -k {prices[0]}" } else { "" }
+  expect first_line("suggest {tariff} -c 1..20000{suffix}{key}", little_time).contains(" gap")
+}
+
+test "no gaps take little time for each candidate, whatever else there's a lot of" {
+  (denominations, highest) = each((4, 300_000), (20_000, 10))
+  expect first_line(
+    "suggest {values_up_to(denominations)} -a 1..{highest} -c 1..200000",
+    little_time,
+  ) == "0 gaps in 1..{highest}"
 }
 
 test "a page starts in little memory, however long it is" (size: PageSize, earlier: Small) {
