@@ -112,8 +112,11 @@ highest amount, so use the largest unit that you can. With six coins, counting e
 a million takes under a second. For `count`, `pieces` and `list`, they also grow with the cap.
 `pieces` with no cap is the most costly: 10000 with six coins from 1 takes about 15 s and 1.6 GB.
 `list` keeps a table for each denomination, but a longer page takes no more memory.
-A list of amounts takes about as long as one range up to the highest of them. `suggest` takes time
-for each candidate, so a range of them costs as much as typing each one.
+A list of amounts takes about as long as one range up to the highest of them.
+
+`suggest` takes time for each candidate, but very little if the gaps are few: half a million
+candidates for six prices up to 499999 take under a second. With many gaps, each candidate costs
+about as much as one more denomination does.
 
 **A generous cap can cost far more than none.** `ways list 1 5 10 25 50 100 -a 100000` takes 0.01 s,
 but 22 s and 9 GB with `-m 2000`. So leave `--max-pieces` out unless you need it.

@@ -111,6 +111,7 @@ pub fn advise(
     List<Size>()
   }
 
+  mean_gap = mean(gaps)
   var closed = List<Score>()
   for at, candidate in candidates.denominations {
     invariant closed.size == at and every done, score in closed {
@@ -121,15 +122,26 @@ pub fn advise(
 
     proof closes_only_gaps(supply.denominations, candidate, asked, cap)
     proof closes_only_gaps(supply.denominations, candidate, keys, cap)
-    after = (copy reach).adding(candidate)
+    if reach.is_quicker_to_try(candidate, gaps.size, mean_gap, cap) {
+      closed.push(Score {
+        gaps: reach.count_made_with(candidate, gaps, cap),
+        keys: reach.count_made_with(candidate, key_gaps, cap),
+      })
+    } else {
+      after = (copy reach).adding(candidate)
 
-    // Even counting an empty list goes through the denominations.
-    keys_closed = if key_gaps.is_empty() { 0 } else { after.count_made(key_gaps, cap) }
-    closed.push(Score { gaps: after.count_made(gaps, cap), keys: keys_closed })
+      // Even counting an empty list goes through the denominations.
+      keys_closed = if key_gaps.is_empty() { 0 } else { after.count_made(key_gaps, cap) }
+      closed.push(Score { gaps: after.count_made(gaps, cap), keys: keys_closed })
+    }
   }
 
   best = first_highest(closed)
   Advice { gaps: gaps.size, closed, best }
+}
+
+fn mean(amounts: [Size]) -> Size {
+  if amounts.is_empty() { 0 } else { Size(amounts.sum(amount => i128(amount)) / amounts.size) }
 }
 
 // Returns the position of the first of the highest scores, unless none closes a gap. Key amounts

@@ -142,6 +142,14 @@ pub fn Candidates.offered(self, supply: Supply) -> Offer {
   scored = given.filter(
     candidate => not supply.has_value(candidate.value) or @parts.has(:single(candidate))
   )
+  prove every candidate in scored.denominations {
+    if supply.has_value(candidate.value) { @parts.has(:single(candidate)) }
+  }
+
+  prove every candidate in scored.denominations {
+    if share_a_value(supply.denominations, [candidate]) { @names_one_of(supply.denominations) }
+  }
+
   Offer { given, scored }
 }
 

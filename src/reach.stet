@@ -96,3 +96,56 @@ pub fn Reach.count_made(self, amounts: [Size], cap: Quantity?) -> Int {
   proof fewest_tells_gaps(self, most, cap)
   amounts.count(amount => @fewest[amount] <= most)
 }
+
+// Counts those of the amounts that could be made if `last` were added. It tries each number of
+// pieces of `last` on each amount, so for a few amounts it's much quicker than `adding`.
+pub fn Reach.count_made_with(self, last: Denomination, amounts: [Size], cap: Quantity?) -> Int {
+  proved require every amount in amounts { amount <= @highest }
+  claim result == amounts.count(amount => not is_gap(@denominations + [last], amount, cap))
+  claim terminates
+
+  most = min(cap else @highest, @highest)
+  proof caps.highest_is_cap_enough(@denominations + [last], @highest, cap)
+  amounts.count(amount => @makes_with(last, amount, most))
+}
+
+fn Reach.makes_with(self, last: Denomination, amount: Size, cap: Size) -> Bool {
+  proved require amount <= @highest, cap <= @highest
+  claim result == not is_gap(@denominations + [last], amount, cap)
+  claim terminates
+
+  most = min(last.stock else cap, cap)
+  var used = 0, left: Int = amount
+  while used <= most and left >= 0 {
+    // Any combination has at least `used` pieces of `last`.
+    invariant left == amount - used * last.value and 0 <= used
+    invariant ways(@denominations + [last], amount, cap)
+      == listing_from(@denominations, last, used, amount, cap).size
+
+    proof fewest_tells_gaps(self, cap - used, cap - used)
+    prove listing_from(@denominations, last, used, amount, cap).size
+      == listing_from(@denominations, last, used + 1, amount, cap).size
+        + ways(@denominations, left, cap - used)
+    if @fewest[left] <= cap - used { return true }
+    used += 1
+    left -= last.value
+  }
+
+  proof none_over_cap(@denominations, last, used, amount, cap)
+  false
+}
+
+// Guesses whether `count_made_with` is quicker than `adding`, for so many amounts with this mean.
+pub fn Reach.is_quicker_to_try(
+  self,
+  last: Denomination,
+  amounts: Size,
+  mean: Size,
+  cap: Quantity?,
+) -> Bool {
+  // A try jumps about in the table and branches, where a bundle runs straight through it.
+  cost_of_a_try = 8
+  tries = i128(amounts) * (min(caps.most_of(last, mean), cap else mean) + 1)
+  bundles = caps.most_of(last, @highest).bit_width()
+  tries * cost_of_a_try <= i128(@highest) * (bundles + 1) + @denominations.size
+}

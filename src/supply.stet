@@ -93,11 +93,16 @@ pub proof fn order_is_ignored(a: [Denomination], b: [Denomination]) {
 }
 
 pub fn Supply.with_value(self, value: Int) -> Denomination? {
-  @denominations.first_where(denomination => denomination.value == value)
+  claim result == @denominations.first_where(denomination => denomination.value == value)
+
+  nearest = try @denominations.get(@denominations.partition_point(other => other.value < value))
+  if nearest.value == value { nearest } else { none }
 }
 
 pub fn Supply.has_value(self, value: Int) -> Bool {
-  @denominations.any(denomination => denomination.value == value)
+  claim result == @denominations.any(denomination => denomination.value == value)
+
+  @with_value(value) is not none
 }
 
 pub fn Supply.filter(self, keep: pure fn(Denomination) -> Bool) -> Supply {

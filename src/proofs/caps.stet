@@ -126,3 +126,16 @@ pub proof fn no_more_pieces_than_amount(denominations: [Denomination], amount: S
     pieces_are_bounded(denominations, amount, counts, amount, 1)
   }
 }
+
+pub proof fn highest_is_cap_enough(denominations: [Denomination], highest: Size, cap: Int?) {
+  claim allow_the_same(denominations, highest, min(cap else highest, highest), cap)
+
+  prove every amount in 0..=highest {
+    every counts in listing(denominations, amount, none) { counts.sum() <= highest }
+  } by {
+    no_more_pieces_than_amount(denominations, amount, none)
+  }
+
+  high_cap_is_no_cap(denominations, highest, highest)
+  if cap is some(limit) and limit > highest { high_cap_is_no_cap(denominations, highest, limit) }
+}

@@ -149,3 +149,19 @@ proof fn fewest_tells_gaps(reach: Reach, most: Size, cap: Int?) {
     prove (pieces > most) == is_gap(reach.denominations, amount, most)
   }
 }
+
+proof fn none_over_cap(
+  others: [Denomination],
+  last: Denomination,
+  least: Int,
+  amount: Int,
+  cap: Int,
+) {
+  decreases max(0, amount + 1 - least * last.value)
+  claim if least > cap { listing_from(others, last, least, amount, cap).is_empty() }
+
+  if least * last.value <= amount {
+    none_over_cap(others, last, least + 1, amount, cap)
+    combinations.nothing_over_cap(others, amount - least * last.value, cap - least)
+  }
+}
