@@ -458,6 +458,23 @@ test "suggest answers or refuses key amounts as the model does" (asked: Asked, k
   })
 }
 
+test "an amount that isn't a multiple of the common unit has no ways, and is a gap" with scenarios {
+  with_tool(() => {
+    expect run_command(
+      "suggest 1000 2500 5000 -a 1250,1500,3750,6001,7500 -m 3 -c 1,250..750/250,1250:1"
+    )
+      == prints([
+        "4 gaps in 5 amounts",
+        "  1 closes 1",
+        "  250 closes 3",
+        "  500 closes 1",
+        "  750 closes 1",
+        "  1250:1 closes 2",
+        "add 250, which leaves 1 gap",
+      ])
+  })
+}
+
 test "a cap that's too high to matter costs nothing" with scenarios {
   with_tool(() => {
     expect run_command("count 1 2 5 -a 10 -m {Int.max_value()}") == prints(["10: 10 ways"])
@@ -486,6 +503,13 @@ fn values_up_to(highest: Int) -> Text { List.filled_by(highest, at => "{at + 1}"
 
 test "thousands of denominations can be listed from in little memory" {
   expect first_line("list {values_up_to(3000)} -a 10") == "1. 10 = 1x10"
+}
+
+test "round numbers take little memory" {
+  expect first_line("pieces 1000 2000 5000 10000 20000 50000 100000 -a 80000") == "80000: 2064 ways"
+  expect first_line(
+    "suggest 10000 20000 50000 100000 -a 10000..10000000/5000 -m 6 -c 5000..50000/5000"
+  ) == "1947 gaps in 1999 amounts"
 }
 
 type Many = Int where 1 <= it <= 3000

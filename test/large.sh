@@ -85,6 +85,11 @@ expect_within 5 "no candidate closes a gap" suggest 1 5 10 25 -a 1..1000000 -c 1
 expect_within 5 "add 1, which leaves 0 gaps" suggest $vouchers -a $prices -c 1..499999 -k $prices
 expect_within 5 "add 99:1, which leaves 0 gaps" suggest $vouchers -a $prices -c 1..499999:1
 
+# Round numbers cost as much as the same question does in their unit.
+expect_within 2 "800000: 69478485 ways" pieces 1000 2000 5000 10000 20000 50000 100000 -a 800000
+expect_within 2 "1947 gaps in 1999 amounts" \
+  suggest 10000 20000 50000 100000 -a 10000..10000000/5000 -m 6 -c 5000..5000000/5000
+
 # A table that no machine could hold is refused at once.
 for question in "pieces 1 -a 10000000" "pieces 1 -a 72057594037927936" "gaps 1 -a 72057594037927936" \
   "list 1 -a 0..72057594037927936/2,5" "suggest 2 -a 1 -c 1..72057594037927936" \
