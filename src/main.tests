@@ -2,7 +2,7 @@
 import tasks
 import server/scenarios { CommandResult, run_command, start_command }
 import ./model { Part, Parts, Picks, Small, SmallValue }
-import ./wording { Asked, as_typed, word_for }
+import ./wording { Asked, Worked, as_typed, word_for }
 
 fn with_tool(scene: fn()) { scenarios.run(main, autostart: false, scene) }
 
@@ -252,9 +252,9 @@ test "two ways of writing the same amounts get the same answer" (asked: Asked) w
 
 test "count, pieces and gaps print what the model does" (asked: Asked) with scenarios {
   with_tool(() => {
-    expect run_command("count {asked.arguments()}") == prints(asked.count_lines())
-    expect run_command("pieces {asked.arguments()}") == prints(asked.pieces_lines())
-    expect run_command("gaps {asked.arguments()}") == prints(asked.gaps_lines())
+    expect run_command("count {asked.arguments()}") == prints(asked.worked().count_lines())
+    expect run_command("pieces {asked.arguments()}") == prints(asked.worked().pieces_lines())
+    expect run_command("gaps {asked.arguments()}") == prints(asked.worked().gaps_lines())
   })
 }
 
@@ -262,7 +262,7 @@ test "list prints each of the model's pages, and refuses the next" (asked: Asked
     with scenarios {
   with_tool(() => {
     command = "list {asked.arguments()} -n {size}"
-    pages = asked.pages(size)
+    pages = asked.worked().pages(size)
     for at, page in pages { expect run_command("{command} -p {at + 1}") == prints(page) }
     expect run_command("{command} -p {pages.size + 1}") == refuses("the last page is {pages.size}")
   })
@@ -275,7 +275,7 @@ test "suggest prints what the model does" (asked: Asked, new_picks: Picks) with 
 
   with_tool(() => {
     expect run_command("suggest {asked.arguments()} -c {candidates.map(word_for).join(",")}")
-      == prints(asked.suggest_lines(candidates))
+      == prints(asked.worked().suggest_lines(candidates))
   })
 }
 
@@ -309,7 +309,7 @@ test "suggest answers or refuses ranges of candidates as the model does" (
     } else if stale.min() is some(value) {
       expect outcome == refuses("the candidate {value} is already a denomination")
     } else {
-      expect outcome == prints(asked.suggest_lines(given))
+      expect outcome == prints(asked.worked().suggest_lines(given))
     }
   })
 }
@@ -447,13 +447,13 @@ test "suggest answers or refuses key amounts as the model does" (asked: Asked, k
     if strays.min() is some(lowest) {
       expect outcome == refuses_key(lowest)
     } else {
-      expect outcome == prints(asked.suggest_lines(candidates, keys))
+      expect outcome == prints(asked.worked().suggest_lines(candidates, keys))
     }
 
     // Most drawn lists have a stray, so try them without it too.
     if not kept.is_empty() {
       expect run_command("{start} {kept.map(amount => "{amount}").join(",")}")
-        == prints(asked.suggest_lines(candidates, kept))
+        == prints(asked.worked().suggest_lines(candidates, kept))
     }
   })
 }
@@ -510,6 +510,76 @@ test "round numbers take little memory" {
   expect first_line(
     "suggest 10000 20000 50000 100000 -a 10000..10000000/5000 -m 6 -c 5000..50000/5000"
   ) == "1947 gaps in 1999 amounts"
+}
+
+// Answers a command line in little memory and time.
+fn cheap_answer(arguments: Str) -> List<Text> {
+  options = cli.parse<Options>("ways", arguments.words().list())
+  tasks.isolated(limits: tasks.Limits { ..little_memory, cpu: little_time.cpu }, () => {
+    var lines = List<Text>()
+    run(options, line => lines.push(line))
+    lines
+  })
+}
+
+type Unit = Int where 1 <= it <= 1 << 50
+
+// How a part's small numbers are made large. All but the first give amounts between the multiples.
+type Stretch = multiplied | shifted | askew | halved | around(Small)
+type Strays = List<(Part, Stretch)> where it.size <= 3
+
+// Returns the part as it's typed, and its amounts.
+fn stretched(part: Part, stretch: Stretch, unit: Unit) -> (Text, List<Int>) {
+  (factor, offset) = match stretch {
+    :multiplied => (Int(unit), 0)
+    :shifted => (Int(unit), 1)
+    :askew => (unit + 1, 0)
+    :halved => (unit.ceil_div(2), 0)
+    :around(units) => (1, max(0, units * unit - 9))
+  }
+
+  numbers = part.numbers().map(number => number * factor + offset)
+  step = if numbers is [first, second, ..] { second - first } else { 1 }
+  ("{numbers[0]}..{numbers[numbers.size - 1]}/{step}", numbers)
+}
+
+fn times(denomination: Denomination, unit: Unit) -> Denomination {
+  Denomination { ..denomination, value: denomination.value * unit }
+}
+
+test "in any unit, with any amounts between its multiples, the answer is the model's and is cheap" (
+  asked: Asked,
+  strays: Strays,
+  drawn: Unit,
+  size: SmallValue,
+) {
+  set_time_limit(120s)
+  unit = each(drawn, 1_000_000_000_000)
+  parts = (asked.parts.map(part => (part, Stretch.multiplied)) + strays).map(
+    ((part, stretch)) => stretched(part, stretch, unit)
+  )
+  worked = Worked {
+    denominations: asked.denominations().map(denomination => times(denomination, unit)),
+    amounts: Set.of(parts.flat_map(part => part.1)).keys().sorted(),
+    cap: asked.cap,
+  }
+
+  cap = if asked.cap is some(most) { " -m {most}" } else { "" }
+  question =
+    "{worked.denominations.map(word_for).join(" ")} -a {parts.map(part => part.0).join(",")}{cap}"
+  expect cheap_answer("count {question}") == worked.count_lines()
+  expect cheap_answer("pieces {question}") == worked.pieces_lines()
+  expect cheap_answer("gaps {question}") == worked.gaps_lines()
+
+  pages = worked.pages(size)
+  for at in [0, pages.size - 1] {
+    expect cheap_answer("list {question} -n {size} -p {at + 1}") == pages[at]
+  }
+
+  candidates = [3, 7].map(value => times(Denomination { value, stock: 2 }, unit))
+  (key, keys) = parts[parts.size - 1]
+  expect cheap_answer("suggest {question} -c {3 * unit}..{7 * unit}/{4 * unit}:2 -k {key}")
+    == worked.suggest_lines(candidates, keys)
 }
 
 type Many = Int where 1 <= it <= 3000
@@ -794,11 +864,11 @@ test "wherever the options go, the answer is the model's unless one splits the d
   if asked.cap is some(most) { given.push(('m', "max-pieces", "{most}")) }
 
   answer = match command {
-    "count" => asked.count_lines()
-    "pieces" => asked.pieces_lines()
-    "gaps" => asked.gaps_lines()
+    "count" => asked.worked().count_lines()
+    "pieces" => asked.worked().pieces_lines()
+    "gaps" => asked.worked().gaps_lines()
     "list" => {
-      pages = asked.pages(size)
+      pages = asked.worked().pages(size)
       given.extend([('n', "page-size", "{size}"), ('p', "page", "{pages.size}")])
       pages[pages.size - 1]
     }
@@ -806,7 +876,8 @@ test "wherever the options go, the answer is the model's unless one splits the d
       given.push(('c', "candidates", "10,11:1"))
       keys = if has_key { asked.parts[0].numbers() } else { List<Int>() }
       if has_key { given.push(('k', "key", asked.parts[0].word())) }
-      asked.suggest_lines([Denomination { value: 10 }, Denomination { value: 11, stock: 1 }], keys)
+      asked.worked()
+        .suggest_lines([Denomination { value: 10 }, Denomination { value: 11, stock: 1 }], keys)
     }
   }
 

@@ -32,12 +32,19 @@ pub fn Asked.arguments(self) -> Text {
   "{@denominations().map(word_for).join(" ")} -a {model.written(@parts)}{cap}"
 }
 
-fn Asked.handfuls(self, amount: Int) -> List<List<Int>> {
-  model.handfuls(@denominations(), amount, @cap)
+// A question with its amounts written out, from the lowest up.
+pub data Worked { denominations: List<Denomination>, amounts: List<Int>, cap: Small? }
+
+pub fn Asked.worked(self) -> Worked {
+  Worked { denominations: @denominations(), amounts: @amounts(), cap: @cap }
 }
 
-fn Asked.gaps(self, added: [Denomination] = []) -> List<Int> {
-  model.gaps(@denominations() + added, @amounts(), @cap)
+fn Worked.handfuls(self, amount: Int) -> List<List<Int>> {
+  model.handfuls(@denominations, amount, @cap)
+}
+
+fn Worked.gaps(self, added: [Denomination] = []) -> List<Int> {
+  model.gaps(@denominations + added, @amounts, @cap)
 }
 
 fn so_many(number: Int, noun: Str) -> Text { "{number} {noun}{if number == 1 { "" } else { "s" }}" }
@@ -46,18 +53,18 @@ fn span(first: Int, last: Int) -> Text {
   if first == last { "{first}" } else { "{first}..{last}" }
 }
 
-pub fn Asked.count_lines(self) -> List<Text> {
+pub fn Worked.count_lines(self) -> List<Text> {
   var lines = List<Text>()
-  for amount in @amounts() {
+  for amount in @amounts {
     lines.push("{amount}: {so_many(@handfuls(amount).size, "way")}")
   }
 
   lines
 }
 
-pub fn Asked.pieces_lines(self) -> List<Text> {
+pub fn Worked.pieces_lines(self) -> List<Text> {
   var lines = List<Text>()
-  for amount in @amounts() {
+  for amount in @amounts {
     sizes = @handfuls(amount).map(handful => handful.size).sorted()
     lines.push("{amount}: {so_many(sizes.size, "way")}")
     for same in sizes.chunks_by(size => size) {
@@ -69,9 +76,9 @@ pub fn Asked.pieces_lines(self) -> List<Text> {
 }
 
 // The lines of each page in turn.
-pub fn Asked.pages(self, size: Int) -> List<List<Text>> {
+pub fn Worked.pages(self, size: Int) -> List<List<Text>> {
   var pages: List<List<Text>> = [[]], total = 0
-  for amount in @amounts() {
+  for amount in @amounts {
     for handful in @handfuls(amount) {
       var terms = List<Text>()
       for same in handful.chunks_by(piece => piece) { terms.push("{same.size}x{same[0]}") }
@@ -91,14 +98,14 @@ pub fn Asked.pages(self, size: Int) -> List<List<Text>> {
   pages
 }
 
-fn Asked.gap_total(self) -> Text {
-  amounts = @amounts()
+fn Worked.gap_total(self) -> Text {
+  amounts = @amounts
   ends = amounts.filter(amount => not amounts.has(amount + 1))
   extent = if ends.size == 1 { span(amounts[0], ends[0]) } else { "{amounts.size} amounts" }
   "{so_many(@gaps().size, "gap")} in {extent}"
 }
 
-pub fn Asked.gaps_lines(self) -> List<Text> {
+pub fn Worked.gaps_lines(self) -> List<Text> {
   gaps = @gaps()
   ends = gaps.filter(gap => not gaps.has(gap + 1))
   var lines = List<Text>()
@@ -106,11 +113,11 @@ pub fn Asked.gaps_lines(self) -> List<Text> {
   lines + [@gap_total()]
 }
 
-pub fn Asked.suggest_lines(self, candidates: [Denomination], keys: [Int] = []) -> List<Text> {
+pub fn Worked.suggest_lines(self, candidates: [Denomination], keys: [Int] = []) -> List<Text> {
   var lines: List<Text> = [@gap_total()], verdict: Text = "no candidate closes a gap"
   var most = 0, most_keys = 0
   for candidate in candidates.sorted_by(candidate => candidate.value) {
-    if @denominations().first_where(have => have.value == candidate.value) is some(have) {
+    if @denominations.first_where(have => have.value == candidate.value) is some(have) {
       if have.stock is not none {
         lines.push("  {candidate.value} left out, already listed as {word_for(have)}")
       }
