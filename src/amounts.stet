@@ -2,6 +2,7 @@
 part proofs/amounts
 
 import ./series { Series }
+import ./supply { Value }
 import ./thousands
 
 // The parts are kept as they were written, so they may be in any order, and may overlap.
@@ -173,6 +174,16 @@ fn Amounts.up_to(self, limit: Size) -> Amounts? {
   }
 
   parts = @parts.filter_map(part => part.up_to(limit))
+  if parts.is_empty() { none } else { Amounts { parts } }
+}
+
+// Keeps just the multiples of `unit`, and divides them by it. It's none if there aren't any.
+pub fn Amounts.in_units(self, unit: Value) -> Amounts? {
+  claim every units: Int {
+    (result is some(kept) and kept.has(units)) == @has(units * unit)
+  }
+
+  parts = @parts.filter_map(part => part.in_units(unit))
   if parts.is_empty() { none } else { Amounts { parts } }
 }
 

@@ -19,6 +19,14 @@ test "the amounts are the model's" (parts: Parts) {
   expect model.named(parts).last() == amounts.highest()
 }
 
+test "the amounts in a unit are the model's multiples of it" (parts: Parts) {
+  for unit in 1..=27 {
+    found = model.amounts_of(parts).in_units(unit)?.list() else List<Size>()
+    expect found.map(units => units * unit)
+      == model.named(parts).filter(amount => amount % unit == 0)
+  }
+}
+
 test "the lowest amount outside another list is the model's" (parts: Parts, others: Parts) {
   lowest = model.amounts_of(parts).lowest_outside(model.amounts_of(others))
   expect lowest.map(amount => Int(amount))

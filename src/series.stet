@@ -1,5 +1,7 @@
 // A range with a step, which is what each part of a list of amounts is.
+import ./congruence
 import ./ranges { Range }
+import ./supply { Value }
 
 pub type Step = Size where it >= 1
 
@@ -57,6 +59,20 @@ pub fn Series.beyond(self, earlier: Series) -> Series? {
   first = max(@range.first, earlier.highest() + @step)
   if first > @range.last { return none }
   Series { range: Range { first, last: @range.last }, step: @step }
+}
+
+// Keeps just the multiples of `unit`, and divides them by it. It's none if there aren't any.
+pub fn Series.in_units(self, unit: Value) -> Series? {
+  claim every units: Int {
+    (result is some(kept) and kept.has(units)) == @has(units * unit)
+  }
+
+  cycle = try congruence.solve(unit, @range.first, @step)
+  lowest = @range.first.ceil_div(unit)
+  first = lowest + (cycle.phase - lowest).floor_mod(cycle.period)
+  last = @range.last / unit
+  if first > last { return none }
+  Series { range: Range { first, last }, step: cycle.period }
 }
 
 pub Series is Shown {

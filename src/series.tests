@@ -30,6 +30,17 @@ test "an overlap is left out only if the two keep in step" {
   expect apart.beyond(earlier) == apart
 }
 
+test "the multiples of a unit are found without going through the series" {
+  top = 1 << 56
+  expect series_of("1..{top}/2").in_units(1 << 30) is none
+  expect series_of("1..{top}").in_units(1 << 50) == series_of("1..64")
+  expect series_of("0..{top}/3").in_units(Int.max_value()) == series_of("0..0/3")
+
+  // 10^9 is 7 short of a multiple of the step.
+  expect series_of("{1_000_000_007 - 35}..{top}/1000000007").in_units(1_000_000_000)
+    == series_of("5..{top / 1_000_000_000}/1000000007")
+}
+
 test "a series reads back as it's printed" (series: Series) {
   expect Series.read("{series}") == series
 }
