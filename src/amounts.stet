@@ -1,9 +1,10 @@
 // The amounts that a command is asked about.
 part proofs/amounts
 
-import ./series { Series }
+import ./series { Series, Step }
 import ./supply { Value }
 import ./thousands
+import ./walk { Walk }
 
 // The parts are kept as they were written, so they may be in any order, and may overlap.
 pub data Amounts { parts: List<Series> } where parts.size > 0
@@ -62,6 +63,48 @@ pub fn Amounts.highest(self) -> Size {
   highest
 }
 
+// Returns the largest number that each amount is a multiple of, or 1 if the only amount is 0.
+pub fn Amounts.own_unit(self) -> Step {
+  claim every amount: Int {
+    if @has(amount) { amount % result == 0 }
+  }
+
+  var unit: Size = 0
+  for part in @parts {
+    unit = unit.gcd(part.range.first)
+    if part.size() > 1 { unit = unit.gcd(part.step) }
+  }
+
+  max(unit, 1)
+}
+
+// Returns the parts without the overlaps of those that keep in step, so that an overlap isn't gone
+// through again for each of them.
+pub fn Amounts.trimmed(self) -> List<Series> {
+  claim every amount: Int {
+    @has(amount) == any part in result { part.has(amount) }
+  }
+
+  parts = @parts.sorted_by(part => (part.step, part.range.first % part.step, part.range.first))
+  var kept = List<Series>(), previous: Series? = none
+  for at, part in parts {
+    // Just the amounts of the parts so far are kept, and `previous` is one of those parts.
+    invariant every amount: Int {
+      (any rest in kept { rest.has(amount) }) == any done in 0..at { parts[done].has(amount) }
+    }
+
+    invariant if previous is some(earlier) {
+      any done in 0..at { parts[done] == earlier }
+    }
+
+    rest = (if previous is some(earlier) { part.beyond(earlier) } else { part }) else continue
+    kept.push(rest)
+    previous = part
+  }
+
+  kept
+}
+
 // Says whether each number from 0 to the highest amount is asked about.
 //
 // This fills a byte for each, so call it after making the tables. Then a question that's far too
@@ -70,22 +113,14 @@ pub fn Amounts.marks(self) -> List<Bool> {
   claim result.size == @highest() + 1
   claim every amount, is_asked in result { is_asked == @has(amount) }
 
-  // Parts that keep in step go together, so that an overlap isn't marked again for each of them.
-  parts = @parts.sorted_by(part => (part.step, part.range.first % part.step, part.range.first))
-  var marks = List.filled(@highest() + 1, false), previous: Series? = none
+  parts = @trimmed()
+  var marks = List.filled(@highest() + 1, false)
   for at, part in parts {
-    // Just the amounts of the parts so far are marked, and `previous` is one of those parts.
     invariant every amount, is_asked in marks {
       is_asked == any done in 0..at { parts[done].has(amount) }
     }
 
-    invariant if previous is some(earlier) {
-      any done in 0..at { parts[done] == earlier }
-    }
-
-    rest = (if previous is some(earlier) { part.beyond(earlier) } else { part }) else continue
-    mark(edit marks, rest)
-    previous = part
+    mark(edit marks, part)
   }
 
   marks
@@ -116,39 +151,36 @@ fn mark(edit marks: [Bool], part: Series) {
 
 pub fn Amounts.size(self) -> Int {
   claim result == @listed().size
+  claim terminates
 
-  proof fills_range(self, @lowest(), @highest() + 1)
+  var walk = Walk.of(self), size = 0
+  while walk.next() is some(series) {
+    invariant walk.amounts == self and size == @below(walk.passed).size
 
-  // One plain range needs no marks, and `gaps` is faster without them.
-  if @parts is [part] and part.step == 1 {
-    prove every amount: Int {
-      @has(amount) == (part.range.first <= amount <= part.range.last)
-    }
-
-    prove @lowest() == part.range.first and @highest() == part.range.last
-    return part.size()
+    size += series.size()
   }
 
-  marks = @marks()
-  proof marks_are_counted(self, marks, @lowest(), marks.size)
-  marks[@lowest()..].count(is_asked => is_asked)
+  size
 }
 
 pub fn Amounts.list(self) -> List<Size> {
   claim result == @listed()
+  claim terminates
 
-  marks = @marks()
+  // They share one block of memory, so that far too many are refused at once.
   var found = List<Size>()
-  for amount in @lowest()..marks.size {
-    invariant found == @below(amount)
+  found.reserve(@size())
+  var walk = Walk.of(self)
+  while walk.next() is some(series) {
+    invariant walk.amounts == self and found == @below(walk.passed)
 
-    if marks[amount] { found.push(amount) }
+    for at in 0..series.size() { found.push(series.range.first + at * series.step) }
   }
 
   found
 }
 
-// Returns the lowest of the amounts that isn't among `others`. It takes memory only up to the
+// Returns the lowest of the amounts that isn't among `others`. It goes through them only up to the
 // highest of `others`, however high these go.
 pub fn Amounts.lowest_outside(self, others: Amounts) -> Size? {
   claim if result is some(lowest) { @has(lowest) and not others.has(lowest) }
@@ -157,14 +189,37 @@ pub fn Amounts.lowest_outside(self, others: Amounts) -> Size? {
   }
 
   limit = others.highest()
-  if @up_to(limit) is some(within) {
-    is_among_others = others.marks()
-    for amount, is_named in within.marks() {
-      if is_named and not is_among_others[amount] { return amount }
-    }
+  if @up_to(limit) is some(within) and within.walk_until_outside(others) is some(lowest) {
+    return lowest
   }
 
-  @parts.filter_map(part => part.first_above(limit)).min()
+  @parts.filter_map(part => part.above(limit)?.range.first).min()
+}
+
+fn Amounts.walk_until_outside(self, others: Amounts) -> Size? {
+  claim if result is some(lowest) { @has(lowest) and not others.has(lowest) }
+  claim every amount: Int {
+    if @has(amount) and not others.has(amount) { result is some(lowest) and lowest <= amount }
+  }
+
+  claim terminates
+
+  var own_walk = Walk.of(self), other_walk = Walk.of(others)
+  var own = try own_walk.next(), other = other_walk.next()
+  loop {
+    first = own.range.first
+    among = other else return first
+    if among.range.last < first {
+      other = other_walk.next()
+      continue
+    }
+
+    if first < among.range.first or (first - among.range.first) % among.step != 0 { return first }
+
+    // If the steps agree, it needn't go an amount at a time.
+    checked = if own.step % among.step == 0 { among.range.last } else { first }
+    own = try (own.above(checked) else own_walk.next())
+  }
 }
 
 // Leaves out the amounts above `limit`. It's none if that's all of them.

@@ -13,9 +13,14 @@ test "an end that the step never reaches costs nothing" {
   expect Amounts.read("7,3..{1 << 56}/{1 << 56}")?.list() == [3, 7]
 }
 
+test "amounts are counted without going through them" {
+  expect Amounts.read("0..{1 << 56}/2,5,1..3")?.size() == (1 << 55) + 4
+}
+
 test "the amounts are the model's" (parts: Parts) {
   amounts = model.amounts_of(parts)
   expect amounts.list().map(amount => Int(amount)) == model.named(parts)
+  expect amounts.size() == model.named(parts).size
   expect model.named(parts).last() == amounts.highest()
 }
 
@@ -44,6 +49,8 @@ test "an amount outside another list is found without going through all that are
   expect lowest_outside("{top},2..{top}/4", "1..5,7..10") == 6
   expect lowest_outside("0..{top}/{top}", "0..10") == top
   expect lowest_outside("7..{top}/{top},1..12/3", "1..10") is none
+  expect lowest_outside("0..{top}/6", "0..{top}/2,5") is none
+  expect lowest_outside("0..{top}", "0..{top - 2},{top}") == top - 1
 }
 
 test "a list reads back as it's printed" (amounts: Amounts) {

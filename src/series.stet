@@ -34,16 +34,16 @@ pub fn Series.up_to(self, limit: Size) -> Series? {
   Series { range: Range { first: @range.first, last: min(@range.last, limit) }, step: @step }
 }
 
-// Returns the lowest of its numbers that's above `limit`.
-pub fn Series.first_above(self, limit: Size) -> Size? {
-  claim if result is some(first) { @has(first) and first > limit }
+// Keeps just the numbers above `limit`. It's none if there aren't any.
+pub fn Series.above(self, limit: Size) -> Series? {
   claim every number: Int {
-    if @has(number) and number > limit { result is some(first) and first <= number }
+    (result is some(kept) and kept.has(number)) == (@has(number) and number > limit)
   }
 
-  kept = @up_to(limit) else return @range.first
-  next = kept.highest() + @step
-  if next <= @range.last { next } else { none }
+  kept = @up_to(limit) else return self
+  first = kept.highest() + @step
+  if first > @range.last { return none }
+  Series { range: Range { first, last: @range.last }, step: @step }
 }
 
 // Leaves out the numbers that `earlier` has, if the two keep in step. It's none if that's all of

@@ -1,0 +1,109 @@
+// Goes through some amounts from the lowest up, a series at a time. What that costs depends on how
+// their parts interleave, and not on how high they are.
+import ./amounts { Amounts }
+import ./ranges { Range }
+import ./series { Series, Step }
+
+type Source =
+  | parts(Heap<Series>)            // what's left of each part
+  | marks(List<Bool>, unit: Step)  // whether each multiple of the unit is an amount
+
+pub type Walk {
+  pub readonly amounts: ProofOnly<Amounts>,
+  pub readonly passed: Int,  // The amounts below this have been given.
+  source: Source,
+}
+  claim 0 <= @passed <= (1 << 56) + 1
+  claim match @source {
+    :parts(parts) => hold_the_rest(parts.items(), @amounts, @passed)
+    :marks(marks, unit) => are_marks_of(marks, unit, @amounts)
+  }
+
+fn starts_lower(a: Series, b: Series) -> Bool { a.range.first < b.range.first }
+
+spec fn hold_the_rest(parts: [Series], amounts: Amounts, passed: Int) -> Bool {
+  is_heap(parts, starts_lower) and every amount: Int {
+    (amount >= passed and amounts.has(amount)) == any part in parts { part.has(amount) }
+  }
+}
+
+spec fn are_marks_of(marks: [Bool], unit: Step, amounts: Amounts) -> Bool {
+  (marks.size - 1) * unit <= 1 << 56 and every amount: Int {
+    amounts.has(amount)
+      == (amount >= 0 and amount % unit == 0 and marks.get(amount / unit) is some(true))
+  }
+}
+
+// About how many numbers can be marked and read in the time that it takes to change parts.
+const cost_of_a_turn = 64
+
+pub fn Walk.of(amounts: Amounts) -> Walk {
+  claim result.amounts == amounts and result.passed == 0
+  claim terminates
+
+  // Parts with a step may take turns at each amount. If that's often, it's quicker to mark them.
+  parts = amounts.trimmed()
+  stepped = parts.filter(part => part.step > 1).map(part => part.size())
+  turns = stepped.sum(size => i128(size)) - (stepped.max() else 0)
+  unit = amounts.own_unit()
+  source = if turns * cost_of_a_turn > amounts.highest() / unit
+      and amounts.in_units(unit) is some(reduced) {
+    Source.marks(reduced.marks(), unit)
+  } else {
+    Source.parts(Heap.of(parts, starts_lower))
+  }
+
+  Walk { amounts: proof_only(amounts), passed: 0, source }
+}
+
+// Returns the lowest amount that's left, with some of those that follow it.
+pub fn Walk.next(edit self) -> Series? {
+  claim @amounts == (old self).amounts
+  claim if result is some(series) {
+    (old self).passed <= series.range.first
+      and @passed == series.range.last + 1
+      and every amount in (old self).passed..@passed { @amounts.has(amount) == series.has(amount) }
+  } else {
+    @passed == (old self).passed and @amounts.highest() < @passed
+  }
+
+  claim terminates
+
+  series = try match edit @source {
+    :parts(parts) => take_lowest(edit parts)
+    :marks(marks, unit) => next_run(marks, unit, @passed)
+  }
+
+  @passed = series.range.last + 1
+  series
+}
+
+fn take_lowest(edit parts: Heap<Series>) -> Series? {
+  lowest = try parts.pop(starts_lower)
+
+  // A part with a step has to stop where another may fall between its amounts.
+  Range { first, last: end } = lowest.range
+  last = if lowest.step > 1 and parts.peek() is some(next) {
+    (next.range.first - 1).clamp(first, end)
+  } else {
+    end
+  }
+
+  if lowest.above(last) is some(rest) { parts.push(rest, starts_lower) }
+  while parts.peek() is some(next) and next.range.first <= last {
+    overlapping = parts.pop(starts_lower) else panic("it was just seen")
+    if overlapping.above(last) is some(rest) { parts.push(rest, starts_lower) }
+  }
+
+  Series { range: Range { first, last }, step: lowest.step }
+}
+
+fn next_run(marks: [Bool], unit: Step, passed: Int) -> Series? {
+  var first = passed.ceil_div(unit)
+  while first < marks.size and not marks[first] { first += 1 }
+  if first >= marks.size { return none }
+
+  var last = first
+  while last + 1 < marks.size and marks[last + 1] { last += 1 }
+  Series { range: Range { first: first * unit, last: last * unit }, step: unit }
+}
