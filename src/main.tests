@@ -472,6 +472,11 @@ test "an amount that isn't a multiple of the common unit has no ways, and is a g
         "  1250:1 closes 2",
         "add 250, which leaves 1 gap",
       ])
+
+    sizes = [12] + List.filled_by(18, at => 14 + at)
+    lines = sizes.map(size => "  {size} pieces: 1 way")
+    expect run_command("pieces 500000:2 1000000 2500000 -a 30000000,30000001")
+      == prints(["30000000: 19 ways"] + lines + ["30000001: 0 ways"])
   })
 }
 

@@ -9,7 +9,7 @@ import ./combinations { listing }
 import ./paging { Cursor, PageSize, listings }
 import ./reach { Reach }
 import ./supply { Quantity, Supply, new_ones, share_a_value }
-import ./tally
+import ./tally { Tally }
 import ./transcript
 
 // What every command is asked about.
@@ -39,8 +39,8 @@ pub fn counts<E>(question: Question, print: fn(Str) fails E) {
   claim succeeds or say failed _
 
   Question { supply, amounts, cap } = question
-  found = tally.counts(supply.denominations, amounts, cap)
-  for at, amount in amounts.list() { say("{amount}: {counted(found[at], "way")}", print) }
+  found = Tally.of(supply.denominations, amounts, cap, :totals)
+  for amount in amounts.list() { say("{amount}: {counted(found.ways(amount), "way")}", print) }
 }
 
 pub fn breakdowns<E>(question: Question, print: fn(Str) fails E) {
@@ -51,13 +51,13 @@ pub fn breakdowns<E>(question: Question, print: fn(Str) fails E) {
   claim succeeds or say failed _
 
   Question { supply, amounts, cap } = question
-  found = tally.breakdowns(supply.denominations, amounts, cap)
+  found = Tally.of(supply.denominations, amounts, cap, :by_pieces)
   for at, amount in amounts.list() {
     spec earlier = transcript.breakdowns(supply.denominations, amounts.listed()[..at], cap)
 
     invariant say.calls.size == earlier.size
 
-    breakdown = found[at]
+    breakdown = found.breakdown(amount)
     spec listed = listing(supply.denominations, amount, cap)
     proof transcript.breakdowns_grow(supply.denominations, amounts.listed(), at + 1, cap)
     proof caps.no_more_pieces_than_amount(supply.denominations, amount, cap)

@@ -4,19 +4,58 @@ import ./amounts { Amounts }
 import ./caps
 import ./combinations { listing, ways }
 import ./counting { Table }
-import ./supply { Denomination, Quantity }
+import ./supply { Denomination, Quantity, Value }
+import ./units { Reduced, are_multiples, divided }
 
-pub fn counts(denominations: [Denomination], amounts: Amounts, cap: Quantity?) -> List<Nat> {
-  claim result.size == amounts.listed().size
-  claim every at, count in result {
-    count.value() == ways(denominations, amounts.listed()[at], cap)
+pub type Tally {
+  pub readonly denominations: List<Denomination>,
+  pub readonly amounts: Amounts,
+  pub readonly cap: Quantity?,
+  unit: Value,
+  table: Table,  // This is in units.
+}
+  claim are_multiples(@denominations, @unit)
+    and @table.denominations == divided(@denominations, @unit)
+  claim every units: Int {
+    if @amounts.has(units * @unit) { units <= @table.highest }
   }
+  claim caps.allow_the_same(@table.denominations, @table.highest, @table.cap, @cap)
 
+// A breakdown needs a row of the table for each number of pieces, even if there's no cap.
+pub type Detail = totals | by_pieces
+
+pub spec fn Tally.has_breakdowns(self) -> Bool {
+  @table.cap is some(most) and most <= @table.highest
+}
+
+pub fn Tally.of(
+  denominations: [Denomination],
+  amounts: Amounts,
+  cap: Quantity?,
+  detail: Detail,
+) -> Tally {
+  claim result.denominations == denominations and result.amounts == amounts and result.cap == cap
+  claim if detail is :by_pieces { result.has_breakdowns() }
   claim terminates
 
-  highest = amounts.highest()
-  table = Table.of(denominations, highest, caps.binding(denominations, highest, cap))
-  amounts.list().map(amount => table.ways(amount, table.cap))
+  reduced = Reduced.of(denominations, amounts)
+  highest = reduced.highest()
+  most: Quantity? = match detail {
+    :totals => caps.binding(reduced.denominations, highest, cap)
+    :by_pieces => caps.tightened(reduced.denominations, highest, cap)
+  }
+
+  table = Table.of(reduced.denominations, highest, most)
+  Tally { denominations, amounts, cap, unit: reduced.unit, table }
+}
+
+pub fn Tally.ways(self, amount: Size) -> Nat {
+  proved require @amounts.has(amount)
+  claim result.value() == ways(@denominations, amount, @cap)
+  claim terminates
+
+  if amount % @unit != 0 { return Nat.zero() }
+  @table.ways(amount / @unit, @table.cap)
 }
 
 // `by_pieces[n]` counts the combinations of exactly n pieces. It ends where the rest would be 0.
@@ -31,22 +70,13 @@ pub spec fn Breakdown.describes(self, listed: [[Int]]) -> Bool {
     and every counts in listed { counts.sum() < @by_pieces.size }
 }
 
-pub fn breakdowns(
-  denominations: [Denomination],
-  amounts: Amounts,
-  cap: Quantity?,
-) -> List<Breakdown> {
-  claim result.size == amounts.listed().size
-  claim every at, found in result {
-    found.describes(listing(denominations, amounts.listed()[at], cap))
-  }
-
+pub fn Tally.breakdown(self, amount: Size) -> Breakdown {
+  proved require @has_breakdowns(), @amounts.has(amount)
+  claim result.describes(listing(@denominations, amount, @cap))
   claim terminates
 
-  highest = amounts.highest()
-  most = caps.tightened(denominations, highest, cap)
-  table = Table.of(denominations, highest, most)
-  amounts.list().map(amount => breakdown(table, amount, most))
+  if amount % @unit != 0 { return Breakdown { total: Nat.zero(), by_pieces: [] } }
+  breakdown(@table, amount / @unit, @table.cap else panic("the table has a row for each cap"))
 }
 
 fn breakdown(table: Table, amount: Size, cap: Size) -> Breakdown {

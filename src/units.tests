@@ -1,0 +1,19 @@
+fn reduced(values: [Int], amounts: Str, candidates: [Int] = []) -> Reduced {
+  Reduced.of(
+    values.map(value => Denomination { value, stock: 3 }),
+    Amounts.read(amounts) else panic("they're well formed"),
+    candidates.map(value => Denomination { value }),
+  )
+}
+
+test "the unit is the largest that the denominations and candidates share" {
+  expect reduced([1000, 2500], "1").denominations
+    == [Denomination { value: 2, stock: 3 }, Denomination { value: 5, stock: 3 }]
+  expect reduced([1000, 2500], "1", [750, 5000]).unit == 250
+  expect reduced([Int.max_value()], "1").unit == Int.max_value()
+}
+
+test "a table goes only as far as the highest multiple that's asked about" {
+  expect reduced([1000], "5000,{(1 << 56) - 1}").highest() == 5
+  expect reduced([1000], "1..999,1001..{1 << 56}/2").highest() == 0
+}
