@@ -5,7 +5,8 @@ import ./amounts { Amounts }
 import ./caps
 import ./combinations { comes_before, is_combination, listing, worth }
 import ./ranking { Index }
-import ./supply { Denomination, Quantity }
+import ./supply { Denomination, Quantity, Value }
+import ./units { Reduced, are_multiples, divided }
 
 pub type PageSize = Int where it >= 1
 
@@ -83,26 +84,33 @@ pub spec fn is_listed_before(denominations: [Denomination], a: [Int], b: [Int]) 
 
 // A place in the list. It holds no rows, so a page of any size takes the same memory.
 pub type Cursor {
+  pub readonly denominations: List<Denomination>,
   pub readonly amounts: Amounts,
   pub readonly cap: Quantity?,
   pub readonly position: Nat,  // how many combinations come before the next one
+  unit: Value,                 // The index and the marks are in units.
   index: Index,
   marks: List<Bool>,
-  // The next one has `rank` others before it, counting from the first combination for `amount`.
-  amount: Int,
+  // The next one has `rank` others before it, counting from the first combination for `units`.
+  units: Int,
   rank: Nat,
 }
-  claim @index.highest == @amounts.highest()
-    and caps.allow_the_same(@index.denominations, @index.highest, @index.cap, @cap)
+  claim are_multiples(@denominations, @unit)
+    and @index.denominations == divided(@denominations, @unit)
+  claim caps.allow_the_same(@index.denominations, @index.highest, @index.cap, @cap)
   claim @marks.size == @index.highest + 1
-    and every amount, is_asked in @marks { is_asked == @amounts.has(amount) }
-  claim 0 <= @amount <= @marks.size
-  claim @position.value()
-    == listings(@index.denominations, @amounts.below(@amount), @cap).size + @rank.value()
+    and every units, is_asked in @marks { is_asked == @amounts.has(units * @unit) }
+  claim every units: Int {
+    if @amounts.has(units * @unit) { units <= @index.highest }
+  }
+  claim 0 <= @units <= @marks.size
+  claim @position.value() == @rows_below(@units).size + @rank.value()
 
-pub spec fn Cursor.denominations(self) -> [Denomination] { @index.denominations }
+spec fn Cursor.rows_below(self, units: Int) -> [[Int]] {
+  listings(@denominations, @amounts.below(units * @unit), @cap)
+}
 
-pub spec fn Cursor.all(self) -> [[Int]] { listings(@denominations(), @amounts.listed(), @cap) }
+pub spec fn Cursor.all(self) -> [[Int]] { listings(@denominations, @amounts.listed(), @cap) }
 
 // The position may be past the end.
 pub fn Cursor.at(
@@ -111,14 +119,26 @@ pub fn Cursor.at(
   amounts: Amounts,
   cap: Quantity?,
 ) -> Cursor {
-  claim result.denominations() == denominations and result.amounts == amounts and result.cap == cap
+  claim result.denominations == denominations and result.amounts == amounts and result.cap == cap
   claim result.position == position
   claim terminates
 
-  highest = amounts.highest()
-  index = Index.of(denominations, highest, caps.binding(denominations, highest, cap))
-  marks = amounts.marks()
-  Cursor { amounts, cap, position, index, marks, amount: amounts.lowest(), rank: position }
+  reduced = Reduced.of(denominations, amounts)
+  highest = reduced.highest()
+  index =
+    Index.of(reduced.denominations, highest, caps.binding(reduced.denominations, highest, cap))
+  marks: List<Bool> = reduced.amounts?.marks() else [false]
+  Cursor {
+    denominations,
+    amounts,
+    cap,
+    position,
+    unit: reduced.unit,
+    index,
+    marks,
+    units: 0,
+    rank: position,
+  }
 }
 
 // Counts the whole list, wherever the cursor is.
@@ -127,10 +147,10 @@ pub fn Cursor.total(self) -> Nat {
   claim terminates
 
   var total = Nat.zero()
-  for amount in @amounts.lowest()..@marks.size {
-    invariant total.value() == listings(@denominations(), @amounts.below(amount), @cap).size
+  for units, is_asked in @marks {
+    invariant total.value() == @rows_below(units).size
 
-    if @marks[amount] { total = total.add(@index.ways(amount)) }
+    if is_asked { total = total.add(@index.ways(units)) }
   }
 
   total
@@ -138,7 +158,7 @@ pub fn Cursor.total(self) -> Nat {
 
 pub fn Cursor.next(edit self) -> Row? {
   spec at = (old self).position.value()
-  claim @denominations() == (old self).denominations()
+  claim @denominations == (old self).denominations
     and @amounts == (old self).amounts
     and @cap == (old self).cap
 
@@ -151,24 +171,24 @@ pub fn Cursor.next(edit self) -> Row? {
 
   // Nobody is shown a combination that they can't use.
   claim if result is some(row) {
-    @amounts.has(row.amount) and is_combination(@denominations(), row.amount, @cap, row.counts)
+    @amounts.has(row.amount) and is_combination(@denominations, row.amount, @cap, row.counts)
   }
 
   claim terminates
 
-  while @amount < @marks.size {
-    invariant 0 <= @amount <= @marks.size
-    invariant at == listings(@denominations(), @amounts.below(@amount), @cap).size + @rank.value()
+  while @units < @marks.size {
+    invariant 0 <= @units <= @marks.size
+    invariant at == @rows_below(@units).size + @rank.value()
 
-    if not @marks[@amount] {
-      @amount += 1
-    } else if @rank.checked_sub(@index.ways(@amount)) is some(beyond) {
-      @amount += 1
+    if not @marks[@units] {
+      @units += 1
+    } else if @rank.checked_sub(@index.ways(@units)) is some(beyond) {
+      @units += 1
       @rank = beyond
     } else {
-      row = Row { amount: @amount, counts: @index.combination(@amount, @rank) }
-      proof listings_grow(@denominations(), @amounts, @amount + 1, @marks.size, @cap)
-      proof combinations.listing_has(@denominations(), @amount, @cap, row.counts)
+      row = Row { amount: @units * @unit, counts: @index.combination(@units, @rank) }
+      proof listings_grow(@denominations, @amounts, row.amount + 1, @amounts.highest() + 1, @cap)
+      proof combinations.listing_has(@denominations, row.amount, @cap, row.counts)
       one = Nat.from_u64(1)
       @rank = @rank.add(one)
       @position = @position.add(one)
