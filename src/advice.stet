@@ -129,10 +129,10 @@ pub fn advise(
       })
     } else {
       after = (copy reach).adding(candidate)
-
-      // Even counting an empty list goes through the denominations.
-      keys_closed = if key_gaps.is_empty() { 0 } else { after.count_made(key_gaps, cap) }
-      closed.push(Score { gaps: after.count_made(gaps, cap), keys: keys_closed })
+      closed.push(Score {
+        gaps: after.count_made(gaps, cap),
+        keys: after.count_made(key_gaps, cap),
+      })
     }
   }
 

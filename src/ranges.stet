@@ -14,27 +14,43 @@ pub spec fn ends_of_runs(listed: [Int]) -> [(Int, Int)] {
   }
 }
 
-// Joins each run of consecutive amounts into a range.
-pub fn runs(listed: [Size]) -> List<Range> {
-  claim result.flat_map(run => range_list(run.first, run.last + 1)) == listed
-  claim result.map(run => (Int(run.first), Int(run.last))) == ends_of_runs(listed)
+// A list of numbers, with each run of consecutive ones joined into a range.
+pub type Runs { pub readonly ranges: List<Range> }
+  claim @ranges.map(run => (Int(run.first), Int(run.last))) == ends_of_runs(@numbers())
 
   // No two neighbors could have been joined.
-  claim every at in 1..result.size { result[at - 1].last + 1 != result[at].first }
+  claim every at in 1..@ranges.size { @ranges[at - 1].last + 1 != @ranges[at].first }
 
-  var found = List<Range>()
-  for at, amount in listed {
-    invariant found.flat_map(run => range_list(run.first, run.last + 1)) == listed[..at]
-    invariant found.map(run => (Int(run.first), Int(run.last))) == ends_of_runs(listed[..at])
+pub spec fn Runs.numbers(self) -> [Int] {
+  @ranges.flat_map(run => range_list(run.first, run.last + 1))
+}
 
-    if found.last() is some(run) and run.last + 1 == amount {
-      found[found.size - 1] = Range { first: run.first, last: amount }
-    } else {
-      found.push(Range { first: amount, last: amount })
-    }
+pub fn Runs.new() -> Runs {
+  claim result.numbers().is_empty()
+
+  Runs { ranges: [] }
+}
+
+pub fn Runs.reserve(edit self, more: Size) {
+  claim @ranges == (old self).ranges
+
+  @ranges.reserve(more)
+}
+
+pub fn Runs.add(edit self, range: Range) {
+  claim @numbers() == (old self).numbers() + range_list(range.first, range.last + 1)
+
+  if @ranges.last() is some(run) and run.last + 1 == range.first {
+    @ranges[@ranges.size - 1] = Range { first: run.first, last: range.last }
+  } else {
+    @ranges.push(range)
   }
+}
 
-  found
+pub fn Runs.size(self) -> i128 {
+  claim result == @numbers().size
+
+  @ranges.sum(run => i128(run.last - run.first + 1))
 }
 
 pub Range is Shown {

@@ -67,20 +67,28 @@ fn add_bundle(edit fewest: [Int], pieces: Size, worth: Size) {
   }
 }
 
+pub fn Reach.makes(self, amount: Size, cap: Quantity?) -> Bool {
+  proved require amount <= @highest
+  claim result == not is_gap(@denominations, amount, cap)
+
+  most = min(cap else @highest, @highest)
+  proof caps.highest_is_cap_enough(@denominations, @highest, cap)
+  proof fewest_tells_gaps(self, most, cap)
+  @fewest[amount] <= most
+}
+
 // Returns those of the amounts that can't be made, from the lowest up.
 pub fn Reach.gaps(self, amounts: Amounts, cap: Quantity?) -> List<Size> {
   proved require amounts.highest() <= @highest
   claim result == amounts.listed().filter(amount => is_gap(@denominations, amount, cap))
   claim terminates
 
-  most = caps.tightened(@denominations, @highest, cap)
   marks = amounts.marks()
   var gaps = List<Size>()
   for amount in amounts.lowest()..marks.size {
     invariant gaps == amounts.below(amount).filter(other => is_gap(@denominations, other, cap))
 
-    proof fewest_tells_gaps(self, most, cap)
-    if marks[amount] and @fewest[amount] > most { gaps.push(amount) }
+    if marks[amount] and not @makes(amount, cap) { gaps.push(amount) }
   }
 
   gaps
@@ -92,9 +100,7 @@ pub fn Reach.count_made(self, amounts: [Size], cap: Quantity?) -> Int {
   claim result == amounts.count(amount => not is_gap(@denominations, amount, cap))
   claim terminates
 
-  most = caps.tightened(@denominations, @highest, cap)
-  proof fewest_tells_gaps(self, most, cap)
-  amounts.count(amount => @fewest[amount] <= most)
+  amounts.count(amount => @makes(amount, cap))
 }
 
 // Counts those of the amounts that could be made if `last` were added. It tries each number of

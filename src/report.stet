@@ -1,13 +1,13 @@
 // Words the answers, and passes them to `print` a line at a time.
 import big { Nat }
 import ./advice
-import ./ranges { Range, runs }
+import ./ranges { Range }
 import ./amounts { Amounts, fills_range }
 import ./caps
 import ./candidates { Offer }
 import ./combinations { listing }
+import ./gaps { find_gaps }
 import ./paging { Cursor, PageSize, listings }
-import ./reach { Reach }
 import ./supply { Quantity, Supply, new_ones, share_a_value }
 import ./tally { Tally }
 import ./transcript
@@ -175,9 +175,9 @@ pub fn gaps<E>(question: Question, print: fn(Str) fails E) {
   claim succeeds or say failed _
 
   Question { supply, amounts, cap } = question
-  found = Reach.of(supply.denominations, amounts.highest()).gaps(amounts, cap)
-  for run in runs(found) { say("{run}", print) }
-  say("{counted(found.size, "gap")} in {extent(amounts)}", print)
+  found = find_gaps(supply.denominations, amounts, cap)
+  for run in found.ranges { say("{run}", print) }
+  say("{counted(found.size(), "gap")} in {extent(amounts)}", print)
 }
 
 pub fn suggestion<E>(question: Question, offer: Offer, key: Amounts?, print: fn(Str) fails E) {

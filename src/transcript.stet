@@ -5,8 +5,8 @@ part proofs/transcript
 import ./advice { gaps_closed }
 import ./ranges { ends_of_runs }
 import ./combinations { listing, ways, worth }
+import ./gaps { gaps_in }
 import ./paging { PageSize, listings }
-import ./reach { is_gap }
 import ./supply { Denomination, new_ones }
 
 pub spec fn counted(digits: [u8], noun: [u8]) -> [u8] {
@@ -109,10 +109,6 @@ pub spec fn page(
 
 pub spec fn span(first: Int, last: Int) -> [u8] {
   signed_decimal(first) + if first == last { "" } else { ".." + signed_decimal(last) }
-}
-
-spec fn gaps_in(denominations: [Denomination], amounts: [Int], cap: Int?) -> [Int] {
-  amounts.filter(amount => is_gap(denominations, amount, cap))
 }
 
 // One unbroken range or a single amount is written out. Any other amounts are counted.
