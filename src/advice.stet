@@ -1,8 +1,10 @@
 // Picks the new denomination that closes the most gaps.
 import ./amounts { Amounts }
 import ./combinations { listing_from }
+import ./gaps { gaps_in }
 import ./reach { Reach, is_gap }
 import ./supply { Denomination, Quantity, Supply }
+import ./units { Reduced, in_units }
 
 // The number of amounts that can't be made now, and can be made once the candidate is added.
 pub spec fn gaps_closed(
@@ -102,15 +104,14 @@ pub fn advise(
     if supply.has_value(candidate.value) { fail NotNew { value: candidate.value } }
   }
 
-  reach = Reach.of(supply.denominations, amounts.highest())
-  gaps = reach.gaps(amounts, cap)
-  key_gaps = if key is some(given) {
-    if given.lowest_outside(amounts) is some(amount) { fail StrayKey { amount } }
-    reach.gaps(given, cap)
-  } else {
-    List<Size>()
-  }
+  // The table, the gaps and the candidates are all in units.
+  reduced = Reduced.of(supply.denominations, amounts, candidates.denominations)
+  unit = reduced.unit
+  reach = Reach.of(reduced.denominations, reduced.highest())
+  if key?.lowest_outside(amounts) is some(amount) { fail StrayKey { amount } }
 
+  gaps = gaps_among(reach, reduced.amounts, cap)
+  key_gaps = gaps_among(reach, key?.in_units(unit), cap)
   mean_gap = mean(gaps)
   var closed = List<Score>()
   for at, candidate in candidates.denominations {
@@ -122,22 +123,46 @@ pub fn advise(
 
     proof closes_only_gaps(supply.denominations, candidate, asked, cap)
     proof closes_only_gaps(supply.denominations, candidate, keys, cap)
-    if reach.is_quicker_to_try(candidate, gaps.size, mean_gap, cap) {
-      closed.push(Score {
-        gaps: reach.count_made_with(candidate, gaps, cap),
-        keys: reach.count_made_with(candidate, key_gaps, cap),
-      })
-    } else {
-      after = (copy reach).adding(candidate)
-      closed.push(Score {
-        gaps: after.count_made(gaps, cap),
-        keys: after.count_made(key_gaps, cap),
-      })
+    closed.push(score_of(in_units(candidate, unit), reach, gaps, key_gaps, mean_gap, cap))
+  }
+
+  // Every amount that isn't a multiple is a gap too, which no candidate closes.
+  between = if unit == 1 { 0 } else { amounts.size() - (reduced.amounts?.size() else 0) }
+  best = first_highest(closed)
+  Advice { gaps: gaps.size + between, closed, best }
+}
+
+fn gaps_among(reach: Reach, amounts: Amounts?, cap: Quantity?) -> List<Size> {
+  proved require if amounts is some(given) { given.highest() <= reach.highest }
+  claim result == gaps_in(reach.denominations, key_amounts(amounts), cap)
+
+  if amounts is some(given) { reach.gaps(given, cap) } else { [] }
+}
+
+fn score_of(
+  candidate: Denomination,
+  reach: Reach,
+  gaps: [Size],
+  key_gaps: [Size],
+  mean_gap: Size,
+  cap: Quantity?,
+) -> Score {
+  proved require every gap in gaps { gap <= reach.highest },
+    every gap in key_gaps { gap <= reach.highest }
+  claim result.gaps == gaps.count(gap => not is_gap(reach.denominations + [candidate], gap, cap))
+  claim result.keys
+    == key_gaps.count(gap => not is_gap(reach.denominations + [candidate], gap, cap))
+  claim terminates
+
+  if reach.is_quicker_to_try(candidate, gaps.size, mean_gap, cap) {
+    return Score {
+      gaps: reach.count_made_with(candidate, gaps, cap),
+      keys: reach.count_made_with(candidate, key_gaps, cap),
     }
   }
 
-  best = first_highest(closed)
-  Advice { gaps: gaps.size, closed, best }
+  after = (copy reach).adding(candidate)
+  Score { gaps: after.count_made(gaps, cap), keys: after.count_made(key_gaps, cap) }
 }
 
 fn mean(amounts: [Size]) -> Size {
