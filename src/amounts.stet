@@ -105,6 +105,15 @@ pub fn Amounts.trimmed(self) -> List<Series> {
   kept
 }
 
+// Parts with a step may take turns at each amount. This guesses whether they do that so often that
+// marking this many numbers is quicker than merging them.
+pub fn Amounts.is_quicker_to_mark(self, numbers: Size) -> Bool {
+  marks_per_turn = 64
+  sizes = @trimmed().filter(part => part.step > 1).map(part => part.size())
+  turns = sizes.sum(size => i128(size)) - (sizes.max() else 0)
+  turns * marks_per_turn > numbers
+}
+
 // Says whether each number from 0 to the highest amount is asked about.
 //
 // This fills a byte for each, so call it after making the tables. Then a question that's far too
@@ -153,6 +162,13 @@ pub fn Amounts.size(self) -> Int {
   claim result == @listed().size
   claim terminates
 
+  // This is several times as fast as a walk through the marks.
+  if @is_quicker_to_mark(@highest()) {
+    marks = @marks()
+    proof marks_are_counted(self, marks, @lowest(), marks.size)
+    return marks[@lowest()..].count(is_asked => is_asked)
+  }
+
   var walk = Walk.of(self), size = 0
   while walk.next() is some(series) {
     invariant walk.amounts == self and size == @below(walk.passed).size
@@ -189,8 +205,15 @@ pub fn Amounts.lowest_outside(self, others: Amounts) -> Size? {
   }
 
   limit = others.highest()
-  if @up_to(limit) is some(within) and within.walk_until_outside(others) is some(lowest) {
-    return lowest
+  if @up_to(limit) is some(within) {
+    if within.is_quicker_to_mark(limit) or others.is_quicker_to_mark(limit) {
+      is_among_others = others.marks()
+      for amount, is_named in within.marks() {
+        if is_named and not is_among_others[amount] { return amount }
+      }
+    } else if within.walk_until_outside(others) is some(lowest) {
+      return lowest
+    }
   }
 
   @parts.filter_map(part => part.above(limit)?.range.first).min()

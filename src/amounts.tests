@@ -33,7 +33,10 @@ test "the amounts in a unit are the model's multiples of it" (parts: Parts) {
 }
 
 test "the lowest amount outside another list is the model's" (parts: Parts, others: Parts) {
-  lowest = model.amounts_of(parts).lowest_outside(model.amounts_of(others))
+  // An amount that's far above the others keeps them from being marked.
+  far = Amounts.read("{model.written(others)}{each("", ",{1 << 56}")}")
+    else panic("they're well formed")
+  lowest = model.amounts_of(parts).lowest_outside(far)
   expect lowest.map(amount => Int(amount))
     == model.named(parts).filter(amount => not model.named(others).has(amount)).min()
 }

@@ -34,23 +34,16 @@ spec fn are_marks_of(marks: [Bool], unit: Step, amounts: Amounts) -> Bool {
   }
 }
 
-// About how many numbers can be marked and read in the time that it takes to change parts.
-const cost_of_a_turn = 64
-
 pub fn Walk.of(amounts: Amounts) -> Walk {
   claim result.amounts == amounts and result.passed == 0
   claim terminates
 
-  // Parts with a step may take turns at each amount. If that's often, it's quicker to mark them.
-  parts = amounts.trimmed()
-  stepped = parts.filter(part => part.step > 1).map(part => part.size())
-  turns = stepped.sum(size => i128(size)) - (stepped.max() else 0)
   unit = amounts.own_unit()
-  source = if turns * cost_of_a_turn > amounts.highest() / unit
+  source = if amounts.is_quicker_to_mark(amounts.highest() / unit)
       and amounts.in_units(unit) is some(reduced) {
     Source.marks(reduced.marks(), unit)
   } else {
-    Source.parts(Heap.of(parts, starts_lower))
+    Source.parts(Heap.of(amounts.trimmed(), starts_lower))
   }
 
   Walk { amounts: proof_only(amounts), passed: 0, source }
