@@ -1,10 +1,15 @@
 // Picks the new denomination that closes the most gaps.
+part proofs/advice
+
 import ./amounts { Amounts }
 import ./combinations { listing_from }
 import ./gaps { gaps_in }
 import ./reach { Reach, is_gap }
-import ./supply { Denomination, Quantity, Supply }
-import ./units { Reduced, in_units }
+import ./supply { Denomination, Quantity, Supply, Value }
+import ./units {
+  Reduced, are_multiples, divided, in_units, listed, listed_in_units, listing_in_units,
+  multiples_in,
+}
 
 // The number of amounts that can't be made now, and can be made once the candidate is added.
 pub spec fn gaps_closed(
@@ -108,10 +113,15 @@ pub fn advise(
   reduced = Reduced.of(supply.denominations, amounts, candidates.denominations)
   unit = reduced.unit
   reach = Reach.of(reduced.denominations, reduced.highest())
-  if key?.lowest_outside(amounts) is some(amount) { fail StrayKey { amount } }
+  if key is some(given) { refuse_strays(given, amounts) }
 
+  reduced_key = key?.in_units(unit)
+  proof listed_in_units(amounts, unit, reduced.amounts)
+  proof if key is some(given) { listed_in_units(given, unit, reduced_key) }
+  prove listed(reduced_key) == multiples_in(keys, unit)
+  prove if reduced_key is some(given) { amounts.has(given.highest() * unit) }
   gaps = gaps_among(reach, reduced.amounts, cap)
-  key_gaps = gaps_among(reach, key?.in_units(unit), cap)
+  key_gaps = gaps_among(reach, reduced_key, cap)
   mean_gap = mean(gaps)
   var closed = List<Score>()
   for at, candidate in candidates.denominations {
@@ -121,20 +131,48 @@ pub fn advise(
         and score.keys == gaps_closed(supply.denominations, options[done], keys, cap)
     }
 
-    proof closes_only_gaps(supply.denominations, candidate, asked, cap)
-    proof closes_only_gaps(supply.denominations, candidate, keys, cap)
+    proof closes_in_units(supply.denominations, candidate, unit, asked, cap)
+    proof closes_in_units(supply.denominations, candidate, unit, keys, cap)
+    proof closes_only_gaps(
+      reach.denominations,
+      in_units(candidate, unit),
+      listed(reduced.amounts),
+      cap,
+    )
+    proof closes_only_gaps(reach.denominations, in_units(candidate, unit), listed(reduced_key), cap)
     closed.push(score_of(in_units(candidate, unit), reach, gaps, key_gaps, mean_gap, cap))
   }
 
   // Every amount that isn't a multiple is a gap too, which no candidate closes.
+  proof gaps_in_units(supply.denominations, unit, asked, cap)
   between = if unit == 1 { 0 } else { amounts.size() - (reduced.amounts?.size() else 0) }
   best = first_highest(closed)
   Advice { gaps: gaps.size + between, closed, best }
 }
 
+fn refuse_strays(key: Amounts, amounts: Amounts) {
+  claim fails == has_stray_key(key, amounts)
+  claim if succeeds {
+    every amount: Int { not key.has(amount) or amounts.has(amount) }
+  }
+
+  claim if fails StrayKey { amount } {
+    key.listed().has(amount)
+      and not amounts.listed().has(amount)
+      and every other in key.listed() { other >= amount or amounts.listed().has(other) }
+  }
+
+  claim terminates
+
+  prove every amount in key.listed() { key.has(amount) }
+  if key.lowest_outside(amounts) is some(amount) { fail StrayKey { amount } }
+}
+
 fn gaps_among(reach: Reach, amounts: Amounts?, cap: Quantity?) -> List<Size> {
   proved require if amounts is some(given) { given.highest() <= reach.highest }
-  claim result == gaps_in(reach.denominations, key_amounts(amounts), cap)
+  claim result == gaps_in(reach.denominations, listed(amounts), cap)
+  claim every gap in result { gap <= reach.highest }
+  claim terminates
 
   if amounts is some(given) { reach.gaps(given, cap) } else { [] }
 }

@@ -1,6 +1,7 @@
 // The amounts that a command is asked about.
 part proofs/amounts
 
+import ./congruence
 import ./series { Series, Step }
 import ./supply { Value }
 import ./thousands
@@ -70,9 +71,30 @@ pub fn Amounts.own_unit(self) -> Step {
   }
 
   var unit: Size = 0
-  for part in @parts {
+  for at, part in @parts {
+    invariant every done in 0..at { all_are_multiples(@parts[done], unit) }
+
+    spec before = unit
     unit = unit.gcd(part.range.first)
+    spec between = unit
     if part.size() > 1 { unit = unit.gcd(part.step) }
+    prove every done in 0..at + 1 { all_are_multiples(@parts[done], unit) } by {
+      if done < at { stay_multiples(@parts[done], before, between) }
+      if part.size() > 1 and done < at { stay_multiples(@parts[done], between, unit) }
+      if between > 0 {
+        congruence.divides_multiples(part.range.first, between, unit)
+      }
+    }
+  }
+
+  prove every amount: Int {
+    every part in @parts {
+      if part.has(amount) { amount % max(unit, 1) == 0 }
+    }
+  } by {
+    if unit > 0 and part.has(amount) and part.size() > 1 {
+      congruence.combine(part.range.first, (amount - part.range.first) / part.step, part.step, unit)
+    }
   }
 
   max(unit, 1)
@@ -170,12 +192,18 @@ pub fn Amounts.size(self) -> Int {
   }
 
   var walk = Walk.of(self), size = 0
-  while walk.next() is some(series) {
-    invariant walk.amounts == self and size == @below(walk.passed).size
+  loop {
+    invariant walk.amounts == self and size == @below(walk.passed).size and size <= walk.passed
+    decreases walk.room()
 
+    spec start = walk.passed
+    series = walk.next() else break
+    proof series_begins(self, start, series)
+    proof series_is_counted(self, start, series, series.size())
     size += series.size()
   }
 
+  proof all_are_below(self, walk.passed)
   size
 }
 
@@ -187,12 +215,22 @@ pub fn Amounts.list(self) -> List<Size> {
   var found = List<Size>()
   found.reserve(@size())
   var walk = Walk.of(self)
-  while walk.next() is some(series) {
+  loop {
     invariant walk.amounts == self and found == @below(walk.passed)
+    decreases walk.room()
 
-    for at in 0..series.size() { found.push(series.range.first + at * series.step) }
+    spec start = walk.passed
+    series = walk.next() else break
+    proof series_begins(self, start, series)
+    for at in 0..series.size() {
+      invariant found == @below(end_after(series, at))
+
+      proof series_goes_on(self, start, series, at)
+      found.push(series.range.first + at * series.step)
+    }
   }
 
+  proof all_are_below(self, walk.passed)
   found
 }
 
@@ -203,6 +241,8 @@ pub fn Amounts.lowest_outside(self, others: Amounts) -> Size? {
   claim every amount: Int {
     if @has(amount) and not others.has(amount) { result is some(lowest) and lowest <= amount }
   }
+
+  claim terminates
 
   limit = others.highest()
   if @up_to(limit) is some(within) {
@@ -228,12 +268,27 @@ fn Amounts.walk_until_outside(self, others: Amounts) -> Size? {
   claim terminates
 
   var own_walk = Walk.of(self), other_walk = Walk.of(others)
-  var own = try own_walk.next(), other = other_walk.next()
+  var own = try own_walk.next(), among = try other_walk.next()
   loop {
+    // The amounts below `own` are all among the others.
+    invariant own_walk.amounts == self and other_walk.amounts == others
+    invariant every amount: Int {
+      if amount < own.range.first and @has(amount) { others.has(amount) }
+    }
+
+    // From there, each list goes on as its series does, up to where its walk has got to.
+    invariant own_walk.passed == own.range.last + 1 and other_walk.passed == among.range.last + 1
+    invariant every amount in own.range.first..own_walk.passed { @has(amount) == own.has(amount) }
+    invariant every amount in own.range.first..other_walk.passed {
+      others.has(amount) == among.has(amount)
+    }
+
+    decreases (other_walk.room(), (1 << 56) - own.range.first)
+
     first = own.range.first
-    among = other else return first
+    prove own.has(first) and @has(first)
     if among.range.last < first {
-      other = other_walk.next()
+      among = other_walk.next() else return first
       continue
     }
 
@@ -241,7 +296,16 @@ fn Amounts.walk_until_outside(self, others: Amounts) -> Size? {
 
     // If the steps agree, it needn't go an amount at a time.
     checked = if own.step % among.step == 0 { among.range.last } else { first }
-    own = try (own.above(checked) else own_walk.next())
+    prove every amount in first..checked + 1 {
+      if own.has(amount) { among.has(amount) }
+    } by {
+      if own.has(amount) and own.step % among.step == 0 {
+        congruence.divides_multiples(amount - first, own.step, among.step)
+        congruence.combine(amount - first, 1, first - among.range.first, among.step)
+      }
+    }
+
+    if own.above(checked) is some(rest) { own = rest } else { own = try own_walk.next() }
   }
 }
 

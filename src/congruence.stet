@@ -1,4 +1,6 @@
 // Finds which multiples of one number fall on the steps of another, without going through them.
+part proofs/congruence
+
 import ./series { Step }
 import ./supply { Value }
 
@@ -13,9 +15,19 @@ pub fn solve(factor: Value, target: Size, modulus: Step) -> Cycle? {
   }
 
   (divisor, multiplier) = euclid(factor, modulus)
-  if target % divisor != 0 { return none }
   period = modulus / divisor
-  Cycle { phase: Size(i128(multiplier) * (target / divisor) % period), period }
+  solution = i128(multiplier) * (target / divisor)
+  prove every n: Int {
+    ((n * factor - target) % modulus == 0)
+      == (target % divisor == 0 and (n - solution % period) % period == 0)
+  } by {
+    solutions(n, factor, target, modulus, divisor, multiplier)
+    is_multiple(solution - solution % period, solution / period, period)
+    same_phase(n, solution, solution % period, period)
+  }
+
+  if target % divisor != 0 { return none }
+  Cycle { phase: Size(solution % period), period }
 }
 
 // Returns the greatest common divisor, and what to multiply `factor` by to get that divisor plus a
@@ -26,18 +38,37 @@ fn euclid(factor: Value, modulus: Step) -> (Step, Size) {
 
   var larger: Step = modulus, smaller: Size = factor % modulus
   var for_larger: Size = 0, for_smaller: Size = 1
+  spec var a = 1, b = 0, c = factor / modulus, d = 1
   while smaller > 0 {
     invariant (for_larger * factor - larger) % modulus == 0
     invariant (for_smaller * factor - smaller) % modulus == 0
+    invariant modulus == a * larger + b * smaller and factor == c * larger + d * smaller
     decreases smaller
 
     rest = larger % smaller
     for_rest = Size((for_larger - i128(larger / smaller) * for_smaller).floor_mod(modulus))
+    spec quotient = larger / smaller
+    spec unreduced = for_larger - quotient * for_smaller
+    proof combine(for_larger * factor - larger, -quotient, for_smaller * factor - smaller, modulus)
+    proof combine(
+      unreduced * factor - rest,
+      -unreduced.floor_div(modulus) * factor,
+      modulus,
+      modulus,
+    )
+    spec next_a = a * quotient + b
+    spec next_c = c * quotient + d
+    spec b = a
+    spec d = c
+    spec a = next_a
+    spec c = next_c
     larger = smaller
     smaller = rest
     for_larger = for_smaller
     for_smaller = for_rest
   }
 
+  proof is_multiple(modulus, a, larger)
+  proof is_multiple(factor, c, larger)
   (larger, for_larger)
 }

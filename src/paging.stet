@@ -1,12 +1,15 @@
 // Reads the combinations for some amounts one at a time, from any position in their list.
+part proofs/paging
+
 import big { Nat }
 import system
-import ./amounts { Amounts }
+import ./amounts { Amounts, all_are_below }
 import ./caps
+import ./congruence
 import ./combinations { comes_before, is_combination, listing, worth }
 import ./ranking { Index }
 import ./supply { Denomination, Quantity, Value }
-import ./units { Reduced, are_multiples, divided }
+import ./units { Reduced, are_multiples, divided, listing_in_units }
 
 pub type PageSize = Int where it >= 1
 
@@ -150,9 +153,11 @@ pub fn Cursor.total(self) -> Nat {
   for units, is_asked in @marks {
     invariant total.value() == @rows_below(units).size
 
+    proof rows_grow(self, units)
     if is_asked { total = total.add(@index.ways(units)) }
   }
 
+  proof rows_end(self)
   total
 }
 
@@ -180,6 +185,7 @@ pub fn Cursor.next(edit self) -> Row? {
     invariant 0 <= @units <= @marks.size
     invariant at == @rows_below(@units).size + @rank.value()
 
+    proof rows_grow(self, @units)
     if not @marks[@units] {
       @units += 1
     } else if @rank.checked_sub(@index.ways(@units)) is some(beyond) {
@@ -187,7 +193,8 @@ pub fn Cursor.next(edit self) -> Row? {
       @rank = beyond
     } else {
       row = Row { amount: @units * @unit, counts: @index.combination(@units, @rank) }
-      proof listings_grow(@denominations, @amounts, row.amount + 1, @amounts.highest() + 1, @cap)
+      proof rows_end(self)
+      proof listings_grow(@denominations, @amounts, (@units + 1) * @unit, @marks.size * @unit, @cap)
       proof combinations.listing_has(@denominations, row.amount, @cap, row.counts)
       one = Nat.from_u64(1)
       @rank = @rank.add(one)
@@ -196,6 +203,7 @@ pub fn Cursor.next(edit self) -> Row? {
     }
   }
 
+  proof rows_end(self)
   none
 }
 

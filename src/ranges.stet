@@ -1,4 +1,5 @@
 // Ranges of whole numbers, and how they're written on the command line.
+part proofs/ranges
 
 // Both ends are included.
 pub data Range { first: Size, last: Size } where first <= last
@@ -40,6 +41,7 @@ pub fn Runs.reserve(edit self, more: Size) {
 pub fn Runs.add(edit self, range: Range) {
   claim @numbers() == (old self).numbers() + range_list(range.first, range.last + 1)
 
+  proof ends_after_range(@numbers(), range.first, range.last)
   if @ranges.last() is some(run) and run.last + 1 == range.first {
     @ranges[@ranges.size - 1] = Range { first: run.first, last: range.last }
   } else {

@@ -40,6 +40,8 @@ pub fn Series.above(self, limit: Size) -> Series? {
     (result is some(kept) and kept.has(number)) == (@has(number) and number > limit)
   }
 
+  claim if result is some(kept) { kept.range.first > limit and kept.range.last == @range.last }
+
   kept = @up_to(limit) else return self
   first = kept.highest() + @step
   if first > @range.last { return none }

@@ -5,7 +5,7 @@ import ./caps
 import ./combinations { listing, ways }
 import ./counting { Table }
 import ./supply { Denomination, Quantity, Value }
-import ./units { Reduced, are_multiples, divided }
+import ./units { Reduced, are_multiples, divided, listing_in_units }
 
 pub type Tally {
   pub readonly denominations: List<Denomination>,
@@ -54,7 +54,9 @@ pub fn Tally.ways(self, amount: Size) -> Nat {
   claim result.value() == ways(@denominations, amount, @cap)
   claim terminates
 
+  proof listing_in_units(@denominations, @unit, amount, @cap)
   if amount % @unit != 0 { return Nat.zero() }
+  prove @amounts.has(amount / @unit * @unit)
   @table.ways(amount / @unit, @table.cap)
 }
 
@@ -75,7 +77,9 @@ pub fn Tally.breakdown(self, amount: Size) -> Breakdown {
   claim result.describes(listing(@denominations, amount, @cap))
   claim terminates
 
+  proof listing_in_units(@denominations, @unit, amount, @cap)
   if amount % @unit != 0 { return Breakdown { total: Nat.zero(), by_pieces: [] } }
+  prove @amounts.has(amount / @unit * @unit)
   breakdown(@table, amount / @unit, @table.cap else panic("the table has a row for each cap"))
 }
 

@@ -1,5 +1,9 @@
 // Rewrites a question in the largest unit that it can have, since a table has a cell for each unit.
-import ./amounts { Amounts }
+part proofs/units
+
+import ./amounts { Amounts, all_are_below }
+import ./combinations { is_within, less, listing, listing_from }
+import ./congruence
 import ./supply { Denomination, Value }
 
 pub spec fn are_multiples(denominations: [Denomination], unit: Value) -> Bool {
@@ -15,15 +19,24 @@ pub spec fn divided(denominations: [Denomination], unit: Value) -> [Denomination
   denominations.map(denomination => in_units(denomination, unit))
 }
 
+// `reduced` has just the multiples of the unit that are among the amounts, divided by it.
+pub spec fn are_in_units(reduced: Amounts?, amounts: Amounts, unit: Value) -> Bool {
+  every units: Int {
+    (reduced is some(kept) and kept.has(units)) == amounts.has(units * unit)
+  }
+}
+
+pub spec fn listed(amounts: Amounts?) -> [Int] {
+  if amounts is some(given) { given.listed() } else { [] }
+}
+
 // Nothing makes an amount that isn't a multiple of the unit, so those are left out.
 pub data Reduced { unit: Value, denominations: List<Denomination>, amounts: Amounts? }
 
 pub spec fn Reduced.stands_for(self, denominations: [Denomination], amounts: Amounts) -> Bool {
   are_multiples(denominations, @unit)
     and @denominations == divided(denominations, @unit)
-    and every units: Int {
-      (@amounts is some(kept) and kept.has(units)) == amounts.has(units * @unit)
-    }
+    and are_in_units(@amounts, amounts, @unit)
 }
 
 pub fn Reduced.of(

@@ -1,6 +1,7 @@
 // Goes through some amounts from the lowest up, a series at a time. What that costs depends on how
 // their parts interleave, and not on how high they are.
 import ./amounts { Amounts }
+import ./congruence
 import ./ranges { Range }
 import ./series { Series, Step }
 
@@ -21,17 +22,30 @@ pub type Walk {
 
 fn starts_lower(a: Series, b: Series) -> Bool { a.range.first < b.range.first }
 
+spec fn hold(parts: [Series], amount: Int) -> Bool {
+  any part in parts { part.has(amount) }
+}
+
 spec fn hold_the_rest(parts: [Series], amounts: Amounts, passed: Int) -> Bool {
   is_heap(parts, starts_lower) and every amount: Int {
-    (amount >= passed and amounts.has(amount)) == any part in parts { part.has(amount) }
+    (amount >= passed and amounts.has(amount)) == hold(parts, amount)
   }
 }
 
+spec fn is_marked(marks: [Bool], unit: Step, amount: Int) -> Bool {
+  amount >= 0 and amount % unit == 0 and amount / unit < marks.size and marks[amount / unit]
+}
+
 spec fn are_marks_of(marks: [Bool], unit: Step, amounts: Amounts) -> Bool {
-  (marks.size - 1) * unit <= 1 << 56 and every amount: Int {
-    amounts.has(amount)
-      == (amount >= 0 and amount % unit == 0 and marks.get(amount / unit) is some(true))
-  }
+  (marks.size - 1) * unit <= 1 << 56
+    and every amount: Int { amounts.has(amount) == is_marked(marks, unit, amount) }
+}
+
+// This falls with each series that's given.
+pub spec fn Walk.room(self) -> Int {
+  claim result >= 0
+
+  (1 << 56) + 1 - @passed
 }
 
 pub fn Walk.of(amounts: Amounts) -> Walk {
@@ -53,9 +67,7 @@ pub fn Walk.of(amounts: Amounts) -> Walk {
 pub fn Walk.next(edit self) -> Series? {
   claim @amounts == (old self).amounts
   claim if result is some(series) {
-    (old self).passed <= series.range.first
-      and @passed == series.range.last + 1
-      and every amount in (old self).passed..@passed { @amounts.has(amount) == series.has(amount) }
+    @amounts.go_on_as((old self).passed, series) and @passed == series.range.last + 1
   } else {
     @passed == (old self).passed and @amounts.highest() < @passed
   }
@@ -67,11 +79,26 @@ pub fn Walk.next(edit self) -> Series? {
     :marks(marks, unit) => next_run(marks, unit, @passed)
   }
 
+  prove series.has(series.range.first)
+  prove @amounts.go_on_as(@passed, series)
   @passed = series.range.last + 1
   series
 }
 
 fn take_lowest(edit parts: Heap<Series>) -> Series? {
+  proved require is_heap(parts.items(), starts_lower)
+  claim is_heap(parts.items(), starts_lower)
+  claim every amount: Int {
+    hold((old parts).items(), amount)
+      == (hold(parts.items(), amount) or (result is some(series) and series.has(amount)))
+  }
+
+  claim every part in parts.items() {
+    result is some(series) and part.range.first > series.range.last
+  }
+
+  claim terminates
+
   lowest = try parts.pop(starts_lower)
 
   // A part with a step has to stop where another may fall between its amounts.
@@ -82,21 +109,92 @@ fn take_lowest(edit parts: Heap<Series>) -> Series? {
     end
   }
 
-  if lowest.above(last) is some(rest) { parts.push(rest, starts_lower) }
-  while parts.peek() is some(next) and next.range.first <= last {
-    overlapping = parts.pop(starts_lower) else panic("it was just seen")
-    if overlapping.above(last) is some(rest) { parts.push(rest, starts_lower) }
+  series = Series { range: Range { first, last }, step: lowest.step }
+  proof heap_root_is_minimum(parts.items(), starts_lower)
+  prove every amount: Int {
+    if amount <= last and hold(parts.items(), amount) { series.has(amount) }
   }
 
-  Series { range: Range { first, last }, step: lowest.step }
+  drop_up_to(edit parts, last)
+  put_back(edit parts, lowest, last)
+  series
+}
+
+// Leaves out the amounts up to `limit`.
+fn drop_up_to(edit parts: Heap<Series>, limit: Size) {
+  proved require is_heap(parts.items(), starts_lower)
+  claim is_heap(parts.items(), starts_lower)
+  claim every amount: Int {
+    hold(parts.items(), amount) == (amount > limit and hold((old parts).items(), amount))
+  }
+
+  claim every part in parts.items() { part.range.first > limit }
+  claim terminates
+
+  while parts.peek() is some(next) and next.range.first <= limit {
+    invariant is_heap(parts.items(), starts_lower)
+    invariant every amount: Int {
+      if amount > limit {
+        hold(parts.items(), amount) == hold((old parts).items(), amount)
+      }
+    }
+
+    decreases parts.items().count(part => part.range.first <= limit)
+
+    lowest = parts.pop(starts_lower) else panic("it was just seen")
+    put_back(edit parts, lowest, limit)
+  }
+
+  proof heap_root_is_minimum(parts.items(), starts_lower)
+}
+
+// Adds what the part has above `limit`.
+fn put_back(edit parts: Heap<Series>, part: Series, limit: Size) {
+  proved require is_heap(parts.items(), starts_lower)
+  claim is_heap(parts.items(), starts_lower)
+  claim every amount: Int {
+    hold(parts.items(), amount)
+      == (hold((old parts).items(), amount) or (amount > limit and part.has(amount)))
+  }
+
+  claim parts.items().count(other => other.range.first <= limit)
+    == (old parts).items().count(other => other.range.first <= limit)
+
+  if part.above(limit) is some(rest) {
+    prove rest.has(rest.range.first)
+    parts.push(rest, starts_lower)
+  }
 }
 
 fn next_run(marks: [Bool], unit: Step, passed: Int) -> Series? {
-  var first = passed.ceil_div(unit)
+  proved require passed >= 0, (marks.size - 1) * unit <= 1 << 56
+  claim if result is some(series) {
+    passed <= series.range.first and every amount in passed..series.range.last + 1 {
+      series.has(amount) == is_marked(marks, unit, amount)
+    }
+  } else {
+    every amount: Int { amount < passed or not is_marked(marks, unit, amount) }
+  }
+
+  claim terminates
+
+  start = passed.ceil_div(unit)
+  var first = start
   while first < marks.size and not marks[first] { first += 1 }
   if first >= marks.size { return none }
 
   var last = first
   while last + 1 < marks.size and marks[last + 1] { last += 1 }
-  Series { range: Range { first: first * unit, last: last * unit }, step: unit }
+  series = Series { range: Range { first: first * unit, last: last * unit }, step: unit }
+  prove every amount in passed..series.range.last + 1 {
+    series.has(amount) == is_marked(marks, unit, amount)
+  } by {
+    congruence.is_multiple(first * unit, first, unit)
+    congruence.same_phase(amount, first * unit, 0, unit)
+    if amount % unit == 0 {
+      prove start <= amount / unit <= last and (first <= amount / unit) == (first * unit <= amount)
+    }
+  }
+
+  series
 }

@@ -22,3 +22,93 @@ proof fn marks_are_counted(amounts: Amounts, marks: [Bool], first: Int, end: Int
 
   if first < end { marks_are_counted(amounts, marks, first, end - 1) }
 }
+
+// Only 0 is a multiple of 0.
+spec fn is_multiple(number: Int, unit: Int) -> Bool {
+  if unit <= 0 { number == 0 } else { number % unit == 0 }
+}
+
+spec fn all_are_multiples(part: Series, unit: Int) -> Bool {
+  is_multiple(part.range.first, unit) and (part.size() <= 1 or is_multiple(part.step, unit))
+}
+
+proof fn stay_multiples(part: Series, unit: Size, divisor: Size) {
+  require all_are_multiples(part, unit), is_multiple(unit, divisor)
+  claim all_are_multiples(part, divisor)
+
+  if unit > 0 {
+    congruence.divides_multiples(part.range.first, unit, divisor)
+    if part.size() > 1 { congruence.divides_multiples(part.step, unit, divisor) }
+  }
+}
+
+pub proof fn none_between(amounts: Amounts, start: Int, end: Int) {
+  require start <= end, every amount in start..end { not amounts.has(amount) }
+  decreases end - start
+  claim amounts.below(end) == amounts.below(start)
+
+  if start < end { none_between(amounts, start, end - 1) }
+}
+
+pub proof fn all_between(amounts: Amounts, start: Int, end: Int) {
+  require 0 <= start <= end, every amount in start..end { amounts.has(amount) }
+  decreases end - start
+  claim amounts.below(end) == amounts.below(start) + range_list(start, end)
+
+  if start < end { all_between(amounts, start, end - 1) }
+}
+
+// The amounts from `start` to the series' end are just those of the series.
+pub spec fn Amounts.go_on_as(self, start: Int, series: Series) -> Bool {
+  start <= series.range.first
+    and every amount in start..series.range.last + 1 { @has(amount) == series.has(amount) }
+}
+
+// Where the amounts go on as a series does, this is the end of the first `count` of them.
+pub spec fn end_after(series: Series, count: Int) -> Int {
+  min(series.range.first + count * series.step, series.range.last + 1)
+}
+
+pub proof fn series_begins(amounts: Amounts, start: Int, series: Series) {
+  require amounts.go_on_as(start, series)
+  claim amounts.below(end_after(series, 0)) == amounts.below(start)
+  claim end_after(series, series.size()) == series.range.last + 1
+
+  none_between(amounts, start, series.range.first)
+}
+
+pub proof fn series_goes_on(amounts: Amounts, start: Int, series: Series, count: Int) {
+  require amounts.go_on_as(start, series), 0 <= count < series.size()
+
+  spec amount = series.range.first + count * series.step
+  claim amounts.has(amount)
+  claim amounts.below(end_after(series, count + 1))
+    == amounts.below(end_after(series, count)) + [amount]
+
+  congruence.is_multiple(count * series.step, count, series.step)
+  prove amount <= series.range.last and series.has(amount)
+  prove every other in amount + 1..end_after(series, count + 1) { not series.has(other) } by {
+    division_is_unique(other - series.range.first, series.step, count, other - amount)
+  }
+
+  none_between(amounts, amount + 1, end_after(series, count + 1))
+}
+
+proof fn series_is_counted(amounts: Amounts, start: Int, series: Series, count: Int) {
+  require amounts.go_on_as(start, series), 0 <= count <= series.size()
+  decreases count
+  claim amounts.below(end_after(series, count)).size == amounts.below(start).size + count
+
+  series_begins(amounts, start, series)
+  if count > 0 {
+    series_is_counted(amounts, start, series, count - 1)
+    series_goes_on(amounts, start, series, count - 1)
+  }
+}
+
+pub proof fn all_are_below(amounts: Amounts, end: Int) {
+  require amounts.highest() < end
+  claim amounts.below(end) == amounts.listed()
+
+  none_between(amounts, amounts.highest() + 1, end)
+}

@@ -1,0 +1,40 @@
+// Lemmas about the gaps that a candidate closes.
+part of advice
+
+proof fn gaps_in_units(denominations: [Denomination], unit: Value, amounts: [Int], cap: Int?) {
+  require are_multiples(denominations, unit)
+  decreases amounts.size
+
+  spec multiples = multiples_in(amounts, unit)
+  claim amounts.count(amount => is_gap(denominations, amount, cap))
+    == gaps_in(divided(denominations, unit), multiples, cap).size + amounts.size - multiples.size
+
+  if amounts.last() is some(amount) {
+    gaps_in_units(denominations, unit, amounts[..amounts.size - 1], cap)
+    listing_in_units(denominations, unit, amount, cap)
+  }
+}
+
+proof fn closes_in_units(
+  before: [Denomination],
+  candidate: Denomination,
+  unit: Value,
+  amounts: [Int],
+  cap: Int?,
+) {
+  require are_multiples(before, unit), candidate.value % unit == 0
+  decreases amounts.size
+  claim gaps_closed(before, candidate, amounts, cap) == gaps_closed(
+    divided(before, unit),
+    in_units(candidate, unit),
+    multiples_in(amounts, unit),
+    cap,
+  )
+
+  if amounts.last() is some(amount) {
+    closes_in_units(before, candidate, unit, amounts[..amounts.size - 1], cap)
+    listing_in_units(before, unit, amount, cap)
+    listing_in_units(before + [candidate], unit, amount, cap)
+    prove divided(before + [candidate], unit) == divided(before, unit) + [in_units(candidate, unit)]
+  }
+}
