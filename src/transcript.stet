@@ -137,7 +137,7 @@ pub spec fn written(denomination: Denomination) -> [u8] {
 }
 
 // The gaps and then the key amounts that a candidate closes. Pairs compare in that order.
-spec fn merit(
+pub spec fn merit(
   denominations: [Denomination],
   candidate: Denomination,
   amounts: [Int],
@@ -150,6 +150,18 @@ spec fn merit(
   )
 }
 
+// The position of the candidate that's recommended.
+pub spec fn choice(
+  denominations: [Denomination],
+  candidates: [Denomination],
+  amounts: [Int],
+  keys: [Int],
+  cap: Int?,
+) -> Int? {
+  merits = candidates.map(candidate => merit(denominations, candidate, amounts, keys, cap))
+  merits.find_where(score => score.0 > 0 and merits.all(other => other <= score))
+}
+
 // The gaps that are left are counted afresh, with the candidate added.
 pub spec fn verdict(
   denominations: [Denomination],
@@ -158,9 +170,8 @@ pub spec fn verdict(
   keys: [Int],
   cap: Int?,
 ) -> [u8] {
-  merits = candidates.map(candidate => merit(denominations, candidate, amounts, keys, cap))
-  best = merits.find_where(score => score.0 > 0 and merits.all(other => other <= score))
-    else return "no candidate closes a gap"
+  best =
+    choice(denominations, candidates, amounts, keys, cap) else return "no candidate closes a gap"
   left = gaps_in(denominations + [candidates[best]], amounts, cap)
   "add " + written(candidates[best]) + ", which leaves " + so_many(left.size, "gap")
 }

@@ -15,7 +15,7 @@ proof fn gaps_in_units(denominations: [Denomination], unit: Value, amounts: [Int
   }
 }
 
-proof fn closes_in_units(
+pub proof fn closes_in_units(
   before: [Denomination],
   candidate: Denomination,
   unit: Value,
