@@ -44,15 +44,18 @@ expect_last "$((2999 * 3000 / 2)) gaps in 1..10000000" gaps 3000 3001 --amounts 
 # With 2, an odd value b leaves (b - 1) / 2 gaps.
 expect_last "add 101, which leaves 50 gaps" suggest 2 -a 1..1000000 -c "$(seq -s, 100 199)"
 
-# A tariff takes about as long as one range up to its highest rate, which is under a second. So do
-# parts that overlap.
-expect_quick() {
-  expected=$1
-  shift
-  timeout 20 "$PROGRAM" "$@" > out || { echo "$1, for '$expected': got $?"; exit 1; }
+# Checks that the program prints a line within so many seconds.
+expect_within() {
+  seconds=$1 expected=$2
+  shift 2
+  timeout "$seconds" "$PROGRAM" "$@" > out || { echo "$1, for '$expected': got $?"; exit 1; }
   grep -qx -- "$expected" out || { echo "$1: expected '$expected': $(tail -n 1 out)"; exit 1; }
 }
 
+expect_quick() { expect_within 20 "$@"; }
+
+# A tariff takes about as long as one range up to its highest rate, which is under a second. So do
+# parts that overlap.
 rates=$(seq -s, 1 2000 9998001)
 expect_quick "9998001: 4999001 ways" count 1 2 -a "$rates"
 expect_quick "9998001: 0 ways" pieces 1 2 -m 1 -a "$rates"
@@ -71,13 +74,6 @@ expect_last "add 1, which leaves 0 gaps" suggest 2 -a 1..100/3 -c 1..1000000
 [ "$(grep -c ' closes ' out)" = 999999 ]
 
 # A few gaps take little time for each candidate, however high the amounts are.
-expect_within() {
-  seconds=$1 expected=$2
-  shift 2
-  timeout "$seconds" "$PROGRAM" "$@" > out || { echo "$1, for '$expected': got $?"; exit 1; }
-  grep -qx -- "$expected" out || { echo "$1: expected '$expected': $(tail -n 1 out)"; exit 1; }
-}
-
 vouchers="100 500 1000 2500 10000 50000"
 prices=1999,4999,9999,24999,99999,499999
 expect_within 5 "add 2499, which leaves 3 gaps" suggest $vouchers -a $prices -m 4 -c 1..499999
@@ -90,10 +86,22 @@ expect_within 2 "800000: 69478485 ways" pieces 1000 2000 5000 10000 20000 50000 
 expect_within 2 "1947 gaps in 1999 amounts" \
   suggest 10000 20000 50000 100000 -a 10000..10000000/5000 -m 6 -c 5000..5000000/5000
 
-# A table that no machine could hold is refused at once.
+# So do the largest amounts, with others between the multiples. The unit here is 2^36.
+unit=68719476736
+top=$((unit * 1048576))
+notes="$unit $((2 * unit))"
+expect_quick "$top: 524289 ways" count $notes -a "$unit..$top/$unit,$((top - 1))"
+expect_quick "$((top - 1)): 0 ways" pieces $notes -a "0..$((1000 * unit))/$unit,$((top - 1))"
+expect_quick "page 1 of 52429, 1048576 ways in all" list $unit -a "1..$top"
+expect_quick "$((top - 1048576)) gaps in 1..$top" gaps $notes -a "1..$top"
+expect_quick "  $unit closes 524288, 524288 of them key" \
+  suggest $((2 * unit)) -a "0..$top" -c "$unit..$((100 * unit))/$unit" -k "0..$top/2,5"
+
+# A table or an answer that no machine could hold is refused at once.
 for question in "pieces 1 -a 10000000" "pieces 1 -a 72057594037927936" "gaps 1 -a 72057594037927936" \
   "list 1 -a 0..72057594037927936/2,5" "suggest 2 -a 1 -c 1..72057594037927936" \
-  "suggest 2 -a 1..72057594037927936 -c 1 -k 1..72057594037927936"
+  "suggest 2 -a 1..72057594037927936 -c 1 -k 1..72057594037927936" \
+  "count $unit -a 1..$top" "gaps $unit -a 1..$top/2"
 do
   code=0
   "$PROGRAM" $question > out 2> err || code=$?
