@@ -24,13 +24,17 @@ None.
     from that refusal and the line for a value that's left out.
 13. Every value of a range of candidates gets exactly one line, unless it's a denomination with no
     stock limit.
+14. Multiplying every value and amount by one number changes no count, score or choice.
 
 ## Other rules
 - The amount 0 can be made in one way, with no pieces, so it's never a gap.
 - A value, a stock, a cap and a page size are below 2^63. An amount, a step and each end of a range
   are at most 2^56, in the candidates too.
-- A question costs as much as its highest amount does. A range's end that its step never reaches
+- A question costs as much as its highest amount does, in the unit that the denominations and
+  candidates share. Only multiples of that unit count, and a range's end that its step never reaches
   costs nothing.
+- Amounts between the multiples cost something only where each gets a line, or where ranges with
+  steps interleave. Those are gone through an amount at a time, except by `list`.
 - A stock or a cap of 0 is allowed. A value of 0 isn't, and at least one denomination is needed.
 - The stock and the cap apply to each combination by itself. Making one amount uses nothing up.
 - There's no limit on a question's size, so a large one can fill the machine's memory.

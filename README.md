@@ -108,11 +108,17 @@ as `| head` does, it ends quietly with 141.
 
 ## Size
 Counts have no limit, and the last page is as quick as the first. Time and memory grow with the
-highest amount, so use the largest unit that you can. With six coins, counting every amount up to
-a million takes under a second. For `count`, `pieces` and `list`, they also grow with the cap.
-`pieces` with no cap is the most costly: 10000 with six coins from 1 takes about 15 s and 1.6 GB.
-`list` keeps a table for each denomination, but a longer page takes no more memory.
-A list of amounts takes about as long as one range up to the highest of them.
+highest amount. With six coins, counting every amount up to a million takes under a second. For
+`count`, `pieces` and `list`, they also grow with the cap. `pieces` with no cap is the most costly:
+10000 with six coins from 1 takes about 15 s and 1.6 GB. `list` keeps a table for each denomination,
+but a longer page takes no more memory. A list of amounts takes about as long as one range up to
+the highest of them.
+
+Round numbers cost no more than small ones. If the denominations and any candidates are all
+multiples of one number, the work is done in that unit, and the answer is given in yours. So
+`ways pieces 1000 2000 5000 10000 20000 50000 100000 -a 800000` takes about 0.1 s. An amount that
+isn't such a multiple has no ways and is a gap, and adds nothing to the tables. But one denomination
+or candidate that isn't round makes the unit smaller.
 
 `suggest` takes time for each candidate, but very little if the gaps are few: half a million
 candidates for six prices up to 499999 take under a second. With many gaps, each candidate costs
@@ -145,6 +151,7 @@ The answers (src/combinations.stet defines a combination, and src/transcript.ste
   can with the candidate. Key amounts only break a tie for the most gaps closed: the most key
   amounts win, and then the smallest value.
 - The order that denominations or candidates are given in makes no difference.
+- Multiplying every value and amount by one number changes no count, score or choice.
 - Each command makes just the lines that it should, in order, with every number in its place. It
   exits with 0 only if it made them all.
 - Working out an answer and wording it never panics. Counting, finding a page's combinations, finding
@@ -174,4 +181,6 @@ Reading numbers:
 
 The tests compare all that each command prints with a slow model that tries every handful of
 pieces, on small drawn inputs. They also run the examples on this page, and check large inputs
-against known answers. The times and sizes above were measured by hand.
+against known answers. Nothing is proved of speed. The tests limit the time for each candidate when
+the gaps are few, and the time and memory for round numbers. The times and sizes above were measured
+by hand.
