@@ -121,8 +121,8 @@ isn't such a multiple has no ways and is a gap, and adds nothing to the tables. 
 or candidate that isn't round makes the unit smaller.
 
 `suggest` takes time for each candidate, but very little if the gaps are few: half a million
-candidates for six prices up to 499999 take under a second. With many gaps, each candidate costs
-about as much as one more denomination does.
+candidates for six prices up to 499999 take under a second. With many gaps, each candidate can
+cost as much as one more denomination does.
 
 **A generous cap can cost far more than none.** `ways list 1 5 10 25 50 100 -a 100000` takes 0.01 s,
 but 22 s and 9 GB with `-m 2000`. So leave `--max-pieces` out unless you need it.

@@ -119,7 +119,6 @@ pub fn advise(
   proof listed_in_units(amounts, unit, reduced.amounts)
   proof if key is some(given) { listed_in_units(given, unit, reduced_key) }
   prove listed(reduced_key) == multiples_in(keys, unit)
-  prove if reduced_key is some(given) { amounts.has(given.highest() * unit) }
   gaps = gaps_among(reach, reduced.amounts, cap)
   key_gaps = gaps_among(reach, reduced_key, cap)
   mean_gap = mean(gaps)
@@ -143,8 +142,9 @@ pub fn advise(
     closed.push(score_of(in_units(candidate, unit), reach, gaps, key_gaps, mean_gap, cap))
   }
 
-  // Every amount that isn't a multiple is a gap too, which no candidate closes.
   proof gaps_in_units(supply.denominations, unit, asked, cap)
+
+  // Every amount that isn't a multiple is a gap too, which no candidate closes.
   between = if unit == 1 { 0 } else { amounts.size() - (reduced.amounts?.size() else 0) }
   best = first_highest(closed)
   Advice { gaps: gaps.size + between, closed, best }

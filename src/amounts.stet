@@ -72,6 +72,7 @@ pub fn Amounts.own_unit(self) -> Step {
 
   var unit: Size = 0
   for at, part in @parts {
+    // The amounts of the parts so far are multiples of it.
     invariant every done in 0..at { all_are_multiples(@parts[done], unit) }
 
     spec before = unit
@@ -80,20 +81,6 @@ pub fn Amounts.own_unit(self) -> Step {
     if part.size() > 1 { unit = unit.gcd(part.step) }
     prove every done in 0..at + 1 { all_are_multiples(@parts[done], unit) } by {
       if done < at { stay_multiples(@parts[done], before, between) }
-      if part.size() > 1 and done < at { stay_multiples(@parts[done], between, unit) }
-      if between > 0 {
-        congruence.divides_multiples(part.range.first, between, unit)
-      }
-    }
-  }
-
-  prove every amount: Int {
-    every part in @parts {
-      if part.has(amount) { amount % max(unit, 1) == 0 }
-    }
-  } by {
-    if unit > 0 and part.has(amount) and part.size() > 1 {
-      congruence.combine(part.range.first, (amount - part.range.first) / part.step, part.step, unit)
     }
   }
 
@@ -198,7 +185,6 @@ pub fn Amounts.size(self) -> Int {
 
     spec start = walk.passed
     series = walk.next() else break
-    proof series_begins(self, start, series)
     proof series_is_counted(self, start, series, series.size())
     size += series.size()
   }
@@ -216,7 +202,6 @@ pub fn Amounts.list(self) -> List<Size> {
   found.reserve(@size())
   var walk = Walk.of(self)
   loop {
-    invariant walk.amounts == self and found == @below(walk.passed)
     decreases walk.room()
 
     spec start = walk.passed
@@ -270,8 +255,9 @@ fn Amounts.walk_until_outside(self, others: Amounts) -> Size? {
   var own_walk = Walk.of(self), other_walk = Walk.of(others)
   var own = try own_walk.next(), among = try other_walk.next()
   loop {
-    // The amounts below `own` are all among the others.
     invariant own_walk.amounts == self and other_walk.amounts == others
+
+    // The amounts below `own` are all among the others.
     invariant every amount: Int {
       if amount < own.range.first and @has(amount) { others.has(amount) }
     }
@@ -286,7 +272,6 @@ fn Amounts.walk_until_outside(self, others: Amounts) -> Size? {
     decreases (other_walk.room(), (1 << 56) - own.range.first)
 
     first = own.range.first
-    prove own.has(first) and @has(first)
     if among.range.last < first {
       among = other_walk.next() else return first
       continue
@@ -301,7 +286,6 @@ fn Amounts.walk_until_outside(self, others: Amounts) -> Size? {
     } by {
       if own.has(amount) and own.step % among.step == 0 {
         congruence.divides_multiples(amount - first, own.step, among.step)
-        congruence.combine(amount - first, 1, first - among.range.first, among.step)
       }
     }
 

@@ -146,10 +146,6 @@ pub fn Candidates.offered(self, supply: Supply) -> Offer {
     if supply.has_value(candidate.value) { @parts.has(:single(candidate)) }
   }
 
-  prove every candidate in scored.denominations {
-    if share_a_value(supply.denominations, [candidate]) { @names_one_of(supply.denominations) }
-  }
-
   Offer { given, scored }
 }
 

@@ -22,8 +22,6 @@ pub fn solve(factor: Value, target: Size, modulus: Step) -> Cycle? {
       == (target % divisor == 0 and (n - solution % period) % period == 0)
   } by {
     solutions(n, factor, target, modulus, divisor, multiplier)
-    is_multiple(solution - solution % period, solution / period, period)
-    same_phase(n, solution, solution % period, period)
   }
 
   if target % divisor != 0 { return none }
@@ -38,6 +36,8 @@ fn euclid(factor: Value, modulus: Step) -> (Step, Size) {
 
   var larger: Step = modulus, smaller: Size = factor % modulus
   var for_larger: Size = 0, for_smaller: Size = 1
+
+  // These build both numbers from the last two remainders, so the very last divides both.
   spec var a = 1, b = 0, c = factor / modulus, d = 1
   while smaller > 0 {
     invariant (for_larger * factor - larger) % modulus == 0

@@ -80,10 +80,12 @@ fn add_gaps(
   var start: Int = range.first
   lowest = range.first.ceil_div(unit)
   for units in lowest..range.last / unit + 1 {
-    // The gaps below `start` have been added, and no multiple from there on has been made so far.
+    // The gaps below `start` have been added.
     invariant range.first <= start <= range.last + 1 and start <= units * unit
     invariant found.numbers()
       == (old found).numbers() + gaps_in(denominations, range_list(range.first, start), cap)
+
+    // No multiple from there on has been made so far.
     invariant every other in lowest..units {
       other * unit < start or is_gap(reach.denominations, other, cap)
     }

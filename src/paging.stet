@@ -5,7 +5,6 @@ import big { Nat }
 import system
 import ./amounts { Amounts, all_are_below }
 import ./caps
-import ./congruence
 import ./combinations { comes_before, is_combination, listing, worth }
 import ./ranking { Index }
 import ./supply { Denomination, Quantity, Value }
@@ -182,7 +181,6 @@ pub fn Cursor.next(edit self) -> Row? {
   claim terminates
 
   while @units < @marks.size {
-    invariant 0 <= @units <= @marks.size
     invariant at == @rows_below(@units).size + @rank.value()
 
     proof rows_grow(self, @units)
@@ -203,7 +201,6 @@ pub fn Cursor.next(edit self) -> Row? {
     }
   }
 
-  proof rows_end(self)
   none
 }
 

@@ -129,9 +129,6 @@ fn Reach.makes_with(self, last: Denomination, amount: Size, cap: Size) -> Bool {
       == listing_from(@denominations, last, used, amount, cap).size
 
     proof fewest_tells_gaps(self, cap - used, cap - used)
-    prove listing_from(@denominations, last, used, amount, cap).size
-      == listing_from(@denominations, last, used + 1, amount, cap).size
-        + ways(@denominations, left, cap - used)
     if @fewest[left] <= cap - used { return true }
     used += 1
     left -= last.value

@@ -2,7 +2,6 @@
 // the terms that every answer is proved in, and nothing here runs.
 import ./advice { closes_in_units }
 import ./combinations { listing }
-import ./congruence { is_multiple }
 import ./supply { Denomination, Value }
 import ./transcript { choice, merit }
 import ./units { are_multiples, divided, listing_in_units, multiples_in }
@@ -29,7 +28,6 @@ pub proof fn changes_no_count(
   claim listing(large, amount * factor, cap) == listing(small, amount, cap)
 
   divides_back(large, small, factor)
-  is_multiple(amount * factor, amount, factor)
   listing_in_units(large, factor, amount * factor, cap)
 }
 
@@ -52,6 +50,7 @@ pub proof fn changes_no_score_or_choice(
   claim choice(large, large_candidates, large_amounts, large_keys, cap)
     == choice(small, small_candidates, amounts, keys, cap)
 
+  // The key amounts divide back just as the amounts do, and so do both lists of denominations.
   divides_back(large, small, factor)
   divides_back(large_candidates, small_candidates, factor)
   amounts_divide_back(amounts, factor)
@@ -61,28 +60,17 @@ pub proof fn changes_no_score_or_choice(
       == merit(small, small_candidates[at], amounts, keys, cap)
   } by {
     closes_in_units(large, candidate, factor, large_amounts, cap)
-    closes_in_units(large, candidate, factor, large_keys, cap)
   }
 }
 
 proof fn divides_back(large: [Denomination], small: [Denomination], factor: Value) {
   require are_scaled(large, small, factor)
   claim are_multiples(large, factor) and divided(large, factor) == small
-
-  prove every at, denomination in large {
-    denomination.value % factor == 0 and units.in_units(denomination, factor) == small[at]
-  } by {
-    is_multiple(denomination.value, small[at].value, factor)
-  }
 }
 
 proof fn amounts_divide_back(amounts: [Int], factor: Value) {
   decreases amounts.size
   claim multiples_in(scaled(amounts, factor), factor) == amounts
 
-  if amounts.last() is some(amount) {
-    amounts_divide_back(amounts[..amounts.size - 1], factor)
-    is_multiple(amount * factor, amount, factor)
-    prove scaled(amounts, factor)[..amounts.size - 1] == scaled(amounts[..amounts.size - 1], factor)
-  }
+  if amounts.last() is some(amount) { amounts_divide_back(amounts[..amounts.size - 1], factor) }
 }

@@ -1,7 +1,6 @@
 // Goes through some amounts from the lowest up, a series at a time. What that costs depends on how
 // their parts interleave, and not on how high they are.
 import ./amounts { Amounts }
-import ./congruence
 import ./ranges { Range }
 import ./series { Series, Step }
 
@@ -80,7 +79,6 @@ pub fn Walk.next(edit self) -> Series? {
   }
 
   prove series.has(series.range.first)
-  prove @amounts.go_on_as(@passed, series)
   @passed = series.range.last + 1
   series
 }
@@ -109,15 +107,9 @@ fn take_lowest(edit parts: Heap<Series>) -> Series? {
     end
   }
 
-  series = Series { range: Range { first, last }, step: lowest.step }
-  proof heap_root_is_minimum(parts.items(), starts_lower)
-  prove every amount: Int {
-    if amount <= last and hold(parts.items(), amount) { series.has(amount) }
-  }
-
   drop_up_to(edit parts, last)
   put_back(edit parts, lowest, last)
-  series
+  Series { range: Range { first, last }, step: lowest.step }
 }
 
 // Leaves out the amounts up to `limit`.
@@ -132,7 +124,6 @@ fn drop_up_to(edit parts: Heap<Series>, limit: Size) {
   claim terminates
 
   while parts.peek() is some(next) and next.range.first <= limit {
-    invariant is_heap(parts.items(), starts_lower)
     invariant every amount: Int {
       if amount > limit {
         hold(parts.items(), amount) == hold((old parts).items(), amount)
@@ -144,8 +135,6 @@ fn drop_up_to(edit parts: Heap<Series>, limit: Size) {
     lowest = parts.pop(starts_lower) else panic("it was just seen")
     put_back(edit parts, lowest, limit)
   }
-
-  proof heap_root_is_minimum(parts.items(), starts_lower)
 }
 
 // Adds what the part has above `limit`.
@@ -160,10 +149,7 @@ fn put_back(edit parts: Heap<Series>, part: Series, limit: Size) {
   claim parts.items().count(other => other.range.first <= limit)
     == (old parts).items().count(other => other.range.first <= limit)
 
-  if part.above(limit) is some(rest) {
-    prove rest.has(rest.range.first)
-    parts.push(rest, starts_lower)
-  }
+  if part.above(limit) is some(rest) { parts.push(rest, starts_lower) }
 }
 
 fn next_run(marks: [Bool], unit: Step, passed: Int) -> Series? {
@@ -178,23 +164,11 @@ fn next_run(marks: [Bool], unit: Step, passed: Int) -> Series? {
 
   claim terminates
 
-  start = passed.ceil_div(unit)
-  var first = start
+  var first = passed.ceil_div(unit)
   while first < marks.size and not marks[first] { first += 1 }
   if first >= marks.size { return none }
 
   var last = first
   while last + 1 < marks.size and marks[last + 1] { last += 1 }
-  series = Series { range: Range { first: first * unit, last: last * unit }, step: unit }
-  prove every amount in passed..series.range.last + 1 {
-    series.has(amount) == is_marked(marks, unit, amount)
-  } by {
-    congruence.is_multiple(first * unit, first, unit)
-    congruence.same_phase(amount, first * unit, 0, unit)
-    if amount % unit == 0 {
-      prove start <= amount / unit <= last and (first <= amount / unit) == (first * unit <= amount)
-    }
-  }
-
-  series
+  Series { range: Range { first: first * unit, last: last * unit }, step: unit }
 }

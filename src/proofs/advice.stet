@@ -33,7 +33,6 @@ pub proof fn closes_in_units(
 
   if amounts.last() is some(amount) {
     closes_in_units(before, candidate, unit, amounts[..amounts.size - 1], cap)
-    listing_in_units(before, unit, amount, cap)
     listing_in_units(before + [candidate], unit, amount, cap)
     prove divided(before + [candidate], unit) == divided(before, unit) + [in_units(candidate, unit)]
   }

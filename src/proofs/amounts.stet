@@ -35,11 +35,6 @@ spec fn all_are_multiples(part: Series, unit: Int) -> Bool {
 proof fn stay_multiples(part: Series, unit: Size, divisor: Size) {
   require all_are_multiples(part, unit), is_multiple(unit, divisor)
   claim all_are_multiples(part, divisor)
-
-  if unit > 0 {
-    congruence.divides_multiples(part.range.first, unit, divisor)
-    if part.size() > 1 { congruence.divides_multiples(part.step, unit, divisor) }
-  }
 }
 
 pub proof fn none_between(amounts: Amounts, start: Int, end: Int) {
@@ -85,12 +80,6 @@ pub proof fn series_goes_on(amounts: Amounts, start: Int, series: Series, count:
   claim amounts.below(end_after(series, count + 1))
     == amounts.below(end_after(series, count)) + [amount]
 
-  congruence.is_multiple(count * series.step, count, series.step)
-  prove amount <= series.range.last and series.has(amount)
-  prove every other in amount + 1..end_after(series, count + 1) { not series.has(other) } by {
-    division_is_unique(other - series.range.first, series.step, count, other - amount)
-  }
-
   none_between(amounts, amount + 1, end_after(series, count + 1))
 }
 
@@ -109,6 +98,4 @@ proof fn series_is_counted(amounts: Amounts, start: Int, series: Series, count: 
 pub proof fn all_are_below(amounts: Amounts, end: Int) {
   require amounts.highest() < end
   claim amounts.below(end) == amounts.listed()
-
-  none_between(amounts, amounts.highest() + 1, end)
 }

@@ -136,6 +136,5 @@ pub proof fn highest_is_cap_enough(denominations: [Denomination], highest: Size,
     no_more_pieces_than_amount(denominations, amount, none)
   }
 
-  high_cap_is_no_cap(denominations, highest, highest)
   if cap is some(limit) and limit > highest { high_cap_is_no_cap(denominations, highest, limit) }
 }

@@ -9,16 +9,12 @@ pub proof fn is_multiple(number: Int, times: Int, divisor: Int) {
 pub proof fn divides_multiples(number: Int, factor: Int, divisor: Int) {
   require factor >= 1, divisor >= 1, number % factor == 0, factor % divisor == 0
   claim number % divisor == 0
-
-  is_multiple(number, (number / factor) * (factor / divisor), divisor)
 }
 
 // Adding a multiple of one multiple to another gives a third.
 pub proof fn combine(a: Int, times: Int, b: Int, divisor: Int) {
   require divisor >= 1, a % divisor == 0, b % divisor == 0
   claim (a + times * b) % divisor == 0
-
-  is_multiple(a + times * b, a / divisor + times * (b / divisor), divisor)
 }
 
 proof fn solutions(n: Int, factor: Int, target: Int, modulus: Int, divisor: Int, multiplier: Int) {
@@ -32,22 +28,11 @@ proof fn solutions(n: Int, factor: Int, target: Int, modulus: Int, divisor: Int,
     == (target % divisor == 0 and (n - phase) % period == 0)
 
   f = factor / divisor
-  t = target / divisor
   y = (multiplier * factor - divisor) / modulus
-  prove factor == f * divisor and modulus == period * divisor
-  prove multiplier * factor - divisor == y * modulus
-  prove (multiplier * f - 1) * divisor == y * period * divisor
   prove multiplier * f - 1 == y * period
   if (n * factor - target) % modulus == 0 {
     k = (n * factor - target) / modulus
-    prove n * factor - target == k * modulus
     is_multiple(target, n * f - k * period, divisor)
-    is_multiple(n - phase, multiplier * k - n * y, period)
-  } else if target % divisor == 0 and (n - phase) % period == 0 {
-    j = (n - phase) / period
-    prove n == multiplier * t + j * period and target == t * divisor
-    prove n * f - t == (t * y + j * f) * period
-    is_multiple(n * factor - target, t * y + j * f, modulus)
   }
 }
 
@@ -55,7 +40,4 @@ proof fn solutions(n: Int, factor: Int, target: Int, modulus: Int, divisor: Int,
 pub proof fn same_phase(n: Int, a: Int, b: Int, period: Int) {
   require period >= 1, (a - b) % period == 0
   claim ((n - a) % period == 0) == ((n - b) % period == 0)
-
-  if (n - a) % period == 0 { combine(n - a, 1, a - b, period) }
-  if (n - b) % period == 0 { combine(n - b, -1, a - b, period) }
 }

@@ -25,7 +25,5 @@ proof fn all_are_gaps(
     all_are_gaps(denominations, unit, cap, first, start, amount, end_in_units)
     listing_in_units(denominations, unit, amount, cap)
     if amount % unit == 0 { prove first.ceil_div(unit) <= amount / unit < end_in_units }
-    prove is_gap(denominations, amount, cap)
-    prove range_list(first, end) == range_list(first, amount) + [amount]
   }
 }

@@ -10,14 +10,8 @@ proof fn rows_grow(cursor: Cursor, units: Int) {
   claim cursor.rows_below(units + 1)
     == cursor.rows_below(units) + if cursor.marks[units] { rows } else { [] }
 
-  congruence.is_multiple(units * cursor.unit, units, cursor.unit)
   listing_in_units(cursor.denominations, cursor.unit, units * cursor.unit, cursor.cap)
   start = units * cursor.unit + 1
-  prove every amount in start..min((units + 1) * cursor.unit, (1 << 56) + 1) {
-    amount % cursor.unit != 0
-  } by {
-    division_is_unique(amount, cursor.unit, units, amount - units * cursor.unit)
-  }
 
   no_rows_between(cursor, start, (units + 1) * cursor.unit)
 }

@@ -13,6 +13,5 @@ proof fn ends_after_range(listed: [Int], first: Int, last: Int) {
       earlier + [(first, last)]
     }
 
-  prove listed + range_list(first, last + 1) == (listed + range_list(first, last)) + [last]
   if first < last { ends_after_range(listed, first, last - 1) }
 }

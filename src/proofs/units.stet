@@ -30,7 +30,6 @@ proof fn listing_from_in_units(
 
   if left >= 0 and is_within(least, last.stock) {
     listing_from_in_units(others, last, unit, least + 1, amount, cap)
-    listing_in_units(others, unit, left, less(cap, least))
   }
 }
 
@@ -47,7 +46,6 @@ pub proof fn listing_in_units(denominations: [Denomination], unit: Value, amount
 
   if denominations.size > 0 {
     at = denominations.size - 1
-    prove divided(denominations, unit)[..at] == divided(denominations[..at], unit)
     listing_from_in_units(denominations[..at], denominations[at], unit, 0, amount, cap)
   }
 }
@@ -67,10 +65,7 @@ pub proof fn listed_in_units(amounts: Amounts, unit: Value, reduced: Amounts?) {
 
   end = amounts.highest() + 1
   below_in_units(amounts, unit, reduced, end)
-  if reduced is some(kept) {
-    prove amounts.has(kept.highest() * unit)
-    all_are_below(kept, end.ceil_div(unit))
-  }
+  if reduced is some(kept) { all_are_below(kept, end.ceil_div(unit)) }
 }
 
 proof fn below_in_units(amounts: Amounts, unit: Value, reduced: Amounts?, end: Int) {
@@ -82,11 +77,5 @@ proof fn below_in_units(amounts: Amounts, unit: Value, reduced: Amounts?, end: I
   if end > 0 {
     amount = end - 1
     below_in_units(amounts, unit, reduced, amount)
-    if amount % unit == 0 {
-      prove amount.ceil_div(unit) == amount / unit and end.ceil_div(unit) == amount / unit + 1
-      prove (reduced is some(kept) and kept.has(amount / unit)) == amounts.has(amount / unit * unit)
-    } else {
-      prove amount.ceil_div(unit) == end.ceil_div(unit)
-    }
   }
 }
