@@ -46,6 +46,13 @@ test "count respects the stock and the cap" with scenarios {
   })
 }
 
+test "a count that outgrows 64 bits is printed in full" with scenarios {
+  with_tool(() => {
+    expect run_command("count 1 2 5 10 20 50 100 200 -a 200000,0,200")
+      == prints(["0: 1 way", "200: 73682 ways", "200000: 1278485667261622985452001 ways"])
+  })
+}
+
 test "pieces breaks each count down, and leaves out the sizes that have no way" with scenarios {
   with_tool(() => {
     expect run_command("pieces 1 2 3 -a 4")
@@ -173,6 +180,25 @@ test "a value from a range gets a line if it's left out for a denomination with 
 
     // The line has the denomination's stock, and not the range's.
     expect run_command("suggest 10:1 -a 20 -c 10..10:5") == prints([
+      "1 gap in 20",
+      "  10 left out, already listed as 10:1",
+      "no candidate closes a gap",
+    ])
+  })
+}
+
+test "values that are left out don't disturb the scores or the choice" with scenarios {
+  with_tool(() => {
+    expect run_command("suggest 20 50:1 -a 10..100/10,5..95/15 -m 3 -c 10..50/10:2 -k 35,30,100")
+      == prints([
+        "8 gaps in 14 amounts",
+        "  10:2 closes 3, 1 of them key",
+        "  30:2 closes 3, 2 of them key",
+        "  40:2 closes 2, 1 of them key",
+        "  50 left out, already listed as 50:1",
+        "add 30:2, which leaves 5 gaps",
+      ])
+    expect run_command("suggest 10:1 25 -a 20 -c 10..25/15:5") == prints([
       "1 gap in 20",
       "  10 left out, already listed as 10:1",
       "no candidate closes a gap",
@@ -435,6 +461,15 @@ test "the lowest key amount that isn't among the amounts is refused" with scenar
   })
 }
 
+test "a repeat is reported first, then a candidate that isn't new, and then a key amount"
+    with scenarios {
+  with_tool(() => {
+    expect run_command("suggest 3 5:1 -a 1..9 -c 5,1..3,3..4 -k 99") == refuses("3 is listed twice")
+    expect run_command("suggest 3 5:1 -a 1..9 -c 2..4,5 -k 99")
+      == refuses("the candidate 5 is already a denomination")
+  })
+}
+
 test "suggest answers or refuses key amounts as the model does" (asked: Asked, key: Parts)
     with scenarios {
   candidates = List.filled_by(12, at => Denomination { value: at + 1, stock: 2 })
@@ -477,6 +512,37 @@ test "an amount that isn't a multiple of the common unit has no ways, and is a g
     lines = sizes.map(size => "  {size} pieces: 1 way")
     expect run_command("pieces 500000:2 1000000 2500000 -a 30000000,30000001")
       == prints(["30000000: 19 ways"] + lines + ["30000001: 0 ways"])
+  })
+}
+
+test "list passes over the amounts between the multiples, even if that's all of them"
+    with scenarios {
+  with_tool(() => {
+    expect run_command("list 4 6:1 -a 0..13") == prints([
+      "1. 0 = no pieces",
+      "2. 4 = 1x4",
+      "3. 6 = 1x6",
+      "4. 8 = 2x4",
+      "5. 10 = 1x6 + 1x4",
+      "6. 12 = 3x4",
+      "page 1 of 1, 6 ways in all",
+    ])
+    expect run_command("list 4 6 -a 1..9/2 -p 2") == refuses("the last page is 1")
+  })
+}
+
+test "gaps in a large unit are found in ranges with and without a step" with scenarios {
+  with_tool(() => {
+    amounts = "1..3000000000005,4000000000000..5000000000000/500000000000"
+    expect run_command("gaps 1000000000000:2 -a {amounts}") == prints([
+      "1..999999999999",
+      "1000000000001..1999999999999",
+      "2000000000001..3000000000005",
+      "4000000000000",
+      "4500000000000",
+      "5000000000000",
+      "3000000000006 gaps in 3000000000008 amounts",
+    ])
   })
 }
 
