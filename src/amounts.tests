@@ -1,4 +1,5 @@
 import ./model { Parts }
+import ./samples { parsed }
 
 test "parts may come in any order, and may overlap" {
   expect Amounts.read("9,1..10/4,5")?.list() == [1, 5, 9]
@@ -34,15 +35,14 @@ test "the amounts in a unit are the model's multiples of it" (parts: Parts) {
 
 test "the lowest amount outside another list is the model's" (parts: Parts, others: Parts) {
   // An amount that's far above the others keeps them from being marked.
-  far = Amounts.read("{model.written(others)}{each("", ",{1 << 56}")}")
-    else panic("they're well formed")
+  far = parsed<Amounts>("{model.written(others)}{each("", ",{1 << 56}")}")
   lowest = model.amounts_of(parts).lowest_outside(far)
   expect lowest.map(amount => Int(amount))
     == model.named(parts).filter(amount => not model.named(others).has(amount)).min()
 }
 
 fn lowest_outside(list: Str, others: Str) -> Size? {
-  (try Amounts.read(list)).lowest_outside(try Amounts.read(others))
+  parsed<Amounts>(list).lowest_outside(parsed<Amounts>(others))
 }
 
 test "an amount outside another list is found without going through all that are higher" {

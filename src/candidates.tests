@@ -1,5 +1,7 @@
+import ./samples { parsed }
+
 fn offered(written: Str, values: [Int] = []) -> Text {
-  candidates = Candidates.read(written) else panic("they're well formed")
+  candidates = parsed<Candidates>(written)
   supply = Supply.of(values.map(value => Denomination { value }))
   candidates.offered(supply).scored.denominations.map(candidate => "{candidate}").join(" ")
 }

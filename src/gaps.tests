@@ -1,4 +1,5 @@
 import ./model { Parts, Picks, Small }
+import ./samples { parsed }
 
 test "the runs hold the model's gaps" (picks: Picks, parts: Parts, cap: Small?) {
   unit = each(1, 2, 3)
@@ -13,7 +14,7 @@ test "the runs hold the model's gaps" (picks: Picks, parts: Parts, cap: Small?) 
 }
 
 test "all that lies between two multiples is taken in one piece" {
-  amounts = Amounts.read("1..3000000000005") else panic("they're well formed")
+  amounts = parsed<Amounts>("1..3000000000005")
   found = find_gaps([Denomination { value: 1_000_000_000_000, stock: 2 }], amounts, none)
   expect found.ranges.map(run => "{run}")
     == ["1..999999999999", "1000000000001..1999999999999", "2000000000001..3000000000005"]

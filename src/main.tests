@@ -2,7 +2,7 @@
 import tasks
 import server/scenarios { CommandResult, run_command, start_command }
 import ./model { Part, Parts, Picks, Small, SmallValue }
-import ./wording { Asked, Worked, as_typed, word_for }
+import ./wording { Asked, Worked, as_typed, question_for, word_for }
 
 fn with_tool(scene: fn()) { scenarios.run(main, autostart: false, scene) }
 
@@ -426,7 +426,7 @@ test "if no key amount is closed, the choice is made as it is without them" with
   })
 }
 
-// This is rule 6 in NOTES.md.
+// SPEC.md says that no other candidate closes more gaps than the recommended one.
 test "key amounts never get a candidate recommended over one that closes more gaps" with scenarios {
   with_tool(() => {
     expect run_command("suggest 5 10 -a 1..12 -m 2 -c 1,7:1 -k 7,12") == prints([
@@ -556,24 +556,34 @@ test "a cap that's too high to matter costs nothing" with scenarios {
 
 const little_memory = tasks.Limits { memory: 8 << 20 }
 const little_time = tasks.Limits { cpu: :total(1s) }
+const little_of_both = tasks.Limits { ..little_memory, cpu: little_time.cpu }
 
-data ReaderLeft { line: Text }
+data ReaderLeft {}
 
-// Answers a command line within the limits, for a reader that leaves after one line.
-fn first_line(arguments: Str, limits: tasks.Limits = little_memory) -> Text {
+// Answers a command line within the limits, for a reader that leaves once it has `most_lines`.
+fn answer_within(limits: tasks.Limits, arguments: Str, most_lines: Int? = none) -> List<Text> {
   options = cli.parse<Options>("ways", arguments.words().list())
   tasks.isolated(limits: limits, () => {
-    run(options, line => { fail ReaderLeft { line } })
-    panic("every answer has a line")
-  }) catch ReaderLeft(left) {
-    left.line
-  }
+    var lines = List<Text>()
+    run(options, line => {
+      lines.push(line)
+      if lines.size == most_lines { fail ReaderLeft {} }
+    }) catch ReaderLeft(_) {}
+
+    lines
+  })
 }
 
-fn values_up_to(highest: Int) -> Text { List.filled_by(highest, at => "{at + 1}").join(" ") }
+fn first_line(arguments: Str, limits: tasks.Limits = little_memory) -> Text {
+  answer_within(limits, arguments, most_lines: 1)[0]
+}
+
+fn values_up_to(highest: Int) -> List<Denomination> {
+  List.filled_by(highest, at => Denomination { value: at + 1 })
+}
 
 test "thousands of denominations can be listed from in little memory" {
-  expect first_line("list {values_up_to(3000)} -a 10") == "1. 10 = 1x10"
+  expect first_line("list {question_for(values_up_to(3000), "10")}") == "1. 10 = 1x10"
 }
 
 test "round numbers take little memory" {
@@ -581,16 +591,6 @@ test "round numbers take little memory" {
   expect first_line(
     "suggest 10000 20000 50000 100000 -a 10000..10000000/5000 -m 6 -c 5000..50000/5000"
   ) == "1947 gaps in 1999 amounts"
-}
-
-// Answers a command line in little memory and time.
-fn cheap_answer(arguments: Str) -> List<Text> {
-  options = cli.parse<Options>("ways", arguments.words().list())
-  tasks.isolated(limits: tasks.Limits { ..little_memory, cpu: little_time.cpu }, () => {
-    var lines = List<Text>()
-    run(options, line => lines.push(line))
-    lines
-  })
 }
 
 type Unit = Int where 1 <= it <= 1 << 50
@@ -635,22 +635,22 @@ test "in any unit, with any amounts between its multiples, the answer is the mod
     cap: asked.cap,
   }
 
-  cap = if asked.cap is some(most) { " -m {most}" } else { "" }
-  question =
-    "{worked.denominations.map(word_for).join(" ")} -a {parts.map(part => part.0).join(",")}{cap}"
-  expect cheap_answer("count {question}") == worked.count_lines()
-  expect cheap_answer("pieces {question}") == worked.pieces_lines()
-  expect cheap_answer("gaps {question}") == worked.gaps_lines()
+  question = question_for(worked.denominations, parts.map(part => part.0).join(","), asked.cap)
+  expect answer_within(little_of_both, "count {question}") == worked.count_lines()
+  expect answer_within(little_of_both, "pieces {question}") == worked.pieces_lines()
+  expect answer_within(little_of_both, "gaps {question}") == worked.gaps_lines()
 
   pages = worked.pages(size)
   for at in [0, pages.size - 1] {
-    expect cheap_answer("list {question} -n {size} -p {at + 1}") == pages[at]
+    expect answer_within(little_of_both, "list {question} -n {size} -p {at + 1}") == pages[at]
   }
 
   candidates = [3, 7].map(value => times(Denomination { value, stock: 2 }, unit))
   (key, keys) = parts[parts.size - 1]
-  expect cheap_answer("suggest {question} -c {3 * unit}..{7 * unit}/{4 * unit}:2 -k {key}")
-    == worked.suggest_lines(candidates, keys)
+  expect answer_within(
+    little_of_both,
+    "suggest {question} -c {3 * unit}..{7 * unit}/{4 * unit}:2 -k {key}",
+  ) == worked.suggest_lines(candidates, keys)
 }
 
 type Many = Int where 1 <= it <= 3000
@@ -658,8 +658,7 @@ type Many = Int where 1 <= it <= 3000
 // At this size, a cost that grows with the square of their number is far over the limit.
 test "every command takes little memory for each denomination" (highest: Many, cap: Small?) {
   command = each("count", "pieces", "list", "gaps", "suggest -c 3001")
-  limit = if cap is some(most) { " -m {most}" } else { "" }
-  expect not first_line("{command} {values_up_to(highest)} -a 3{limit}").is_empty()
+  expect not first_line("{command} {question_for(values_up_to(highest), "3", cap)}").is_empty()
 }
 
 type Price = Int where 200_000 <= it <= 300_000
@@ -672,8 +671,7 @@ test "a few gaps take little time for each candidate" (
   has_key: Bool,
 ) {
   set_time_limit(120s)
-  tariff = Asked { ..asked, parts: [:single(0)] }.arguments()
-    .replace("-a 0", "-a {prices.map(price => "{price}").join(",")}")
+  tariff = question_for(asked.denominations(), prices.map(price => "{price}").join(","), asked.cap)
   suffix = if stock is some(most) { ":{most}" } else { "" }
   key = if has_key { " -k {prices[0]}" } else { "" }
   expect first_line("suggest {tariff} -c 1..20000{suffix}{key}", little_time).contains(" gap")
@@ -682,14 +680,14 @@ test "a few gaps take little time for each candidate" (
 test "no gaps take little time for each candidate, whatever else there's a lot of" {
   (denominations, highest) = each((4, 300_000), (20_000, 10))
   expect first_line(
-    "suggest {values_up_to(denominations)} -a 1..{highest} -c 1..200000",
+    "suggest {question_for(values_up_to(denominations), "1..{highest}")} -c 1..200000",
     little_time,
   ) == "0 gaps in 1..{highest}"
 }
 
 test "a page starts in little memory, however long it is" (size: PageSize, earlier: Small) {
   // There are over 10^21 combinations, so each of these pages is there, and is full.
-  expect first_line("list {values_up_to(20)} -a 1000 -n {size} -p {earlier + 1}")
+  expect first_line("list {question_for(values_up_to(20), "1000")} -n {size} -p {earlier + 1}")
     .starts_with("{i128(earlier) * size + 1}. 1000 = ")
 }
 

@@ -1,5 +1,6 @@
 // A slow and obvious model of the spec, which shares no logic with the program.
 import ./amounts { Amounts }
+import ./samples { parsed }
 import ./supply { Denomination, Quantity }
 
 pub type Small = Int where 0 <= it <= 6
@@ -42,9 +43,7 @@ pub fn named(parts: Parts) -> List<Int> {
 }
 
 // Gives the same parts to the program.
-pub fn amounts_of(parts: Parts) -> Amounts {
-  Amounts.read(written(parts)) else panic("they're well formed")
-}
+pub fn amounts_of(parts: Parts) -> Amounts { parsed<Amounts>(written(parts)) }
 
 // Makes denominations with different values, from the smallest up.
 pub fn denominations_of(picks: Picks) -> List<Denomination> {

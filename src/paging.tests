@@ -1,7 +1,8 @@
 import ./model { Parts, Picks, Small, SmallValue }
+import ./samples { parsed }
 
 test "the amounts between the multiples of the unit aren't gone through" {
-  amounts = Amounts.read("1..{1 << 56}/3") else panic("they're well formed")
+  amounts = parsed<Amounts>("1..{1 << 56}/3")
   var cursor = Cursor.at(Nat.from_u64(1), [Denomination { value: 1 << 52 }], amounts, none)
   expect cursor.total() == Nat.from_u64(6)
   expect cursor.next() == Row { amount: 4 << 52, counts: [4] }

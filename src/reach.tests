@@ -1,7 +1,8 @@
 import ./model { Parts, Picks, Small, SmallValue }
+import ./samples { parsed }
 
 fn gaps_of(denominations: [Denomination], written: Str, cap: Quantity? = none) -> List<Int> {
-  amounts = Amounts.read(written) else panic("they're well formed")
+  amounts = parsed<Amounts>(written)
   Reach.of(denominations, amounts.highest()).gaps(amounts, cap).map(gap => Int(gap))
 }
 

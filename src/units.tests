@@ -1,7 +1,9 @@
+import ./samples { parsed }
+
 fn reduced(values: [Int], amounts: Str, candidates: [Int] = []) -> Reduced {
   Reduced.of(
     values.map(value => Denomination { value, stock: 3 }),
-    Amounts.read(amounts) else panic("they're well formed"),
+    parsed<Amounts>(amounts),
     candidates.map(value => Denomination { value }),
   )
 }

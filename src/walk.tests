@@ -1,7 +1,8 @@
 import ./model { Parts }
+import ./samples { parsed }
 
 fn walked(written: Str) -> List<Series> {
-  var walk = Walk.of(Amounts.read(written) else panic("they're well formed"))
+  var walk = Walk.of(parsed<Amounts>(written))
   var found = List<Series>()
   while walk.next() is some(series) { found.push(series) }
   found

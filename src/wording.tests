@@ -23,14 +23,17 @@ pub fn word_for(denomination: Denomination) -> Text {
   "{denomination.value}:{stock}"
 }
 
+// Writes the arguments that every command takes.
+pub fn question_for(denominations: [Denomination], amounts: Str, cap: Small? = none) -> Text {
+  limit = if cap is some(most) { " -m {most}" } else { "" }
+  "{denominations.map(word_for).join(" ")} -a {amounts}{limit}"
+}
+
 pub fn Asked.denominations(self) -> List<Denomination> { as_typed(@picks) }
 
 pub fn Asked.amounts(self) -> List<Int> { model.named(@parts) }
 
-pub fn Asked.arguments(self) -> Text {
-  cap = if @cap is some(most) { " -m {most}" } else { "" }
-  "{@denominations().map(word_for).join(" ")} -a {model.written(@parts)}{cap}"
-}
+pub fn Asked.arguments(self) -> Text { question_for(@denominations(), model.written(@parts), @cap) }
 
 // A question with its amounts written out, from the lowest up.
 pub data Worked { denominations: List<Denomination>, amounts: List<Int>, cap: Small? }
