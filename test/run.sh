@@ -1,22 +1,7 @@
 #!/bin/sh
 # Tests the output and exit codes of the built program, $PROGRAM. It runs in an empty folder.
 set -eu
-
-# Runs a command, saves what it prints in the files out and err, and checks its exit code.
-expect_exit() {
-  expected_code=$1
-  shift
-  code=0
-  "$@" > out 2> err || code=$?
-  if [ "$code" != "$expected_code" ]; then
-    echo "$*: expected exit code $expected_code, but got $code: $(cat err)"
-    exit 1
-  fi
-}
-
-expect_text() {
-  grep -qF -- "$2" "$1" || { echo "expected '$2' in $1, but got: $(cat "$1")"; exit 1; }
-}
+. "$(dirname "$0")/expect.sh"
 
 expect_exit 0 "$PROGRAM" count 1 5 10 25 50 --amounts 100
 expect_text out '100: 292 ways'
@@ -27,7 +12,7 @@ expect_text err 'listed twice'
 # A list that's pasted with a line break in it is still refused in one line.
 expect_exit 2 "$PROGRAM" count 5 --amounts "$(printf '87,155\n170')"
 expect_text err 'part 2 of --amounts, "155\x0a170"'
-[ "$(wc -l < err)" = 1 ]
+expect_same 1 "$(wc -l < err)"
 
 expect_exit 0 "$PROGRAM" --help
 expect_text out usage
