@@ -230,9 +230,7 @@ proof fn closes_only_gaps(
 ) {
   decreases amounts.size
   claim gaps_closed(before, candidate, amounts, cap)
-    == amounts
-      .filter(amount => is_gap(before, amount, cap))
-      .count(amount => not is_gap(before + [candidate], amount, cap))
+    == gaps_in(before, amounts, cap).count(gap => not is_gap(before + [candidate], gap, cap))
 
   if amounts.size > 0 {
     closes_only_gaps(before, candidate, amounts[..amounts.size - 1], cap)
@@ -246,13 +244,9 @@ pub proof fn opens_no_gap(
   amounts: [Int],
   cap: Int?,
 ) {
-  spec after = before + [candidate]
-
   decreases amounts.size
-
-  claim amounts.count(amount => is_gap(before, amount, cap) and not is_gap(after, amount, cap))
-    == amounts.count(amount => is_gap(before, amount, cap))
-      - amounts.count(amount => is_gap(after, amount, cap))
+  claim gaps_closed(before, candidate, amounts, cap)
+    == gaps_in(before, amounts, cap).size - gaps_in(before + [candidate], amounts, cap).size
 
   if amounts.last() is some(amount) {
     opens_no_gap(before, candidate, amounts[..amounts.size - 1], cap)

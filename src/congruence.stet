@@ -68,7 +68,7 @@ fn euclid(factor: Value, modulus: Step) -> (Step, Size) {
     for_smaller = for_rest
   }
 
-  proof is_multiple(modulus, a, larger)
-  proof is_multiple(factor, c, larger)
+  proof divides_exactly(modulus, a, larger)
+  proof divides_exactly(factor, c, larger)
   (larger, for_larger)
 }

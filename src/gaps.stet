@@ -4,8 +4,9 @@ part proofs/gaps
 
 import ./amounts { Amounts, all_are_below, all_between, end_after, series_begins, series_goes_on }
 import ./congruence
-import ./ranges { Range, Runs }
+import ./ranges { Range }
 import ./reach { Reach, is_gap }
+import ./runs { Runs }
 import ./supply { Denomination, Quantity, Value }
 import ./units { Reduced, are_multiples, divided, listing_in_units }
 import ./walk { Walk }
@@ -93,7 +94,7 @@ fn add_gaps(
     made = units * unit
     if reach.makes(units, cap) {
       proof all_are_gaps(denominations, unit, cap, range.first, start, made, units)
-      proof congruence.is_multiple(made, units, unit)
+      proof congruence.divides_exactly(made, units, unit)
       proof listing_in_units(denominations, unit, made, cap)
       prove range_list(range.first, made + 1) == range_list(range.first, made) + [made]
       if start < made { found.add(Range { first: start, last: made - 1 }) }

@@ -3,10 +3,10 @@
 part proofs/transcript
 
 import ./advice { gaps_closed }
-import ./ranges { ends_of_runs }
 import ./combinations { listing, ways, worth }
 import ./gaps { gaps_in }
 import ./paging { PageSize, listings }
+import ./runs { ends_of_runs }
 import ./supply { Denomination, new_ones }
 
 pub spec fn counted(digits: [u8], noun: [u8]) -> [u8] {

@@ -25,10 +25,6 @@ proof fn listing_from_has(
   }
 }
 
-pub proof fn nothing_below_zero(denominations: [Denomination], amount: Int, cap: Int?) {
-  claim if amount < 0 { ways(denominations, amount, cap) == 0 }
-}
-
 pub proof fn nothing_over_cap(denominations: [Denomination], amount: Int, cap: Int?) {
   claim if not is_within(0, cap) { ways(denominations, amount, cap) == 0 }
 

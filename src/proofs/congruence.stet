@@ -1,7 +1,7 @@
 // Lemmas about multiples.
 part of congruence
 
-pub proof fn is_multiple(number: Int, times: Int, divisor: Int) {
+pub proof fn divides_exactly(number: Int, times: Int, divisor: Int) {
   require divisor >= 1, number == times * divisor
   claim number % divisor == 0 and number / divisor == times
 }
@@ -32,7 +32,7 @@ proof fn solutions(n: Int, factor: Int, target: Int, modulus: Int, divisor: Int,
   prove multiplier * f - 1 == y * period
   if (n * factor - target) % modulus == 0 {
     k = (n * factor - target) / modulus
-    is_multiple(target, n * f - k * period, divisor)
+    divides_exactly(target, n * f - k * period, divisor)
   }
 }
 

@@ -21,10 +21,10 @@ proof fn listing_from_in_units(
   value = in_units(last, unit).value
   left = amount - least * last.value
   prove last.value == value * unit
-  congruence.is_multiple(least * last.value, least * value, unit)
+  congruence.divides_exactly(least * last.value, least * value, unit)
   congruence.same_phase(amount, least * last.value, 0, unit)
   if amount % unit == 0 {
-    congruence.is_multiple(left, amount / unit - least * value, unit)
+    congruence.divides_exactly(left, amount / unit - least * value, unit)
     prove (left < 0) == (amount / unit - least * value < 0)
   }
 

@@ -1,5 +1,5 @@
 // Lemmas about runs of numbers.
-part of ranges
+part of runs
 
 proof fn ends_after_range(listed: [Int], first: Int, last: Int) {
   require first <= last
