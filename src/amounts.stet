@@ -2,9 +2,9 @@
 part proofs/amounts
 
 import ./congruence
+import ./lists
 import ./series { Series, Step }
 import ./supply { Value }
-import ./thousands
 import ./walk { Walk }
 
 // The parts are kept as they were written, so they may be in any order, and may overlap.
@@ -314,32 +314,15 @@ pub fn Amounts.in_units(self, unit: Value) -> Amounts? {
 }
 
 pub Amounts is Shown {
-  fn text(self) -> Text { @parts.map(part => "{part}").join(",") }
+  fn text(self) -> Text { lists.write(@parts) }
 }
 
 pub Amounts is FromText {
   misfit = "must be amounts or ranges with commas between them, such as 87,1..20,100..500/50"
 
   fn read(text: Str) -> Amounts? {
-    spec items = text.split(',').remaining()
+    claim result?.parts == if lists.read<Series>(text) returns parts { parts } else { none }
 
-    // No part is dropped or added, and a list is refused only if one of its parts is.
-    claim if result is some(amounts) {
-      amounts.parts.size == items.size and every at, item in items {
-        Series.read(item) == amounts.parts[at] and not thousands.is_split_off(at, item)
-      }
-    } else {
-      any at, item in items {
-        Series.read(item) is none or thousands.is_split_off(at, item)
-      }
-    }
-
-    var parts = List<Series>()
-    for item in text.split(',') {
-      if thousands.is_split_off(parts.size, item) { return none }
-      parts.push(try Series.read(item))
-    }
-
-    Amounts { parts }
+    Amounts { parts: lists.read<Series>(text) catch _ { return none } }
   }
 }

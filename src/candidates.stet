@@ -1,10 +1,10 @@
 // The new denominations that `suggest` is asked to choose from.
+import ./lists
 import ./series { Series }
 import ./supply {
-  Denomination, Quantity, RepeatedValue, Supply, by_value, has_repeat, is_repeated, new_ones,
-  share_a_value,
+  Denomination, Quantity, RepeatedValue, Supply, by_value, cut_stock, has_repeat, is_repeated,
+  new_ones, share_a_value,
 }
-import ./thousands
 
 pub type Values = Series where it.range.first >= 1
 
@@ -66,41 +66,24 @@ pub Part is FromText {
 
     if Denomination.read(text) is some(candidate) { return :single(candidate) }
 
-    (before, after) = text.cut(':')
-    values = try Values.of(try Series.read(before))
-    stock = after else return :range(values, none)
-    :range(values, try Quantity.of(try stock.parse_digits(10)))
+    (values, stock) = try cut_stock(text)
+    :range(try Values.of(try Series.read(values)), stock)
   }
 }
 
 pub data Candidates { parts: List<Part> } where parts.size > 0
 
 pub Candidates is Shown {
-  fn text(self) -> Text { @parts.map(part => "{part}").join(",") }
+  fn text(self) -> Text { lists.write(@parts) }
 }
 
 pub Candidates is FromText {
   misfit = "must be denominations or ranges with commas between them, such as 2,7:1,10..50/5"
 
   fn read(text: Str) -> Candidates? {
-    spec items = text.split(',').remaining()
+    claim result?.parts == if lists.read<Part>(text) returns parts { parts } else { none }
 
-    // No part is dropped or added, and a list is refused only if one of its parts is.
-    claim if result is some(list) {
-      list.parts.size == items.size and every at, item in items {
-        Part.read(item) == list.parts[at] and not thousands.is_split_off(at, item)
-      }
-    } else {
-      any at, item in items { Part.read(item) is none or thousands.is_split_off(at, item) }
-    }
-
-    var parts = List<Part>()
-    for item in text.split(',') {
-      if thousands.is_split_off(parts.size, item) { return none }
-      parts.push(try Part.read(item))
-    }
-
-    Candidates { parts }
+    Candidates { parts: lists.read<Part>(text) catch _ { return none } }
   }
 }
 

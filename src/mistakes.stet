@@ -2,8 +2,8 @@
 import system
 import ./candidates { Part }
 import ./layout { Layout }
+import ./lists
 import ./series { Series }
-import ./thousands
 
 // Returns none unless `option` takes a list, and was given one that has a bad part.
 pub fn bad_part(layout: Layout, option: LogLine) -> LogLine? {
@@ -19,17 +19,15 @@ pub fn bad_part(layout: Layout, option: LogLine) -> LogLine? {
   none
 }
 
-fn describe<T: FromText>(option: LogLine, list: Str) -> LogLine? {
-  for at, part in list.split(',').list() {
-    rule = if thousands.is_split_off(at, part) {
-      thousands.rule
-    } else if T.read(part) is none {
-      T.misfit
-    } else {
-      continue
+fn describe<T: FromText + Equal>(option: LogLine, list: Str) -> LogLine? {
+  _ = lists.read<T>(list) catch bad {
+    rule = match bad.fault {
+      :split_off =>
+        "looks like the end of a longer number: write numbers without commas for thousands"
+      :malformed => T.misfit
     }
 
-    return "part {at + 1} of {option}, {quoted_line(part)}, {system.unquoted_line(rule)}"
+    return "part {bad.at + 1} of {option}, {quoted_line(bad.text)}, {system.unquoted_line(rule)}"
   }
 
   none

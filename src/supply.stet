@@ -16,11 +16,16 @@ pub Denomination is FromText {
   misfit = "must be VALUE or VALUE:STOCK in whole numbers below 2^63, with a value of 1 or more"
 
   fn read(text: Str) -> Denomination? {
-    (digits, rest) = text.cut(':')
-    value = try Value.of(try digits.parse_digits(10))
-    stock = rest else return Denomination { value }
-    Denomination { value, stock: try Quantity.of(try stock.parse_digits(10)) }
+    (digits, stock) = try cut_stock(text)
+    Denomination { value: try Value.of(try digits.parse_digits(10)), stock }
   }
+}
+
+// Returns what comes before any :STOCK, and that stock. It's none if the stock is malformed.
+pub fn cut_stock(text: Str) -> (Str, Quantity?)? {
+  (before, after) = text.cut(':')
+  digits = after else return (before, none)
+  (before, try Quantity.of(try digits.parse_digits(10)))
 }
 
 // Any value and stock can be typed, with or without leading zeros, and means what it says.
