@@ -1,5 +1,6 @@
 // Where the denominations stand among the options on a command line.
 import cli
+import ./flags { Flag }
 
 // The options that main reads don't keep their order or their text, so it reads the same line again
 // as this.
@@ -14,14 +15,19 @@ pub type Word =
 
 pub Layout is cli.Cli { command as "NAME" }
 
-// This has to name every option that main.stet declares, or a line that uses it is refused.
+// This has to name every option, or a line that uses it is refused.
 pub Word is cli.Cli {
   denomination as "WORD",
-  amounts as "-a --amounts",
-  candidates as "-c --candidates",
-  key as "-k --key",
-  other_option as "-m --max-pieces -p --page -n --page-size"
+  amounts as Flag.amounts.names(),
+  candidates as Flag.candidates.names(),
+  key as Flag.key.names(),
+  other_option as other_names
 }
+
+const other_names = Flag.all
+  .filter(flag => flag is not :amounts | :candidates | :key)
+  .map(flag => flag.names())
+  .join(" ")
 
 // Before this word, an option has followed a denomination.
 spec fn Layout.run_ends_before(self, at: Int) -> Bool {

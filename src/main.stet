@@ -5,6 +5,7 @@ import io
 import ./advice
 import ./amounts { Amounts }
 import ./candidates { Candidates }
+import ./flags { Flag }
 import ./layout { Layout }
 import ./mistakes
 import ./paging { PageNumber, PageSize }
@@ -45,13 +46,17 @@ data Suggest {
 
 type Denominations = List<Denomination> where it.size > 0
 
-// layout.stet lists these names too.
 Options is cli.Cli {
-  amounts as "-a --amounts LIST", max_pieces as "-m --max-pieces N", command as "COMMAND"
+  amounts as Flag.amounts.usage(), max_pieces as Flag.max_pieces.usage(), command as "COMMAND"
 }
 
-Paging is cli.Cli { page as "-p --page N", page_size as "-n --page-size N" }
-Suggest is cli.Cli { candidates as "-c --candidates LIST", key as "-k --key LIST" }
+Paging is cli.Cli {
+  page as Flag.page.usage(), page_size as Flag.page_size.usage()
+}
+
+Suggest is cli.Cli {
+  candidates as Flag.candidates.usage(), key as Flag.key.usage()
+}
 
 fn Options.question(self, denominations: [Denomination]) -> Question {
   Question { supply: Supply.of(denominations), amounts: @amounts, cap: @max_pieces }

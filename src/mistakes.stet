@@ -1,6 +1,7 @@
 // Words the refusal of a bad part in a list. `cli` can't, since it never shows an option's value.
 import system
 import ./candidates { Part }
+import ./flags { Flag }
 import ./layout { Layout }
 import ./lists
 import ./series { Series }
@@ -9,9 +10,9 @@ import ./series { Series }
 pub fn bad_part(layout: Layout, option: LogLine) -> LogLine? {
   for word in layout.words {
     match word {
-      :amounts(list) if option == "--amounts" => return describe<Series>(option, list)
-      :candidates(list) if option == "--candidates" => return describe<Part>(option, list)
-      :key(list) if option == "--key" => return describe<Series>(option, list)
+      :amounts(list) if option == Flag.amounts.long => return describe<Series>(option, list)
+      :candidates(list) if option == Flag.candidates.long => return describe<Part>(option, list)
+      :key(list) if option == Flag.key.long => return describe<Series>(option, list)
       else => {}
     }
   }
