@@ -163,18 +163,13 @@ fn print_help(help: [LogLine]) -> u8 {
   0
 }
 
+fn refuse(message: LogLine) -> u8 { io.report(2, "ways: {message}") }
+
 fn report_mistake(mistake: cli.Error) -> u8 {
   if mistake.reason is not :invalid { return cli.report(mistake) }
 
   layout = cli.given<Layout>() catch _ { return cli.report(mistake) }
-  message = mistakes.bad_part(layout, mistake.name) else return cli.report(mistake)
-  io.report(2, "ways: {message} (see --help)")
-}
-
-fn report_split(apart: Str) -> u8 {
-  advice: LogLine =
-    "write the denominations together (amounts and candidates take commas, and a range takes ..)"
-  io.report(2, "ways: an option separates {apart} from the denominations before it: {advice}")
+  refuse(mistakes.bad_part(layout, mistake.name) else return cli.report(mistake))
 }
 
 fn main() -> u8 {
@@ -197,20 +192,15 @@ fn main() -> u8 {
     return if e.reason is :help { print_help(e.help) } else { report_mistake(e) }
   }
 
-  layout = cli.given<Layout>() catch _ {
-    return io.report(2, "ways: the denominations couldn't be told from the options")
-  }
-
-  if layout.first_apart() is some(apart) { return report_split(apart) }
+  layout = cli.given<Layout>() catch _ { return refuse(mistakes.unknown_layout) }
+  if layout.first_apart() is some(apart) { return refuse(mistakes.split_denominations(apart)) }
 
   print_answer(options) catch e {
     return match e {
-      supply.RepeatedValue(repeated) => io.report(2, "ways: {repeated.value} is listed twice")
-      advice.NotNew(candidate) =>
-        io.report(2, "ways: the candidate {candidate.value} is already a denomination")
-      advice.StrayKey(stray) =>
-        io.report(2, "ways: --key has {stray.amount}, which isn't among the amounts")
-      report.NoSuchPage(missing) => io.report(2, "ways: the last page is {missing.last}")
+      supply.RepeatedValue(repeated) => refuse(mistakes.repeated_value(repeated))
+      advice.NotNew(candidate) => refuse(mistakes.not_new(candidate))
+      advice.StrayKey(stray) => refuse(mistakes.stray_key(stray))
+      report.NoSuchPage(missing) => refuse(mistakes.no_such_page(missing))
       io.Error(reason) => report_lost_output(reason)
     }
   }
