@@ -5,6 +5,7 @@ import ./amounts { Amounts }
 import ./combinations { listing_from }
 import ./gaps { gaps_in }
 import ./reach { Reach, is_gap }
+import ./strays { StrayKey, has_stray_key, key_amounts, refuse_strays }
 import ./supply { Denomination, Quantity, Supply, Value }
 import ./units {
   Reduced, are_multiples, divided, in_units, listed, listed_in_units, listing_in_units,
@@ -23,18 +24,6 @@ pub spec fn gaps_closed(
   })
 }
 
-// This is empty just when no key amounts were given.
-pub spec fn key_amounts(key: Amounts?) -> [Int] {
-  claim result.is_empty() == (key is none)
-
-  if key is some(given) { given.listed() } else { [] }
-}
-
-// One of the key amounts isn't among those that were asked about.
-pub spec fn has_stray_key(key: Amounts?, amounts: Amounts) -> Bool {
-  any amount in key_amounts(key) { not amounts.has(amount) }
-}
-
 // How many gaps a candidate closes, and how many of those are key amounts.
 pub data Score { gaps: Int, keys: Int }
 
@@ -45,7 +34,6 @@ pub data Advice {
 }
 
 pub data NotNew { value: Int }
-pub data StrayKey { amount: Int }
 
 pub fn advise(
   supply: Supply,
@@ -148,24 +136,6 @@ pub fn advise(
   between = if unit == 1 { 0 } else { amounts.size() - (reduced.amounts?.size() else 0) }
   best = first_highest(closed)
   Advice { gaps: gaps.size + between, closed, best }
-}
-
-fn refuse_strays(key: Amounts, amounts: Amounts) {
-  claim fails == has_stray_key(key, amounts)
-  claim if succeeds {
-    every amount: Int { not key.has(amount) or amounts.has(amount) }
-  }
-
-  claim if fails StrayKey { amount } {
-    key.listed().has(amount)
-      and not amounts.listed().has(amount)
-      and every other in key.listed() { other >= amount or amounts.listed().has(other) }
-  }
-
-  claim terminates
-
-  prove every amount in key.listed() { key.has(amount) }
-  if key.lowest_outside(amounts) is some(amount) { fail StrayKey { amount } }
 }
 
 fn gaps_among(reach: Reach, amounts: Amounts?, cap: Quantity?) -> List<Size> {

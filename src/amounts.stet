@@ -1,7 +1,6 @@
 // The amounts that a command is asked about.
 part proofs/amounts
 
-import ./congruence
 import ./lists
 import ./series { Series, Step }
 import ./supply { Value }
@@ -219,82 +218,8 @@ pub fn Amounts.list(self) -> List<Size> {
   found
 }
 
-// Returns the lowest of the amounts that isn't among `others`. It goes through them only up to the
-// highest of `others`, however high these go.
-pub fn Amounts.lowest_outside(self, others: Amounts) -> Size? {
-  claim if result is some(lowest) { @has(lowest) and not others.has(lowest) }
-  claim every amount: Int {
-    if @has(amount) and not others.has(amount) { result is some(lowest) and lowest <= amount }
-  }
-
-  claim terminates
-
-  limit = others.highest()
-  if @up_to(limit) is some(within) {
-    if within.is_quicker_to_mark(limit) or others.is_quicker_to_mark(limit) {
-      is_among_others = others.marks()
-      for amount, is_named in within.marks() {
-        if is_named and not is_among_others[amount] { return amount }
-      }
-    } else if within.walk_until_outside(others) is some(lowest) {
-      return lowest
-    }
-  }
-
-  @parts.filter_map(part => part.above(limit)?.range.first).min()
-}
-
-fn Amounts.walk_until_outside(self, others: Amounts) -> Size? {
-  claim if result is some(lowest) { @has(lowest) and not others.has(lowest) }
-  claim every amount: Int {
-    if @has(amount) and not others.has(amount) { result is some(lowest) and lowest <= amount }
-  }
-
-  claim terminates
-
-  var own_walk = Walk.of(self), other_walk = Walk.of(others)
-  var own = try own_walk.next(), among = try other_walk.next()
-  loop {
-    invariant own_walk.amounts == self and other_walk.amounts == others
-
-    // The amounts below `own` are all among the others.
-    invariant every amount: Int {
-      if amount < own.range.first and @has(amount) { others.has(amount) }
-    }
-
-    // From there, each list goes on as its series does, up to where its walk has got to.
-    invariant own_walk.passed == own.range.last + 1 and other_walk.passed == among.range.last + 1
-    invariant every amount in own.range.first..own_walk.passed { @has(amount) == own.has(amount) }
-    invariant every amount in own.range.first..other_walk.passed {
-      others.has(amount) == among.has(amount)
-    }
-
-    decreases (other_walk.room(), (1 << 56) - own.range.first)
-
-    first = own.range.first
-    if among.range.last < first {
-      among = other_walk.next() else return first
-      continue
-    }
-
-    if first < among.range.first or (first - among.range.first) % among.step != 0 { return first }
-
-    // If the steps agree, it needn't go an amount at a time.
-    checked = if own.step % among.step == 0 { among.range.last } else { first }
-    prove every amount in first..checked + 1 {
-      if own.has(amount) { among.has(amount) }
-    } by {
-      if own.has(amount) and own.step % among.step == 0 {
-        congruence.divides_multiples(amount - first, own.step, among.step)
-      }
-    }
-
-    if own.above(checked) is some(rest) { own = rest } else { own = try own_walk.next() }
-  }
-}
-
 // Leaves out the amounts above `limit`. It's none if that's all of them.
-fn Amounts.up_to(self, limit: Size) -> Amounts? {
+pub fn Amounts.up_to(self, limit: Size) -> Amounts? {
   claim every amount: Int {
     (result is some(kept) and kept.has(amount)) == (@has(amount) and amount <= limit)
   }

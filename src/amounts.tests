@@ -1,5 +1,4 @@
 import ./model { Parts }
-import ./samples { parsed }
 
 test "parts may come in any order, and may overlap" {
   expect Amounts.read("9,1..10/4,5")?.list() == [1, 5, 9]
@@ -31,29 +30,6 @@ test "the amounts in a unit are the model's multiples of it" (parts: Parts) {
     expect found.map(units => units * unit)
       == model.named(parts).filter(amount => amount % unit == 0)
   }
-}
-
-test "the lowest amount outside another list is the model's" (parts: Parts, others: Parts) {
-  // An amount that's far above the others keeps them from being marked.
-  far = parsed<Amounts>("{model.written(others)}{each("", ",{1 << 56}")}")
-  lowest = model.amounts_of(parts).lowest_outside(far)
-  expect lowest.map(amount => Int(amount))
-    == model.named(parts).filter(amount => not model.named(others).has(amount)).min()
-}
-
-fn lowest_outside(list: Str, others: Str) -> Size? {
-  parsed<Amounts>(list).lowest_outside(parsed<Amounts>(others))
-}
-
-test "an amount outside another list is found without going through all that are higher" {
-  top = 1 << 56
-  expect lowest_outside("1..{top}", "1..10") == 11
-  expect lowest_outside("{top},2..{top}/4", "1..10") == 14
-  expect lowest_outside("{top},2..{top}/4", "1..5,7..10") == 6
-  expect lowest_outside("0..{top}/{top}", "0..10") == top
-  expect lowest_outside("7..{top}/{top},1..12/3", "1..10") is none
-  expect lowest_outside("0..{top}/6", "0..{top}/2,5") is none
-  expect lowest_outside("0..{top}", "0..{top - 2},{top}") == top - 1
 }
 
 test "a list reads back as it's printed" (amounts: Amounts) {

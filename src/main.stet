@@ -10,6 +10,7 @@ import ./layout { Layout }
 import ./mistakes
 import ./paging { PageNumber, PageSize }
 import ./report { Question, is_next, say }
+import ./strays { has_stray_key, key_amounts }
 import ./supply { Denomination, Quantity, Supply, by_value, has_repeat }
 import ./transcript
 
@@ -77,7 +78,7 @@ spec fn Options.answer(self) -> [[u8]] {
       by_value(listed),
       by_value(candidates.given()),
       amounts,
-      advice.key_amounts(key),
+      key_amounts(key),
       @max_pieces,
     )
   }
@@ -91,7 +92,7 @@ spec fn Options.is_mistaken(self) -> Bool {
     :suggest(listed, Suggest { candidates, key }) => has_repeat(listed)
       or has_repeat(candidates.given())
       or candidates.names_one_of(by_value(listed))
-      or advice.has_stray_key(key, @amounts)
+      or has_stray_key(key, @amounts)
   }
 }
 
@@ -123,7 +124,7 @@ fn run<E>(options: Options, print: fn(Str) fails E) {
         question.supply.denominations,
         offer.given.denominations,
         question.amounts.listed(),
-        advice.key_amounts(key),
+        key_amounts(key),
         question.cap,
       )
 
@@ -199,7 +200,7 @@ fn main() -> u8 {
     return match e {
       supply.RepeatedValue(repeated) => refuse(mistakes.repeated_value(repeated))
       advice.NotNew(candidate) => refuse(mistakes.not_new(candidate))
-      advice.StrayKey(stray) => refuse(mistakes.stray_key(stray))
+      strays.StrayKey(stray) => refuse(mistakes.stray_key(stray))
       report.NoSuchPage(missing) => refuse(mistakes.no_such_page(missing))
       io.Error(reason) => report_lost_output(reason)
     }

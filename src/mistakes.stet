@@ -1,12 +1,13 @@
 // Words each refusal of a command line, apart from those that `cli` words itself.
 import system
-import ./advice { NotNew, StrayKey }
+import ./advice { NotNew }
 import ./candidates { Part }
 import ./flags { Flag }
 import ./layout { Layout }
 import ./lists
 import ./report { NoSuchPage }
 import ./series { Series }
+import ./strays { StrayKey }
 import ./supply { RepeatedValue }
 
 pub const unknown_layout: LogLine = "the denominations couldn't be told from the options"

@@ -8,6 +8,7 @@ import ./candidates { Offer }
 import ./combinations { listing }
 import ./gaps { find_gaps }
 import ./paging { Cursor, PageSize, listings }
+import ./strays { has_stray_key, key_amounts }
 import ./supply { Quantity, Supply, new_ones, share_a_value }
 import ./tally { Tally }
 import ./transcript
@@ -186,12 +187,12 @@ pub fn suggestion<E>(question: Question, offer: Offer, key: Amounts?, print: fn(
   proved require is_refused
     or offer.scored.denominations == new_ones(question.supply.denominations, given)
   spec asked = question.amounts.listed()
-  spec keys = advice.key_amounts(key)
+  spec keys = key_amounts(key)
   spec lines =
     transcript.suggestion(question.supply.denominations, given, asked, keys, question.cap)
   claim before say(line, _) { is_next(line, lines) }
   claim if succeeds { say.calls.size == lines.size }
-  claim if is_refused or advice.has_stray_key(key, question.amounts) {
+  claim if is_refused or has_stray_key(key, question.amounts) {
     fails and say never called
   } else {
     succeeds or say failed _
