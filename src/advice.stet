@@ -11,6 +11,7 @@ import ./units {
   Reduced, are_multiples, divided, in_units, listed, listed_in_units, listing_in_units,
   multiples_in,
 }
+import ./walk { size_of }
 
 // The number of amounts that can't be made now, and can be made once the candidate is added.
 pub spec fn gaps_closed(
@@ -133,7 +134,7 @@ pub fn advise(
   proof gaps_in_units(supply.denominations, unit, asked, cap)
 
   // Every amount that isn't a multiple is a gap too, which no candidate closes.
-  between = if unit == 1 { 0 } else { amounts.size() - (reduced.amounts?.size() else 0) }
+  between = if unit == 1 { 0 } else { size_of(amounts) - (reduced.amounts.map(size_of) else 0) }
   best = first_highest(closed)
   Advice { gaps: gaps.size + between, closed, best }
 }

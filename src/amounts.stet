@@ -1,10 +1,9 @@
-// The amounts that a command is asked about.
+// Defines the amounts that a command is asked about. walk.stet goes through them.
 part proofs/amounts
 
 import ./lists
-import ./series { Series, Step }
+import ./series { Series }
 import ./supply { Value }
-import ./walk { Walk }
 
 // The parts are kept as they were written, so they may be in any order, and may overlap.
 pub data Amounts { parts: List<Series> } where parts.size > 0
@@ -63,29 +62,6 @@ pub fn Amounts.highest(self) -> Size {
   highest
 }
 
-// Returns the largest number that each amount is a multiple of, or 1 if the only amount is 0.
-pub fn Amounts.own_unit(self) -> Step {
-  claim every amount: Int {
-    if @has(amount) { amount % result == 0 }
-  }
-
-  var unit: Size = 0
-  for at, part in @parts {
-    // The amounts of the parts so far are multiples of it.
-    invariant every done in 0..at { all_are_multiples(@parts[done], unit) }
-
-    spec before = unit
-    unit = unit.gcd(part.range.first)
-    spec between = unit
-    if part.size() > 1 { unit = unit.gcd(part.step) }
-    prove every done in 0..at + 1 { all_are_multiples(@parts[done], unit) } by {
-      if done < at { stay_multiples(@parts[done], before, between) }
-    }
-  }
-
-  max(unit, 1)
-}
-
 // Returns the parts without the overlaps of those that keep in step, so that an overlap isn't gone
 // through again for each of them.
 pub fn Amounts.trimmed(self) -> List<Series> {
@@ -111,111 +87,6 @@ pub fn Amounts.trimmed(self) -> List<Series> {
   }
 
   kept
-}
-
-// Parts with a step may take turns at each amount. This guesses whether they do that so often that
-// marking this many numbers is quicker than merging them.
-pub fn Amounts.is_quicker_to_mark(self, numbers: Size) -> Bool {
-  marks_per_turn = 64
-  sizes = @trimmed().filter(part => part.step > 1).map(part => part.size())
-  turns = sizes.sum(size => i128(size)) - (sizes.max() else 0)
-  turns * marks_per_turn > numbers
-}
-
-// Says whether each number from 0 to the highest amount is asked about.
-//
-// This fills a byte for each, so call it after making the tables. Then a question that's far too
-// large is still refused at once.
-pub fn Amounts.marks(self) -> List<Bool> {
-  claim result.size == @highest() + 1
-  claim every amount, is_asked in result { is_asked == @has(amount) }
-
-  parts = @trimmed()
-  var marks = List.filled(@highest() + 1, false)
-  for at, part in parts {
-    invariant every amount, is_asked in marks {
-      is_asked == any done in 0..at { parts[done].has(amount) }
-    }
-
-    mark(edit marks, part)
-  }
-
-  marks
-}
-
-fn mark(edit marks: [Bool], part: Series) {
-  proved require part.highest() < marks.size
-  claim every amount, is_asked in marks { is_asked == ((old marks)[amount] or part.has(amount)) }
-
-  // Filling is several times as fast as the loop.
-  if part.step == 1 {
-    return marks[part.range.first..part.range.last + 1].fill(true)
-  }
-
-  var next: Int = part.range.first
-  while next <= part.range.last {
-    invariant next >= part.range.first and (next - part.range.first) % part.step == 0
-
-    // The part's amounts below `next` are marked, and nothing else has changed.
-    invariant every amount, is_asked in marks {
-      is_asked == ((old marks)[amount] or (amount < next and part.has(amount)))
-    }
-
-    marks[next] = true
-    next += part.step
-  }
-}
-
-pub fn Amounts.size(self) -> Int {
-  claim result == @listed().size
-  claim terminates
-
-  // This is several times as fast as a walk through the marks.
-  if @is_quicker_to_mark(@highest()) {
-    marks = @marks()
-    proof marks_are_counted(self, marks, @lowest(), marks.size)
-    return marks[@lowest()..].count(is_asked => is_asked)
-  }
-
-  var walk = Walk.of(self), size = 0
-  loop {
-    invariant walk.amounts == self and size == @below(walk.passed).size and size <= walk.passed
-    decreases walk.room()
-
-    spec start = walk.passed
-    series = walk.next() else break
-    proof series_is_counted(self, start, series, series.size())
-    size += series.size()
-  }
-
-  proof all_are_below(self, walk.passed)
-  size
-}
-
-pub fn Amounts.list(self) -> List<Size> {
-  claim result == @listed()
-  claim terminates
-
-  // They share one block of memory, so that far too many are refused at once.
-  var found = List<Size>()
-  found.reserve(@size())
-  var walk = Walk.of(self)
-  loop {
-    decreases walk.room()
-
-    spec start = walk.passed
-    series = walk.next() else break
-    proof series_begins(self, start, series)
-    for at in 0..series.size() {
-      invariant found == @below(end_after(series, at))
-
-      proof series_goes_on(self, start, series, at)
-      found.push(series.range.first + at * series.step)
-    }
-  }
-
-  proof all_are_below(self, walk.passed)
-  found
 }
 
 // Leaves out the amounts above `limit`. It's none if that's all of them.

@@ -1,14 +1,15 @@
 // Finds which multiples of one number fall on the steps of another, without going through them.
 part proofs/congruence
 
-import ./series { Step }
 import ./supply { Value }
 
+pub type Divisor = Size where it >= 1
+
 // The numbers that are `phase` plus a multiple of `period`.
-pub data Cycle { phase: Size, period: Step }
+pub data Cycle { phase: Size, period: Divisor }
 
 // Returns the numbers n for which `n * factor - target` is a multiple of `modulus`, if any.
-pub fn solve(factor: Value, target: Size, modulus: Step) -> Cycle? {
+pub fn solve(factor: Value, target: Size, modulus: Divisor) -> Cycle? {
   claim every n: Int {
     ((n * factor - target) % modulus == 0)
       == (result is some(cycle) and (n - cycle.phase) % cycle.period == 0)
@@ -30,11 +31,11 @@ pub fn solve(factor: Value, target: Size, modulus: Step) -> Cycle? {
 
 // Returns the greatest common divisor, and what to multiply `factor` by to get that divisor plus a
 // multiple of `modulus`.
-fn euclid(factor: Value, modulus: Step) -> (Step, Size) {
+fn euclid(factor: Value, modulus: Divisor) -> (Divisor, Size) {
   claim factor % result.0 == 0 and modulus % result.0 == 0
   claim (result.1 * factor - result.0) % modulus == 0
 
-  var larger: Step = modulus, smaller: Size = factor % modulus
+  var larger: Divisor = modulus, smaller: Size = factor % modulus
   var for_larger: Size = 0, for_smaller: Size = 1
 
   // These build both numbers from the last two remainders, so the very last divides both.

@@ -6,6 +6,7 @@ import system
 import ./amounts { Amounts, all_are_below }
 import ./caps
 import ./combinations { comes_before, is_combination, listing, worth }
+import ./marking { marks_of }
 import ./ranking { Index }
 import ./supply { Denomination, Quantity, Value }
 import ./units { Reduced, are_multiples, divided, listing_in_units }
@@ -129,7 +130,7 @@ pub fn Cursor.at(
   highest = reduced.highest()
   index =
     Index.of(reduced.denominations, highest, caps.binding(reduced.denominations, highest, cap))
-  marks: List<Bool> = reduced.amounts?.marks() else [false]
+  marks: List<Bool> = reduced.amounts.map(marks_of) else [false]
   Cursor {
     denominations,
     amounts,

@@ -5,6 +5,7 @@ part proofs/reach
 import ./amounts { Amounts }
 import ./caps
 import ./combinations { is_within, listing_from, ways }
+import ./marking { marks_of }
 import ./supply { Denomination, Quantity }
 
 pub spec fn is_gap(denominations: [Denomination], amount: Int, cap: Int?) -> Bool {
@@ -83,7 +84,7 @@ pub fn Reach.gaps(self, amounts: Amounts, cap: Quantity?) -> List<Size> {
   claim result == amounts.listed().filter(amount => is_gap(@denominations, amount, cap))
   claim terminates
 
-  marks = amounts.marks()
+  marks = marks_of(amounts)
   var gaps = List<Size>()
   for amount in amounts.lowest()..marks.size {
     invariant gaps == amounts.below(amount).filter(other => is_gap(@denominations, other, cap))

@@ -1,5 +1,6 @@
 import ./model { Parts, Picks, Small, SmallValue }
 import ./samples { parsed }
+import ./walk { list_of }
 
 fn gaps_of(denominations: [Denomination], written: Str, cap: Quantity? = none) -> List<Int> {
   amounts = parsed<Amounts>(written)
@@ -22,7 +23,7 @@ test "trying a new denomination on each amount matches the model" (
   others = model.denominations_of(picks).filter(other => other.value != value)
   last = Denomination { value, stock }
   amounts = model.amounts_of(parts)
-  expect Reach.of(others, amounts.highest()).count_made_with(last, amounts.list(), cap)
+  expect Reach.of(others, amounts.highest()).count_made_with(last, list_of(amounts), cap)
     == model.named(parts).size - model.gaps(others + [last], model.named(parts), cap).size
 }
 

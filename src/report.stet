@@ -12,6 +12,7 @@ import ./strays { has_stray_key, key_amounts }
 import ./supply { Quantity, Supply, new_ones, share_a_value }
 import ./tally { Tally }
 import ./transcript
+import ./walk { list_of, size_of }
 
 // What every command is asked about.
 pub data Question { supply: Supply, amounts: Amounts, cap: Quantity? }
@@ -41,7 +42,7 @@ pub fn counts<E>(question: Question, print: fn(Str) fails E) {
 
   Question { supply, amounts, cap } = question
   found = Tally.of(supply.denominations, amounts, cap, :totals)
-  for amount in amounts.list() { say("{amount}: {counted(found.ways(amount), "way")}", print) }
+  for amount in list_of(amounts) { say("{amount}: {counted(found.ways(amount), "way")}", print) }
 }
 
 pub fn breakdowns<E>(question: Question, print: fn(Str) fails E) {
@@ -53,7 +54,7 @@ pub fn breakdowns<E>(question: Question, print: fn(Str) fails E) {
 
   Question { supply, amounts, cap } = question
   found = Tally.of(supply.denominations, amounts, cap, :by_pieces)
-  for at, amount in amounts.list() {
+  for at, amount in list_of(amounts) {
     spec earlier = transcript.breakdowns(supply.denominations, amounts.listed()[..at], cap)
 
     invariant say.calls.size == earlier.size
@@ -163,7 +164,7 @@ fn extent(amounts: Amounts) -> Text {
   claim result == transcript.extent(amounts.listed())
 
   range = Range { first: amounts.lowest(), last: amounts.highest() }
-  size = amounts.size()
+  size = size_of(amounts)
   proof fills_range(amounts, range.first, range.last + 1)
   if size == range.last - range.first + 1 { "{range}" } else { counted(size, "amount") }
 }

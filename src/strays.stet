@@ -1,6 +1,7 @@
 // Refuses a key amount that isn't among the amounts that were asked about.
 import ./amounts { Amounts }
 import ./congruence
+import ./marking { is_quicker_to_mark, marks_of }
 import ./walk { Walk }
 
 // This is empty just when no key amounts were given.
@@ -49,9 +50,11 @@ fn lowest_outside(amounts: Amounts, others: Amounts) -> Size? {
 
   limit = others.highest()
   if amounts.up_to(limit) is some(within) {
-    if within.is_quicker_to_mark(limit) or others.is_quicker_to_mark(limit) {
-      is_among_others = others.marks()
-      for amount, is_named in within.marks() {
+    // Where parts interleave closely, comparing marks is up to twice as fast as comparing walks. It
+    // can't use the marks that Walk.of chooses, since each list has those in a unit of its own.
+    if is_quicker_to_mark(within, limit) or is_quicker_to_mark(others, limit) {
+      is_among_others = marks_of(others)
+      for amount, is_named in marks_of(within) {
         if is_named and not is_among_others[amount] { return amount }
       }
     } else if walk_until_outside(within, others) is some(lowest) {

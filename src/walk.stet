@@ -1,6 +1,9 @@
 // Goes through some amounts from the lowest up, a series at a time. What that costs depends on how
 // their parts interleave, and not on how high they are.
-import ./amounts { Amounts }
+part proofs/walk
+
+import ./amounts { Amounts, all_are_below, end_after, none_between, series_begins, series_goes_on }
+import ./marking { is_quicker_to_mark, marks_of }
 import ./ranges { Range }
 import ./series { Series, Step }
 
@@ -47,19 +50,43 @@ pub spec fn Walk.room(self) -> Int {
   (1 << 56) + 1 - @passed
 }
 
+// Chooses between merging the parts and marking their amounts.
 pub fn Walk.of(amounts: Amounts) -> Walk {
   claim result.amounts == amounts and result.passed == 0
   claim terminates
 
-  unit = amounts.own_unit()
-  source = if amounts.is_quicker_to_mark(amounts.highest() / unit)
+  unit = own_unit(amounts)
+  source = if is_quicker_to_mark(amounts, amounts.highest() / unit)
       and amounts.in_units(unit) is some(reduced) {
-    Source.marks(reduced.marks(), unit)
+    Source.marks(marks_of(reduced), unit)
   } else {
     Source.parts(Heap.of(amounts.trimmed(), starts_lower))
   }
 
   Walk { amounts: proof_only(amounts), passed: 0, source }
+}
+
+// Returns the largest number that each amount is a multiple of, or 1 if the only amount is 0.
+fn own_unit(amounts: Amounts) -> Step {
+  claim every amount: Int {
+    if amounts.has(amount) { amount % result == 0 }
+  }
+
+  var unit: Size = 0
+  for at, part in amounts.parts {
+    // The amounts of the parts so far are multiples of it.
+    invariant every done in 0..at { all_are_multiples(amounts.parts[done], unit) }
+
+    spec before = unit
+    unit = unit.gcd(part.range.first)
+    spec between = unit
+    if part.size() > 1 { unit = unit.gcd(part.step) }
+    prove every done in 0..at + 1 { all_are_multiples(amounts.parts[done], unit) } by {
+      if done < at { stay_multiples(amounts.parts[done], before, between) }
+    }
+  }
+
+  max(unit, 1)
 }
 
 // Returns the lowest amount that's left, with some of those that follow it.
@@ -171,4 +198,59 @@ fn next_run(marks: [Bool], unit: Step, passed: Int) -> Series? {
   var last = first
   while last + 1 < marks.size and marks[last + 1] { last += 1 }
   Series { range: Range { first: first * unit, last: last * unit }, step: unit }
+}
+
+pub fn size_of(amounts: Amounts) -> Int {
+  claim result == amounts.listed().size
+  claim terminates
+
+  var walk = Walk.of(amounts), size = 0
+
+  // Counting the marks is several times as fast as walking through their runs.
+  if walk.source is :marks(marks, unit) {
+    first = amounts.lowest() / unit
+    proof marks_are_counted(amounts, marks, unit, first, marks.size)
+    proof all_are_below(amounts, marks.size * unit)
+    return marks[first..].count(is_asked => is_asked)
+  }
+
+  loop {
+    invariant walk.amounts == amounts
+    invariant size == amounts.below(walk.passed).size and size <= walk.passed
+    decreases walk.room()
+
+    spec start = walk.passed
+    series = walk.next() else break
+    proof series_is_counted(amounts, start, series, series.size())
+    size += series.size()
+  }
+
+  proof all_are_below(amounts, walk.passed)
+  size
+}
+
+pub fn list_of(amounts: Amounts) -> List<Size> {
+  claim result == amounts.listed()
+  claim terminates
+
+  // They share one block of memory, so that far too many are refused at once.
+  var found = List<Size>()
+  found.reserve(size_of(amounts))
+  var walk = Walk.of(amounts)
+  loop {
+    decreases walk.room()
+
+    spec start = walk.passed
+    series = walk.next() else break
+    proof series_begins(amounts, start, series)
+    for at in 0..series.size() {
+      invariant found == amounts.below(end_after(series, at))
+
+      proof series_goes_on(amounts, start, series, at)
+      found.push(series.range.first + at * series.step)
+    }
+  }
+
+  proof all_are_below(amounts, walk.passed)
+  found
 }

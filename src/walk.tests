@@ -19,6 +19,12 @@ test "a walk gives the model's amounts, from marks or from the parts" (parts: Pa
   expect amounts == Set.of(model.named(parts) + model.named(more)).keys().sorted() + far
 }
 
+test "interleaved amounts are counted by their marks, in any unit" {
+  unit = each(1, 7, 1 << 40)
+  parts = [4, 6].map(step => "{10 * unit}..{40 * unit}/{step * unit}")
+  expect size_of(parsed<Amounts>(parts.join(","))) == 11
+}
+
 test "a part is only broken where another falls inside it" {
   top = 1 << 56
   expect walked("0..{top}/2,5,1..3,10..{top}/2").map(series => "{series}")

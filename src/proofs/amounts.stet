@@ -14,29 +14,6 @@ pub proof fn fills_range(amounts: Amounts, first: Int, end: Int) {
   if first < end { fills_range(amounts, first, end - 1) }
 }
 
-proof fn marks_are_counted(amounts: Amounts, marks: [Bool], first: Int, end: Int) {
-  require 0 <= first <= end <= marks.size, amounts.below(first).is_empty()
-  require every amount, is_asked in marks { is_asked == amounts.has(amount) }
-  decreases end - first
-  claim marks[first..end].count(is_asked => is_asked) == amounts.below(end).size
-
-  if first < end { marks_are_counted(amounts, marks, first, end - 1) }
-}
-
-// Only 0 is a multiple of 0.
-spec fn is_multiple(number: Int, unit: Int) -> Bool {
-  if unit <= 0 { number == 0 } else { number % unit == 0 }
-}
-
-spec fn all_are_multiples(part: Series, unit: Int) -> Bool {
-  is_multiple(part.range.first, unit) and (part.size() <= 1 or is_multiple(part.step, unit))
-}
-
-proof fn stay_multiples(part: Series, unit: Size, divisor: Size) {
-  require all_are_multiples(part, unit), is_multiple(unit, divisor)
-  claim all_are_multiples(part, divisor)
-}
-
 pub proof fn none_between(amounts: Amounts, start: Int, end: Int) {
   require start <= end, every amount in start..end { not amounts.has(amount) }
   decreases end - start
@@ -81,18 +58,6 @@ pub proof fn series_goes_on(amounts: Amounts, start: Int, series: Series, count:
     == amounts.below(end_after(series, count)) + [amount]
 
   none_between(amounts, amount + 1, end_after(series, count + 1))
-}
-
-proof fn series_is_counted(amounts: Amounts, start: Int, series: Series, count: Int) {
-  require amounts.go_on_as(start, series), 0 <= count <= series.size()
-  decreases count
-  claim amounts.below(end_after(series, count)).size == amounts.below(start).size + count
-
-  series_begins(amounts, start, series)
-  if count > 0 {
-    series_is_counted(amounts, start, series, count - 1)
-    series_goes_on(amounts, start, series, count - 1)
-  }
 }
 
 pub proof fn all_are_below(amounts: Amounts, end: Int) {
