@@ -99,16 +99,16 @@ pub fn advise(
   }
 
   // The table, the gaps and the candidates are all in units.
-  reduced = Reduced.of(supply.denominations, amounts, candidates.denominations)
+  reduced = Reduced.of(supply.denominations, amounts, cap, candidates.denominations)
   unit = reduced.unit
-  reach = Reach.of(reduced.denominations, reduced.highest())
+  reach = Reach.of(reduced.divided, reduced.highest)
   if key is some(given) { refuse_strays(given, amounts) }
 
   reduced_key = key?.in_units(unit)
-  proof listed_in_units(amounts, unit, reduced.amounts)
+  proof listed_in_units(amounts, unit, reduced.multiples)
   proof if key is some(given) { listed_in_units(given, unit, reduced_key) }
   prove listed(reduced_key) == multiples_in(keys, unit)
-  gaps = gaps_among(reach, reduced.amounts, cap)
+  gaps = gaps_among(reach, reduced.multiples, cap)
   key_gaps = gaps_among(reach, reduced_key, cap)
   mean_gap = mean(gaps)
   var closed = List<Score>()
@@ -124,7 +124,7 @@ pub fn advise(
     proof closes_only_gaps(
       reach.denominations,
       in_units(candidate, unit),
-      listed(reduced.amounts),
+      listed(reduced.multiples),
       cap,
     )
     proof closes_only_gaps(reach.denominations, in_units(candidate, unit), listed(reduced_key), cap)
@@ -134,7 +134,7 @@ pub fn advise(
   proof gaps_in_units(supply.denominations, unit, asked, cap)
 
   // Every amount that isn't a multiple is a gap too, which no candidate closes.
-  between = if unit == 1 { 0 } else { size_of(amounts) - (reduced.amounts.map(size_of) else 0) }
+  between = if unit == 1 { 0 } else { size_of(amounts) - (reduced.multiples.map(size_of) else 0) }
   best = first_highest(closed)
   Advice { gaps: gaps.size + between, closed, best }
 }

@@ -19,8 +19,8 @@ pub fn find_gaps(denominations: [Denomination], amounts: Amounts, cap: Quantity?
   claim result.numbers() == gaps_in(denominations, amounts.listed(), cap)
   claim terminates
 
-  reduced = Reduced.of(denominations, amounts)
-  reach = Reach.of(reduced.denominations, reduced.highest())
+  reduced = Reduced.of(denominations, amounts, cap)
+  reach = Reach.of(reduced.divided, reduced.highest)
   unit = reduced.unit
   prove every units: Int {
     if amounts.has(units * unit) { units <= reach.highest }

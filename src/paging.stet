@@ -8,8 +8,8 @@ import ./caps
 import ./combinations { comes_before, is_combination, listing, worth }
 import ./marking { marks_of }
 import ./ranking { Index }
-import ./supply { Denomination, Quantity, Value }
-import ./units { Reduced, are_multiples, divided, listing_in_units }
+import ./supply { Denomination, Quantity }
+import ./units { Reduced, listing_in_units }
 
 pub type PageSize = Int where it >= 1
 
@@ -87,33 +87,29 @@ pub spec fn is_listed_before(denominations: [Denomination], a: [Int], b: [Int]) 
 
 // A place in the list. It holds no rows, so a page of any size takes the same memory.
 pub type Cursor {
-  pub readonly denominations: List<Denomination>,
-  pub readonly amounts: Amounts,
-  pub readonly cap: Quantity?,
+  pub readonly question: Reduced,
   pub readonly position: Nat,  // how many combinations come before the next one
-  unit: Value,                 // The index and the marks are in units.
   index: Index,
-  marks: List<Bool>,
-  // The next one has `rank` others before it, counting from the first combination for `units`.
-  units: Int,
+  marks: List<Bool>,  // whether each multiple of the unit is asked about, up to the last that is
+  // The next one has `rank` others before it, counting from the first that's past `marks_passed`.
+  marks_passed: Int,
   rank: Nat,
 }
-  claim are_multiples(@denominations, @unit)
-    and @index.denominations == divided(@denominations, @unit)
-  claim caps.allow_the_same(@index.denominations, @index.highest, @index.cap, @cap)
-  claim @marks.size == @index.highest + 1
-    and every units, is_asked in @marks { is_asked == @amounts.has(units * @unit) }
-  claim every units: Int {
-    if @amounts.has(units * @unit) { units <= @index.highest }
+  claim @index.denominations == @question.divided and @index.highest == @question.highest
+  claim caps.allow_the_same(@index.denominations, @index.highest, @index.cap, @question.cap)
+  claim @marks.size <= @index.highest + 1 and every units: Int {
+    @question.amounts.has(units * @question.unit) == (0 <= units < @marks.size and @marks[units])
   }
-  claim 0 <= @units <= @marks.size
-  claim @position.value() == @rows_below(@units).size + @rank.value()
+  claim 0 <= @marks_passed <= @marks.size
+  claim @position.value() == @rows_below(@marks_passed).size + @rank.value()
 
 spec fn Cursor.rows_below(self, units: Int) -> [[Int]] {
-  listings(@denominations, @amounts.below(units * @unit), @cap)
+  listings(@question.denominations, @question.amounts.below(units * @question.unit), @question.cap)
 }
 
-pub spec fn Cursor.all(self) -> [[Int]] { listings(@denominations, @amounts.listed(), @cap) }
+pub spec fn Cursor.all(self) -> [[Int]] {
+  listings(@question.denominations, @question.amounts.listed(), @question.cap)
+}
 
 // The position may be past the end.
 pub fn Cursor.at(
@@ -122,26 +118,14 @@ pub fn Cursor.at(
   amounts: Amounts,
   cap: Quantity?,
 ) -> Cursor {
-  claim result.denominations == denominations and result.amounts == amounts and result.cap == cap
-  claim result.position == position
+  claim result.question.is_about(denominations, amounts, cap) and result.position == position
   claim terminates
 
-  reduced = Reduced.of(denominations, amounts)
-  highest = reduced.highest()
-  index =
-    Index.of(reduced.denominations, highest, caps.binding(reduced.denominations, highest, cap))
-  marks: List<Bool> = reduced.amounts.map(marks_of) else [false]
-  Cursor {
-    denominations,
-    amounts,
-    cap,
-    position,
-    unit: reduced.unit,
-    index,
-    marks,
-    units: 0,
-    rank: position,
-  }
+  question = Reduced.of(denominations, amounts, cap)
+  binding_cap = caps.binding(question.divided, question.highest, cap)
+  index = Index.of(question.divided, question.highest, binding_cap)
+  marks = if question.multiples is some(multiples) { marks_of(multiples) } else { List<Bool>() }
+  Cursor { question, position, index, marks, marks_passed: 0, rank: position }
 }
 
 // Counts the whole list, wherever the cursor is.
@@ -163,9 +147,7 @@ pub fn Cursor.total(self) -> Nat {
 
 pub fn Cursor.next(edit self) -> Row? {
   spec at = (old self).position.value()
-  claim @denominations == (old self).denominations
-    and @amounts == (old self).amounts
-    and @cap == (old self).cap
+  claim identical(@question, (old self).question)
 
   // It gives each row of the list in turn, and stops only at the end.
   claim if result is some(row) {
@@ -176,25 +158,27 @@ pub fn Cursor.next(edit self) -> Row? {
 
   // Nobody is shown a combination that they can't use.
   claim if result is some(row) {
-    @amounts.has(row.amount) and is_combination(@denominations, row.amount, @cap, row.counts)
+    @question.amounts.has(row.amount)
+      and is_combination(@question.denominations, row.amount, @question.cap, row.counts)
   }
 
   claim terminates
 
-  while @units < @marks.size {
-    invariant at == @rows_below(@units).size + @rank.value()
+  while @marks_passed < @marks.size {
+    invariant at == @rows_below(@marks_passed).size + @rank.value()
 
-    proof rows_grow(self, @units)
-    if not @marks[@units] {
-      @units += 1
-    } else if @rank.checked_sub(@index.ways(@units)) is some(beyond) {
-      @units += 1
+    units = @marks_passed
+    proof rows_grow(self, units)
+    if not @marks[units] {
+      @marks_passed += 1
+    } else if @rank.checked_sub(@index.ways(units)) is some(beyond) {
+      @marks_passed += 1
       @rank = beyond
     } else {
-      row = Row { amount: @units * @unit, counts: @index.combination(@units, @rank) }
+      row = Row { amount: units * @question.unit, counts: @index.combination(units, @rank) }
       proof rows_end(self)
-      proof listings_grow(@denominations, @amounts, (@units + 1) * @unit, @marks.size * @unit, @cap)
-      proof combinations.listing_has(@denominations, row.amount, @cap, row.counts)
+      proof listings_grow(@question, (units + 1) * @question.unit, @marks.size * @question.unit)
+      proof combinations.listing_has(@question.denominations, row.amount, @question.cap, row.counts)
       one = Nat.from_u64(1)
       @rank = @rank.add(one)
       @position = @position.add(one)
@@ -203,19 +187,4 @@ pub fn Cursor.next(edit self) -> Row? {
   }
 
   none
-}
-
-proof fn listings_grow(
-  denominations: [Denomination],
-  amounts: Amounts,
-  middle: Int,
-  end: Int,
-  cap: Int?,
-) {
-  require middle <= end
-  decreases end - middle
-  claim listings(denominations, amounts.below(middle), cap)
-    .is_prefix_of(listings(denominations, amounts.below(end), cap))
-
-  if middle < end { listings_grow(denominations, amounts, middle, end - 1, cap) }
 }

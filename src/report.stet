@@ -105,9 +105,7 @@ pub fn page<E>(question: Question, number: Nat, size: PageSize, print: fn(Str) f
   if number.compare(last) > 0 { fail NoSuchPage { last } }
 
   for shown in 0..size {
-    invariant cursor.denominations == supply.denominations
-      and cursor.amounts == amounts
-      and cursor.cap == cap
+    invariant cursor.question.is_about(supply.denominations, amounts, cap)
     invariant say.calls.size == shown and cursor.position.value() == skipped.value() + shown
     invariant cursor.position.value() <= in_all
 

@@ -4,22 +4,12 @@ import ./amounts { Amounts }
 import ./caps
 import ./combinations { listing, ways }
 import ./counting { Table }
-import ./supply { Denomination, Quantity, Value }
-import ./units { Reduced, are_multiples, divided, listing_in_units }
+import ./supply { Denomination, Quantity }
+import ./units { Reduced }
 
-pub type Tally {
-  pub readonly denominations: List<Denomination>,
-  pub readonly amounts: Amounts,
-  pub readonly cap: Quantity?,
-  unit: Value,
-  table: Table,  // This is in units.
-}
-  claim are_multiples(@denominations, @unit)
-    and @table.denominations == divided(@denominations, @unit)
-  claim every units: Int {
-    if @amounts.has(units * @unit) { units <= @table.highest }
-  }
-  claim caps.allow_the_same(@table.denominations, @table.highest, @table.cap, @cap)
+pub type Tally { pub readonly question: Reduced, table: Table }
+  claim @table.denominations == @question.divided and @table.highest == @question.highest
+  claim caps.allow_the_same(@table.denominations, @table.highest, @table.cap, @question.cap)
 
 // A breakdown needs a row of the table for each number of pieces, even if there's no cap.
 pub type Detail = totals | by_pieces
@@ -34,30 +24,27 @@ pub fn Tally.of(
   cap: Quantity?,
   detail: Detail,
 ) -> Tally {
-  claim result.denominations == denominations and result.amounts == amounts and result.cap == cap
+  claim result.question.is_about(denominations, amounts, cap)
   claim if detail is :by_pieces { result.has_breakdowns() }
   claim terminates
 
-  reduced = Reduced.of(denominations, amounts)
-  highest = reduced.highest()
+  question = Reduced.of(denominations, amounts, cap)
   most: Quantity? = match detail {
-    :totals => caps.binding(reduced.denominations, highest, cap)
-    :by_pieces => caps.tightened(reduced.denominations, highest, cap)
+    :totals => caps.binding(question.divided, question.highest, cap)
+    :by_pieces => caps.tightened(question.divided, question.highest, cap)
   }
 
-  table = Table.of(reduced.denominations, highest, most)
-  Tally { denominations, amounts, cap, unit: reduced.unit, table }
+  table = Table.of(question.divided, question.highest, most)
+  Tally { question, table }
 }
 
 pub fn Tally.ways(self, amount: Size) -> Nat {
-  proved require @amounts.has(amount)
-  claim result.value() == ways(@denominations, amount, @cap)
+  proved require @question.amounts.has(amount)
+  claim result.value() == ways(@question.denominations, amount, @question.cap)
   claim terminates
 
-  proof listing_in_units(@denominations, @unit, amount, @cap)
-  if amount % @unit != 0 { return Nat.zero() }
-  prove @amounts.has(amount / @unit * @unit)
-  @table.ways(amount / @unit, @table.cap)
+  units = @question.to_units(amount) else return Nat.zero()
+  @table.ways(units, @table.cap)
 }
 
 // `by_pieces[n]` counts the combinations of exactly n pieces. It ends where the rest would be 0.
@@ -73,14 +60,12 @@ pub spec fn Breakdown.describes(self, listed: [[Int]]) -> Bool {
 }
 
 pub fn Tally.breakdown(self, amount: Size) -> Breakdown {
-  proved require @has_breakdowns(), @amounts.has(amount)
-  claim result.describes(listing(@denominations, amount, @cap))
+  proved require @has_breakdowns(), @question.amounts.has(amount)
+  claim result.describes(listing(@question.denominations, amount, @question.cap))
   claim terminates
 
-  proof listing_in_units(@denominations, @unit, amount, @cap)
-  if amount % @unit != 0 { return Breakdown { total: Nat.zero(), by_pieces: [] } }
-  prove @amounts.has(amount / @unit * @unit)
-  breakdown(@table, amount / @unit, @table.cap else panic("the table has a row for each cap"))
+  units = @question.to_units(amount) else return Breakdown { total: Nat.zero(), by_pieces: [] }
+  breakdown(@table, units, @table.cap else panic("the table has a row for each cap"))
 }
 
 fn breakdown(table: Table, amount: Size, cap: Size) -> Breakdown {

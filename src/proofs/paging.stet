@@ -5,46 +5,52 @@ part of paging
 proof fn rows_grow(cursor: Cursor, units: Int) {
   require 0 <= units < cursor.marks.size
 
+  spec question = cursor.question
   spec rows = listing(cursor.index.denominations, units, cursor.index.cap)
-  claim rows == listing(cursor.denominations, units * cursor.unit, cursor.cap)
+  claim rows == listing(question.denominations, units * question.unit, question.cap)
   claim cursor.rows_below(units + 1)
     == cursor.rows_below(units) + if cursor.marks[units] { rows } else { [] }
 
-  listing_in_units(cursor.denominations, cursor.unit, units * cursor.unit, cursor.cap)
-  start = units * cursor.unit + 1
-
-  no_rows_between(cursor, start, (units + 1) * cursor.unit)
+  listing_in_units(question.denominations, question.unit, units * question.unit, question.cap)
+  no_rows_between(question, units * question.unit + 1, (units + 1) * question.unit)
 }
 
 proof fn rows_end(cursor: Cursor) {
   claim cursor.rows_below(cursor.marks.size) == cursor.all()
 
-  start = cursor.marks.size * cursor.unit
-  end = max(start, cursor.amounts.highest() + 1)
-  prove every amount in start..end {
-    not (cursor.amounts.has(amount) and amount % cursor.unit == 0)
-  } by {
-    if cursor.amounts.has(amount) and amount % cursor.unit == 0 {
-      prove cursor.amounts.has(amount / cursor.unit * cursor.unit)
-    }
+  amounts = cursor.question.amounts
+  unit = cursor.question.unit
+  start = cursor.marks.size * unit
+  end = max(start, amounts.highest() + 1)
+  prove every amount in start..end { not (amounts.has(amount) and amount % unit == 0) } by {
+    if amounts.has(amount) and amount % unit == 0 { prove amounts.has(amount / unit * unit) }
   }
 
-  no_rows_between(cursor, start, end)
-  all_are_below(cursor.amounts, end)
+  no_rows_between(cursor.question, start, end)
+  all_are_below(amounts, end)
 }
 
-proof fn no_rows_between(cursor: Cursor, start: Int, end: Int) {
+proof fn no_rows_between(question: Reduced, start: Int, end: Int) {
   require start <= end
   require every amount in start..end {
-    not (cursor.amounts.has(amount) and amount % cursor.unit == 0)
+    not (question.amounts.has(amount) and amount % question.unit == 0)
   }
 
   decreases end - start
-  claim listings(cursor.denominations, cursor.amounts.below(end), cursor.cap)
-    == listings(cursor.denominations, cursor.amounts.below(start), cursor.cap)
+  claim listings(question.denominations, question.amounts.below(end), question.cap)
+    == listings(question.denominations, question.amounts.below(start), question.cap)
 
   if start < end {
-    no_rows_between(cursor, start, end - 1)
-    listing_in_units(cursor.denominations, cursor.unit, end - 1, cursor.cap)
+    no_rows_between(question, start, end - 1)
+    listing_in_units(question.denominations, question.unit, end - 1, question.cap)
   }
+}
+
+proof fn listings_grow(question: Reduced, middle: Int, end: Int) {
+  require middle <= end
+  decreases end - middle
+  claim listings(question.denominations, question.amounts.below(middle), question.cap)
+    .is_prefix_of(listings(question.denominations, question.amounts.below(end), question.cap))
+
+  if middle < end { listings_grow(question, middle, end - 1) }
 }
