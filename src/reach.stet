@@ -78,7 +78,8 @@ pub fn Reach.makes(self, amount: Size, cap: Quantity?) -> Bool {
   @fewest[amount] <= most
 }
 
-// Returns those of the amounts that can't be made, from the lowest up.
+// Returns those of the amounts that can't be made, from the lowest up. `suggest` goes through them
+// again for each candidate, which is quicker with a plain list than with the runs of `find_gaps`.
 pub fn Reach.gaps(self, amounts: Amounts, cap: Quantity?) -> List<Size> {
   proved require amounts.highest() <= @highest
   claim result == amounts.listed().filter(amount => is_gap(@denominations, amount, cap))
