@@ -1,4 +1,5 @@
 import ./model { Parts, Picks, Small }
+import ./supply { Denomination }
 
 test "advice matches the model" (
   picks: Picks,

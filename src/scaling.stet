@@ -1,7 +1,7 @@
 // Multiplying every value and amount by one number changes no count, score or choice. This is in
 // the terms that every answer is proved in, and nothing here runs.
-import ./advice { closes_in_units }
 import ./combinations { listing }
+import ./scoring { closes_in_units }
 import ./supply { Denomination, Value }
 import ./transcript { choice, merit }
 import ./units { are_multiples, divided, listing_in_units, multiples_in }

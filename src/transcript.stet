@@ -2,11 +2,11 @@
 // are written in these terms, and nothing here runs.
 part proofs/transcript
 
-import ./advice { gaps_closed }
 import ./combinations { listing, ways, worth }
 import ./gaps { gaps_in }
 import ./paging { PageSize, listings }
 import ./runs { ends_of_runs }
+import ./scoring { gaps_closed }
 import ./supply { Denomination, new_ones }
 
 pub spec fn counted(digits: [u8], noun: [u8]) -> [u8] {

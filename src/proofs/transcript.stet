@@ -71,5 +71,5 @@ pub proof fn verdict_names(
   claim verdict(denominations, candidates, amounts, keys, cap)
     == "add " + written(candidates[best]) + ", which leaves " + so_many(left, "gap")
 
-  advice.opens_no_gap(denominations, candidates[best], amounts, cap)
+  scoring.opens_no_gap(denominations, candidates[best], amounts, cap)
 }
