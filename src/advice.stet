@@ -4,16 +4,22 @@ import ./gaps { Coverage }
 import ./reach { is_gap }
 import ./scoring { Score, Scorer, gaps_closed }
 import ./strays { StrayKey, has_stray_key, key_amounts, refuse_strays }
-import ./supply { Quantity, Supply }
+import ./supply { Denomination, Quantity, Supply, share_a_value }
 import ./units { Reduced }
 
-pub data Advice {
-  gaps: Int,            // how many there are now
-  closed: List<Score>,  // what each candidate closes
-  best: Size?,          // the position of the one to add
+// A candidate is left out if one of the denominations has its value.
+pub type Outcome = scored(Score) | left_out(listed: Denomination)
+
+// One that's left out closes nothing.
+pub fn Outcome.score(self) -> Score {
+  if self is :scored(score) { score } else { Score { gaps: 0, keys: 0 } }
 }
 
-pub data NotNew { value: Int }
+pub data Advice {
+  gaps: Int,                // how many there are now
+  outcomes: List<Outcome>,  // one for each candidate
+  best: Size?,              // the position of the one to add
+}
 
 pub fn advise(
   supply: Supply,
@@ -22,15 +28,11 @@ pub fn advise(
   key: Amounts?,
   cap: Quantity?,
 ) -> Advice {
+  spec have = supply.denominations
+  spec options = candidates.denominations
   spec asked = amounts.listed()
   spec keys = key_amounts(key)
-  spec options = candidates.denominations
-  spec values = supply.denominations.map(denomination => denomination.value)
-  claim fails == (options.any(option => values.has(option.value)) or has_stray_key(key, amounts))
-  claim if fails NotNew { value } {
-    values.has(value) and options.any(option => option.value == value)
-  }
-
+  claim fails == has_stray_key(key, amounts)
   claim if fails StrayKey { amount } {
     keys.has(amount)
       and not asked.has(amount)
@@ -38,44 +40,46 @@ pub fn advise(
   }
 
   claim if succeeds {
-    result.gaps == asked.count(amount => is_gap(supply.denominations, amount, cap))
+    result.gaps == asked.count(amount => is_gap(have, amount, cap))
   }
 
   claim if succeeds {
-    result.closed.size == options.size and every at, option in options {
-      result.closed[at].gaps == gaps_closed(supply.denominations, option, asked, cap)
-        and result.closed[at].keys == gaps_closed(supply.denominations, option, keys, cap)
+    result.outcomes.size == options.size and every at, option in options {
+      match result.outcomes[at] {
+        :left_out(listed) => have.first_where(other => other.value == option.value) == listed
+        :scored(score) => not share_a_value(have, [option])
+          and score.gaps == gaps_closed(have, option, asked, cap)
+          and score.keys == gaps_closed(have, option, keys, cap)
+      }
     }
   }
 
-  // No other candidate closes more gaps, whatever the key amounts are.
+  // The one that's recommended is new. No other that's new closes more gaps, whatever the key
+  // amounts are.
   claim if succeeds and result.best is some(best) {
-    best < options.size and every option in options {
-      gaps_closed(supply.denominations, option, asked, cap)
-        <= gaps_closed(supply.denominations, options[best], asked, cap)
+    best < options.size and not share_a_value(have, [options[best]]) and every option in options {
+      share_a_value(have, [option])
+        or gaps_closed(have, option, asked, cap) <= gaps_closed(have, options[best], asked, cap)
     }
   }
 
   // Of those that close as many gaps, none closes more key amounts, and no earlier one as many.
   claim if succeeds and result.best is some(best) {
-    best < options.size and every at, score in result.closed {
-      if score.gaps == result.closed[best].gaps {
-        score.keys + Int(at < best) <= result.closed[best].keys
+    best < options.size and every at, outcome in result.outcomes {
+      if outcome.score().gaps == result.outcomes[best].score().gaps {
+        outcome.score().keys + Int(at < best) <= result.outcomes[best].score().keys
       }
     }
   }
 
-  // Something is recommended if any candidate would help, and never one that wouldn't.
+  // Something is recommended if any new candidate would help, and never one that wouldn't.
   claim if succeeds {
-    (result.best is none)
-      == every option in options { gaps_closed(supply.denominations, option, asked, cap) == 0 }
+    (result.best is none) == every option in options {
+      share_a_value(have, [option]) or gaps_closed(have, option, asked, cap) == 0
+    }
   }
 
   claim terminates
-
-  for candidate in candidates.denominations {
-    if supply.has_value(candidate.value) { fail NotNew { value: candidate.value } }
-  }
 
   // The table comes before the check of the key amounts, which may go through every amount. That
   // way a question that's far too large is refused at once, and not after a long search.
@@ -83,14 +87,22 @@ pub fn advise(
   if key is some(given) { refuse_strays(given, amounts) }
 
   scorer = Scorer.of(coverage, key)
-  closed = candidates.denominations.map(candidate => scorer.score(candidate))
-  best = first_highest(closed)
-  Advice { gaps: scorer.gap_count(), closed, best }
+  outcomes = candidates.denominations.map(candidate => {
+    if supply.with_value(candidate.value) is some(listed) {
+      Outcome.left_out(listed)
+    } else {
+      Outcome.scored(scorer.score(candidate))
+    }
+  })
+
+  best = first_highest(outcomes)
+  Advice { gaps: scorer.gap_count(), outcomes, best }
 }
 
 // Returns the position of the first of the highest scores, unless none closes a gap. Key amounts
 // only break a tie, since SPEC.md says that no candidate closes more gaps than the recommended one.
-fn first_highest(scores: [Score]) -> Size? {
+fn first_highest(outcomes: [Outcome]) -> Size? {
+  spec scores = outcomes.map(outcome => outcome.score())
   claim if result is some(best) {
     best < scores.size and scores[best].gaps > 0 and every at, score in scores {
       (score.gaps, score.keys + Int(at < best)) <= (scores[best].gaps, scores[best].keys)
@@ -99,6 +111,6 @@ fn first_highest(scores: [Score]) -> Size? {
     every score in scores { score.gaps <= 0 }
   }
 
-  best = try scores.find_max_by(score => (score.gaps, score.keys))
-  if scores[best].gaps > 0 { best } else { none }
+  best = try outcomes.find_max_by(outcome => (outcome.score().gaps, outcome.score().keys))
+  if outcomes[best].score().gaps > 0 { best } else { none }
 }

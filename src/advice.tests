@@ -1,5 +1,4 @@
 import ./model { Parts, Picks, Small }
-import ./supply { Denomination }
 
 test "advice matches the model" (
   picks: Picks,
@@ -10,7 +9,6 @@ test "advice matches the model" (
 ) {
   current = model.denominations_of(picks)
   candidates = model.denominations_of(new_picks)
-    .filter(candidate => current.all(have => have.value != candidate.value))
 
   // The key amounts are asked about too.
   var asked = model.amounts_of(parts), named = model.named(parts), keys = List<Int>()
@@ -22,17 +20,23 @@ test "advice matches the model" (
   }
 
   gaps = model.gaps(current, named, cap)
-  closed = candidates.map(candidate => {
+  outcomes = candidates.map(candidate => {
+    if current.first_where(have => have.value == candidate.value) is some(have) {
+      return Outcome.left_out(have)
+    }
+
     left = model.gaps(current + [candidate], named, cap)
     made = gaps.filter(gap => not left.has(gap))
-    Score { gaps: made.size, keys: made.count(gap => keys.has(gap)) }
+    Outcome.scored(Score { gaps: made.size, keys: made.count(gap => keys.has(gap)) })
   })
 
-  most = closed.map(score => score.gaps).max() else 0
-  most_keys = closed.filter(score => score.gaps == most).map(score => score.keys).max() else 0
-  best = if most > 0 { closed.find(Score { gaps: most, keys: most_keys }) } else { none }
+  scores = outcomes.filter_map(outcome => if outcome is :scored(score) { score } else { none })
+  most = scores.map(score => score.gaps).max() else 0
+  most_keys = scores.filter(score => score.gaps == most).map(score => score.keys).max() else 0
+  winner = Outcome.scored(Score { gaps: most, keys: most_keys })
+  best = if most > 0 { outcomes.find(winner) } else { none }
   expect advise(Supply.of(current), Supply.of(candidates), asked, key, cap)
-    == Advice { gaps: gaps.size, closed, best }
+    == Advice { gaps: gaps.size, outcomes, best }
 }
 
 test "the lowest key amount that isn't asked about is refused" {

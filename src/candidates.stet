@@ -2,8 +2,8 @@
 import ./lists
 import ./series { Series }
 import ./supply {
-  Denomination, Quantity, RepeatedValue, Supply, by_value, cut_stock, has_repeat, is_repeated,
-  new_ones, share_a_value,
+  Denomination, Quantity, RepeatedValue, Supply, Value, by_value, cut_stock, has_repeat,
+  is_repeated, share_a_value,
 }
 
 pub type Values = Series where it.range.first >= 1
@@ -97,47 +97,28 @@ pub spec fn Candidates.names_one_of(self, denominations: [Denomination]) -> Bool
   }
 }
 
-// `scored` leaves out each value from a range that's already in the supply. One that's written by
-// itself is kept, for `advise` to refuse.
-pub data Offer { given: Supply, scored: Supply }
+pub data NotNew { value: Value }
 
-pub fn Candidates.offered(self, supply: Supply) -> Offer {
-  claim fails == has_repeat(@given())
+// Returns every candidate, from the lowest up. That includes any value from a range that's already
+// in the supply, since only one that's written by itself is refused for that.
+pub fn Candidates.offered(self, supply: Supply) -> Supply {
+  claim fails == (has_repeat(@given()) or @names_one_of(supply.denominations))
+  claim (fails RepeatedValue) == has_repeat(@given())
   claim if fails RepeatedValue { value } { is_repeated(@given(), value) }
-  claim if succeeds { result.given.denominations == by_value(@given()) }
-  claim if succeeds {
-    share_a_value(supply.denominations, result.scored.denominations)
-      == @names_one_of(supply.denominations)
+  claim if fails NotNew { value } {
+    supply.has_value(value)
+      and any part in @parts { part is :single(candidate) and candidate.value == value }
   }
 
-  claim if succeeds and not @names_one_of(supply.denominations) {
-    result.scored.denominations == new_ones(supply.denominations, result.given.denominations)
-  }
+  claim if succeeds { result.denominations == by_value(@given()) }
 
   // Repeats are looked for first, since even a value that would be left out can't be given twice.
-  given = Supply.of(@list())
-  prove every part in @parts {
-    if part is :single(candidate) { given.denominations.has(candidate) }
-  } by {
-    gives_singles(@parts, part)
-  }
+  offer = Supply.of(@list())
+  singles = @parts.filter_map(part => if part is :single(candidate) { candidate } else { none })
+  not_new = singles.map(candidate => candidate.value).filter(value => supply.has_value(value))
+  if not_new.min() is some(value) { fail NotNew { value } }
 
-  scored = given.filter(
-    candidate => not supply.has_value(candidate.value) or @parts.has(:single(candidate))
-  )
-  prove every candidate in scored.denominations {
-    if supply.has_value(candidate.value) { @parts.has(:single(candidate)) }
-  }
-
-  Offer { given, scored }
-}
-
-proof fn gives_singles(parts: [Part], part: Part) {
-  require parts.has(part)
-  decreases parts.size
-  claim if part is :single(candidate) { parts.flat_map(other => other.given()).has(candidate) }
-
-  if parts[parts.size - 1] != part { gives_singles(parts[..parts.size - 1], part) }
+  offer
 }
 
 fn Candidates.list(self) -> List<Denomination> {

@@ -3,7 +3,7 @@ import ./samples { parsed }
 fn offered(written: Str, values: [Int] = []) -> Text {
   candidates = parsed<Candidates>(written)
   supply = Supply.of(values.map(value => Denomination { value }))
-  candidates.offered(supply).scored.denominations.map(candidate => "{candidate}").join(" ")
+  candidates.offered(supply).denominations.map(candidate => "{candidate}").join(" ")
 }
 
 test "a list has commas between its parts" {
@@ -32,8 +32,10 @@ test "a step needs a range, and a stock comes last" {
   expect Part.read(text) is none
 }
 
-test "only a value from a range is left out for being a denomination" {
-  expect offered("2..4,5..5,7", [3, 5, 7]) == "2 4 7"
+test "only a value that's written by itself is refused for being a denomination" {
+  expect offered("2..4,5..5,7", [3, 5]) == "2 3 4 5 7"
+  expect offered("2..4,5..5,7", [3, 5, 7]) fails NotNew { value: 7 }
+  expect offered("9,2..4,7:1", [3, 7, 9]) fails NotNew { value: 7 }
 }
 
 test "a value that two parts give is refused, even if it would be left out" {

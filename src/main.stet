@@ -2,7 +2,6 @@
 import big { Nat }
 import cli
 import io
-import ./advice
 import ./amounts { Amounts }
 import ./candidates { Candidates }
 import ./flags { Flag }
@@ -118,17 +117,7 @@ fn run<E>(options: Options, print: fn(Str) fails E) {
     :gaps(denominations) => report.gaps(options.question(denominations), print)
     :suggest(denominations, Suggest { candidates, key }) => {
       question = options.question(denominations)
-      offer = candidates.offered(question.supply)
-      prove question.supply.denominations == by_value(denominations)
-      prove options.answer() == transcript.suggestion(
-        question.supply.denominations,
-        offer.given.denominations,
-        question.amounts.listed(),
-        key_amounts(key),
-        question.cap,
-      )
-
-      report.suggestion(question, offer, key, print)
+      report.suggestion(question, candidates.offered(question.supply), key, print)
     }
   }
 }
@@ -199,7 +188,7 @@ fn main() -> u8 {
   print_answer(options) catch e {
     return match e {
       supply.RepeatedValue(repeated) => refuse(mistakes.repeated_value(repeated))
-      advice.NotNew(candidate) => refuse(mistakes.not_new(candidate))
+      candidates.NotNew(candidate) => refuse(mistakes.not_new(candidate))
       strays.StrayKey(stray) => refuse(mistakes.stray_key(stray))
       report.NoSuchPage(missing) => refuse(mistakes.no_such_page(missing))
       io.Error(reason) => report_lost_output(reason)

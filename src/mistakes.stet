@@ -1,7 +1,6 @@
 // Words each refusal of a command line, apart from those that `cli` words itself.
 import system
-import ./advice { NotNew }
-import ./candidates { Part }
+import ./candidates { NotNew, Part }
 import ./flags { Flag }
 import ./layout { Layout }
 import ./lists

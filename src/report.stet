@@ -1,15 +1,14 @@
 // Words the answers, and passes them to `print` a line at a time.
 import big { Nat }
-import ./advice
-import ./ranges { Range }
+import ./advice { advise }
 import ./amounts { Amounts, fills_range }
 import ./caps
-import ./candidates { Offer }
 import ./combinations { listing }
 import ./gaps { find_gaps }
 import ./paging { Cursor, PageSize, listings }
+import ./ranges { Range }
 import ./strays { has_stray_key, key_amounts }
-import ./supply { Quantity, Supply, new_ones, share_a_value }
+import ./supply { Quantity, Supply }
 import ./tally { Tally }
 import ./transcript
 import ./walk { list_of, size_of }
@@ -180,58 +179,47 @@ pub fn gaps<E>(question: Question, print: fn(Str) fails E) {
   say("{counted(found.size(), "gap")} in {extent(amounts)}", print)
 }
 
-pub fn suggestion<E>(question: Question, offer: Offer, key: Amounts?, print: fn(Str) fails E) {
-  spec given = offer.given.denominations
-  spec is_refused = share_a_value(question.supply.denominations, offer.scored.denominations)
-  proved require is_refused
-    or offer.scored.denominations == new_ones(question.supply.denominations, given)
+pub fn suggestion<E>(
+  question: Question,
+  candidates: Supply,
+  key: Amounts?,
+  print: fn(Str) fails E,
+) {
+  spec have = question.supply.denominations
+  spec options = candidates.denominations
   spec asked = question.amounts.listed()
   spec keys = key_amounts(key)
-  spec lines =
-    transcript.suggestion(question.supply.denominations, given, asked, keys, question.cap)
+  spec lines = transcript.suggestion(have, options, asked, keys, question.cap)
   claim before say(line, _) { is_next(line, lines) }
   claim if succeeds { say.calls.size == lines.size }
-  claim if is_refused or has_stray_key(key, question.amounts) {
+  claim if has_stray_key(key, question.amounts) {
     fails and say never called
   } else {
     succeeds or say failed _
   }
 
   Question { supply, amounts, cap } = question
-  found = advice.advise(supply, offer.scored, amounts, key, cap)
+  found = advise(supply, candidates, amounts, key, cap)
   say("{counted(found.gaps, "gap")} in {extent(amounts)}", print)
 
-  var scores_shown = 0
-  for at, candidate in offer.given.denominations {
-    invariant scores_shown == new_ones(supply.denominations, given[..at]).size
+  for at, candidate in candidates.denominations {
     invariant say.calls.size
-      == 1 + transcript.candidate_lines(supply.denominations, given[..at], asked, keys, cap).size
+      == 1 + transcript.candidate_lines(have, options[..at], asked, keys, cap).size
 
-    proof transcript.candidate_lines_grow(supply.denominations, given, at + 1, asked, keys, cap)
-    if supply.with_value(candidate.value) is some(listed) {
-      if listed.stock is not none {
+    proof transcript.candidate_lines_grow(have, options, at + 1, asked, keys, cap)
+    match found.outcomes[at] {
+      :left_out(listed) => if listed.stock is not none {
         say("  {candidate.value} left out, already listed as {listed}", print)
       }
-
-      continue
-    }
-
-    score = found.closed[scores_shown]
-    scores_shown += 1
-    if key is none {
-      say("  {candidate} closes {score.gaps}", print)
-    } else {
-      say("  {candidate} closes {score.gaps}, {score.keys} of them key", print)
+      :scored(score) if key is none => say("  {candidate} closes {score.gaps}", print)
+      :scored(score) => say("  {candidate} closes {score.gaps}, {score.keys} of them key", print)
     }
   }
 
   if found.best is some(best) {
-    candidate = offer.scored.denominations[best]
-    proof transcript.verdict_names(
-      supply.denominations, offer.scored.denominations, asked, keys, cap, best,
-    )
-    left = found.gaps - found.closed[best].gaps
-    say("add {candidate}, which leaves {counted(left, "gap")}", print)
+    proof transcript.verdict_names_new(have, options, asked, keys, cap, best)
+    left = found.gaps - found.outcomes[best].score().gaps
+    say("add {candidates.denominations[best]}, which leaves {counted(left, "gap")}", print)
   } else {
     say("no candidate closes a gap", print)
   }

@@ -109,9 +109,3 @@ pub fn Supply.has_value(self, value: Int) -> Bool {
 
   @with_value(value) is not none
 }
-
-pub fn Supply.filter(self, keep: pure fn(Denomination) -> Bool) -> Supply {
-  claim result.denominations == @denominations.filter(keep)
-
-  Supply { denominations: @denominations.filter(keep) }
-}

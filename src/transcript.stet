@@ -7,7 +7,7 @@ import ./gaps { gaps_in }
 import ./paging { PageSize, listings }
 import ./runs { ends_of_runs }
 import ./scoring { gaps_closed }
-import ./supply { Denomination, new_ones }
+import ./supply { Denomination, new_ones, share_a_value }
 
 pub spec fn counted(digits: [u8], noun: [u8]) -> [u8] {
   digits + " " + noun + if digits == "1" { "" } else { "s" }

@@ -40,8 +40,6 @@ pub proof fn candidate_lines_grow(
   decreases candidates.size - size
   claim candidate_lines(denominations, candidates[..size], amounts, keys, cap)
     .is_prefix_of(candidate_lines(denominations, candidates, amounts, keys, cap))
-  claim new_ones(denominations, candidates[..size])
-    .is_prefix_of(new_ones(denominations, candidates))
 
   if size < candidates.size {
     candidate_lines_grow(denominations, candidates, size + 1, amounts, keys, cap)
@@ -49,7 +47,7 @@ pub proof fn candidate_lines_grow(
 }
 
 // The verdict names the first of the best candidates, and what's left is what it doesn't close.
-pub proof fn verdict_names(
+proof fn verdict_names(
   denominations: [Denomination],
   candidates: [Denomination],
   amounts: [Int],
@@ -72,4 +70,42 @@ pub proof fn verdict_names(
     == "add " + written(candidates[best]) + ", which leaves " + so_many(left, "gap")
 
   scoring.opens_no_gap(denominations, candidates[best], amounts, cap)
+}
+
+// The same holds of the new ones among some candidates, where `best` is a position among them all.
+pub proof fn verdict_names_new(
+  denominations: [Denomination],
+  candidates: [Denomination],
+  amounts: [Int],
+  keys: [Int],
+  cap: Int?,
+  best: Int,
+) {
+  require 0 <= best < candidates.size, not share_a_value(denominations, [candidates[best]])
+
+  spec most = gaps_closed(denominations, candidates[best], amounts, cap)
+  spec most_keys = gaps_closed(denominations, candidates[best], keys, cap)
+
+  require most > 0,
+    every at, candidate in candidates {
+      share_a_value(denominations, [candidate])
+        or merit(denominations, candidate, amounts, keys, cap) <= (most, most_keys - Int(at < best))
+    }
+
+  spec left = gaps_in(denominations, amounts, cap).size - most
+  claim verdict(denominations, new_ones(denominations, candidates), amounts, keys, cap)
+    == "add " + written(candidates[best]) + ", which leaves " + so_many(left, "gap")
+
+  earlier = new_ones(denominations, candidates[..best])
+  later = new_ones(denominations, candidates[best + 1..])
+  prove candidates == candidates[..best] + [candidates[best]] + candidates[best + 1..]
+  prove new_ones(denominations, candidates) == earlier + [candidates[best]] + later
+  verdict_names(
+    denominations,
+    earlier + [candidates[best]] + later,
+    amounts,
+    keys,
+    cap,
+    earlier.size,
+  )
 }
