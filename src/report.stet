@@ -217,7 +217,7 @@ pub fn suggestion<E>(
   }
 
   if found.best is some(best) {
-    proof transcript.verdict_names_new(have, options, asked, keys, cap, best)
+    proof transcript.verdict_names(have, options, asked, keys, cap, best)
     left = found.gaps - found.outcomes[best].score().gaps
     say("add {candidates.denominations[best]}, which leaves {counted(left, "gap")}", print)
   } else {

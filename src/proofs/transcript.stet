@@ -46,34 +46,8 @@ pub proof fn candidate_lines_grow(
   }
 }
 
-// The verdict names the first of the best candidates, and what's left is what it doesn't close.
-proof fn verdict_names(
-  denominations: [Denomination],
-  candidates: [Denomination],
-  amounts: [Int],
-  keys: [Int],
-  cap: Int?,
-  best: Int,
-) {
-  require 0 <= best < candidates.size
-
-  spec most = gaps_closed(denominations, candidates[best], amounts, cap)
-  spec most_keys = gaps_closed(denominations, candidates[best], keys, cap)
-
-  require most > 0,
-    every at, candidate in candidates {
-      merit(denominations, candidate, amounts, keys, cap) <= (most, most_keys - Int(at < best))
-    }
-
-  spec left = gaps_in(denominations, amounts, cap).size - most
-  claim verdict(denominations, candidates, amounts, keys, cap)
-    == "add " + written(candidates[best]) + ", which leaves " + so_many(left, "gap")
-
-  scoring.opens_no_gap(denominations, candidates[best], amounts, cap)
-}
-
-// The same holds of the new ones among some candidates, where `best` is a position among them all.
-pub proof fn verdict_names_new(
+// The verdict names the first of the best new candidates, and what's left is what it doesn't close.
+pub proof fn verdict_names(
   denominations: [Denomination],
   candidates: [Denomination],
   amounts: [Int],
@@ -100,12 +74,7 @@ pub proof fn verdict_names_new(
   later = new_ones(denominations, candidates[best + 1..])
   prove candidates == candidates[..best] + [candidates[best]] + candidates[best + 1..]
   prove new_ones(denominations, candidates) == earlier + [candidates[best]] + later
-  verdict_names(
-    denominations,
-    earlier + [candidates[best]] + later,
-    amounts,
-    keys,
-    cap,
-    earlier.size,
-  )
+  prove choice(denominations, earlier + [candidates[best]] + later, amounts, keys, cap)
+    == earlier.size
+  scoring.opens_no_gap(denominations, candidates[best], amounts, cap)
 }
