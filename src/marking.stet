@@ -3,8 +3,9 @@
 import ./amounts { Amounts }
 import ./series { Series }
 
-// A turn takes a part off a heap, divides and puts the rest back, where a mark writes and reads one
-// byte. This is roughly how their times compare. It isn't critical, and changes no answer.
+// A turn takes a part off a heap, divides and puts the rest back, which takes tens of times as long
+// as marking one byte. This round figure for that ratio only affects speed and memory, and keeps
+// the marks within 64 bytes for each turn that they save.
 const marks_per_turn = 64
 
 // Parts with a step may take turns at each amount. This guesses whether they do that so often that
