@@ -49,6 +49,8 @@ fn euclid(factor: Value, modulus: Divisor) -> (Divisor, Size) {
     rest = larger % smaller
     for_rest = Size((for_larger - i128(larger / smaller) * for_smaller).floor_mod(modulus))
     spec quotient = larger / smaller
+
+    // The new remainder and its multiplier are built from the last two in the same way.
     spec unreduced = for_larger - quotient * for_smaller
     proof combine(for_larger * factor - larger, -quotient, for_smaller * factor - smaller, modulus)
     proof combine(
@@ -69,6 +71,7 @@ fn euclid(factor: Value, modulus: Divisor) -> (Divisor, Size) {
     for_smaller = for_rest
   }
 
+  // The smaller remainder is now 0, so both numbers are multiples of the larger.
   proof divides_exactly(modulus, a, larger)
   proof divides_exactly(factor, c, larger)
   (larger, for_larger)

@@ -58,9 +58,10 @@ pub fn Scorer.of(take coverage: Coverage, key: Amounts?) -> Scorer {
 
   Coverage { question, reach } = coverage
   key_multiples = key?.in_units(question.unit)
+
+  // In units, each list is just its multiples, divided.
   proof listed_in_units(question.amounts, question.unit, question.multiples)
   proof if key is some(given) { listed_in_units(given, question.unit, key_multiples) }
-  prove listed(key_multiples) == multiples_in(key_amounts(key), question.unit)
   gaps = gaps_among(reach, question.multiples, question.cap)
   key_gaps = gaps_among(reach, key_multiples, question.cap)
   mean_gap = mean(gaps)

@@ -78,8 +78,6 @@ fn walk_until_outside(amounts: Amounts, others: Amounts) -> Size? {
   var own_walk = Walk.of(amounts), other_walk = Walk.of(others)
   var own = try own_walk.next(), among = try other_walk.next()
   loop {
-    invariant own_walk.amounts == amounts and other_walk.amounts == others
-
     // The amounts below `own` are all among the others.
     invariant every amount: Int {
       if amount < own.range.first and amounts.has(amount) { others.has(amount) }

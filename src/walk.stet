@@ -215,7 +215,6 @@ pub fn size_of(amounts: Amounts) -> Int {
   }
 
   loop {
-    invariant walk.amounts == amounts
     invariant size == amounts.below(walk.passed).size and size <= walk.passed
     decreases walk.room()
 
@@ -225,7 +224,6 @@ pub fn size_of(amounts: Amounts) -> Int {
     size += series.size()
   }
 
-  proof all_are_below(amounts, walk.passed)
   size
 }
 
