@@ -38,8 +38,6 @@ Answers:
 - The line for a value that's left out never shows the range's stock.
 - Nothing is recommended when no candidate closes a gap. The command says so instead.
 - A range's end that its step never reaches costs no time or memory.
-- Amounts between the multiples of the common unit cost something only where each gets a line, or
-  where ranges with steps interleave. Those are gone through an amount at a time, except by `list`.
 
 Refusals:
 - A bad part is quoted, with its option and its place in the list. If several options have one,
