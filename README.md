@@ -143,8 +143,8 @@ may come in any order, and an amount that's named twice is asked about once.
 
 **Write numbers without commas for thousands.** In any list, a part is refused if it follows a comma
 and begins with a number of exactly three digits, the first of them 0, as in `1,000` or `1,050`.
-That can't catch them all: `1,500` means 1 and 500. Other leading zeros are allowed. This is the one
-case in which the order of parts matters, since `-c 050,7` is answered and `-c 7,050` is refused.
+That can't catch them all: `1,500` means 1 and 500. Other leading zeros are allowed. Because of
+this rule, the order of parts can matter: `-c 050,7` is answered, and `-c 7,050` is refused.
 
 **Write the denominations together.** Options may come before them or after them, and `--amounts`
 and `--max-pieces` before the command too, but an option between two denominations is refused. That
@@ -171,10 +171,10 @@ such amounts can be slow, or run out of memory.
 
 Round numbers cost no more than small ones. If the denominations and any candidates are all
 multiples of one number, the work is done in that unit, and the answer is given in yours. So
-`ways pieces 1000 2000 5000 10000 20000 50000 100000 -a 800000` takes about 0.1 s. An amount that
-isn't such a multiple has no ways and is a gap, and adds nothing to the tables. It costs
-something only where it gets a line of its own, or where steps interleave. But one denomination or
-candidate that isn't round makes the unit smaller.
+`ways pieces 1000 2000 5000 10000 20000 50000 100000 -a 800000` takes about 0.1 s. But one
+denomination or candidate that isn't round makes the unit smaller. An amount that isn't a multiple
+of the unit has no ways and is a gap. It adds nothing to the tables, and costs something only where
+it gets a line of its own, or where steps interleave.
 
 `suggest` takes time for each candidate, but very little if the gaps are few: half a million
 candidates for six prices up to 499999 take under a second. With many gaps, each candidate can
@@ -212,8 +212,8 @@ defines the lines that are printed.
 - Multiplying every value and amount by one number changes no count, score or choice.
 - Each command makes just the lines that it should, in order, with every number in its place. It
   exits with 0 only if it made them all.
-- Working out an answer and wording it never panics. Counting, finding a page's combinations, finding
-  gaps and scoring candidates always come to an end, though that may take long (see Size).
+- Working out an answer and wording it never panics. Counting, finding a page's combinations,
+  finding gaps and scoring candidates always come to an end, though that may take long (see Size).
 
 Refusals follow these rules.
 - If an option stands between two denominations, the command exits with 2 and gives no answer.

@@ -91,8 +91,8 @@ pub type Cursor {
   pub readonly position: Nat,  // how many combinations come before the next one
   index: Index,
   marks: List<Bool>,  // whether each multiple of the unit is asked about, up to the last that is
-  // The next one has `rank` others before it, counting from the first that's past `marks_passed`.
-  marks_passed: Int,
+  marks_passed: Int,  // The next combination is for this mark's amount, or for a later one.
+  // How many combinations come before the next one, counting from the first for that amount.
   rank: Nat,
 }
   claim @index.denominations == @question.divided and @index.highest == @question.highest
